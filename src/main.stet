@@ -1,0 +1,2 @@
+// pileup: breaks chains of waiting sessions in a Postgres database.
+fn main() {}

@@ -1,0 +1,25 @@
+// Sessions and snapshots for the tests.
+import ./sessions { Session, SessionId, Snapshot }
+
+// The database's clock, this long after the test began.
+pub fn moment(elapsed: Duration) -> Moment { Moment.from_seconds(1_800_000_000) + elapsed }
+
+// A session that isn't waiting for anyone.
+pub fn holder(number: Int) -> Session {
+  Session {
+    id: SessionId { number, started_at: moment(-1h) },
+    user: "site",
+    application: "web",
+    query: "UPDATE works SET hits = {number}",
+    work_started_at: moment(-10m),
+  }
+}
+
+// A session that had been waiting for this long when the test began.
+pub fn waiter(number: Int, blocked_by: [Int], waited: Duration = 1m) -> Session {
+  Session { ..holder(number), blocked_by: copy blocked_by, waiting_since: moment(-waited) }
+}
+
+pub fn snapshot(sessions: [Session], elapsed: Duration = 0s) -> Snapshot {
+  Snapshot { taken_at: moment(elapsed), sessions: copy sessions }
+}

@@ -1,0 +1,35 @@
+// What one look at the database shows: who is connected, and who is waiting for whom.
+
+// Postgres reuses a session's number, so it takes the start time as well to tell sessions apart.
+// That time is hidden for a session that our role may not see.
+pub data SessionId { number: Int, started_at: Moment? }
+
+pub type Kind =
+  | client  // an ordinary session, which we could cancel
+  | system  // one of Postgres's own, such as autovacuum or replication
+  | other_database
+  | prepared_transaction  // holds locks, but has no process to signal
+  | out_of_reach          // our role may not see it, or may not signal it
+
+pub data Session {
+  id: SessionId,
+  kind: Kind = :client,
+  user: Text,
+  application: Text,
+  query: Text,               // the running query, or else the last one
+  work_started_at: Moment?,  // when its transaction began, or else its last query
+  blocked_by: List<Int> = [],
+  waiting_since: Moment? = none,
+  // It's behind another session that's waiting for the same row.
+  is_in_line_for_row: Bool = false,
+}
+
+// Every time in a snapshot is by the database's clock.
+pub data Snapshot { taken_at: Moment, sessions: List<Session> }
+
+pub fn Session.waits_for(self, other: Session) -> Bool { @blocked_by.has(other.id.number) }
+
+// A wait can begin while the snapshot is being taken, and has then caused no delay yet.
+pub fn Session.delay(self, now: Moment) -> Duration {
+  if @waiting_since is some(since) and since < now { now - since } else { 0s }
+}
