@@ -1,0 +1,149 @@
+// A query's shape is its text with the values removed. Queries that differ only in their values,
+// comments, spacing, case or the length of a list have the same shape.
+import sql
+
+type Part = value | name(Text) | operator(Text) | punctuation(Text)
+
+// The parts so far, and the position of each parenthesis that's still open.
+type Shape { parts: List<Part> = [], open: List<Size> = [] }
+
+// These are followed by an expression, so a minus after one is a sign, and a parenthesis isn't a
+// call.
+const keywords = Set.of([
+  "and", "as", "between", "by", "case", "else", "exists", "from", "having", "in", "join", "limit",
+  "not", "offset", "on", "or", "returning", "select", "set", "then", "using", "values", "when",
+  "where",
+])
+
+pub fn of(query: Str) -> Text {
+  var shape = Shape {}, is_adjacent = false
+  for token in sql.tokens(query) {
+    match token.kind {
+      :space | :line_comment | :block_comment | :hint => {}
+      :number | :parameter => shape.add_number(is_adjacent)
+      :string => shape.add_string(is_adjacent)
+      :word => shape.add_word(token.text.lower_ascii(), is_adjacent)
+      :quoted_name => shape.parts.push(:name(token.text))
+      :symbol => shape.add_symbol(token.text, is_adjacent)
+    }
+
+    is_adjacent = token.kind is not (:space | :line_comment | :block_comment | :hint)
+  }
+
+  // Postgres cuts a long query off, perhaps in the middle of a list.
+  while shape.back(1) is some(:punctuation(";" | ",")) { shape.drop(1) }
+  shape.text()
+}
+
+// Returns the last part if `distance` is 1, the one before it if it's 2, and so on.
+fn Shape.back(self, distance: Int) -> read Part? { @parts.get(@parts.size - distance) }
+
+fn Shape.drop(edit self, count: Size) { @parts.truncate(@parts.size - count) }
+
+fn Shape.add_number(edit self, is_adjacent: Bool) {
+  if is_adjacent and @back(1) is some(:punctuation(".")) { @drop(1) }
+
+  if @back(1) is some(:operator("-" | "+")) {
+    is_sign = match @back(2) {
+      none | some(:operator(_)) => true
+      some(:value) => false
+      some(:name(word)) => keywords.has(word)
+      some(:punctuation(mark)) => mark is "(" | "[" | ","
+    }
+
+    if is_sign { @drop(1) }
+  }
+
+  @add_value()
+}
+
+// A string may have a prefix, as in x'ff' and u&'\0061'.
+fn Shape.add_string(edit self, is_adjacent: Bool) {
+  if is_adjacent and @back(1) is some(:name("b" | "n" | "x")) {
+    @drop(1)
+  } else if is_adjacent and @back(1) is some(:operator("&")) and @back(2) is some(:name("u")) {
+    @drop(2)
+  }
+
+  @add_value()
+}
+
+fn Shape.add_value(edit self) {
+  if @back(1) is some(:value) { return }  // It's another piece of the same one.
+  @parts.push(:value)
+  @drop_if_repeated(1)
+}
+
+fn Shape.add_word(edit self, word: Str, is_adjacent: Bool) {
+  // The tokenizer splits 0x1f and 1_000 into a number and a word.
+  is_rest_of_number = is_adjacent and (word.starts_with("_") or is_radix_digits(word))
+  if is_rest_of_number and @back(1) is some(:value) { return }
+
+  if word is "true" | "false" | "null" and @back(1) is not some(:name("is" | "not")) {
+    return @add_value()
+  }
+
+  @parts.push(:name(word))
+  if @back(2) is some(:punctuation("::")) and @back(3) is some(:value) { @drop_if_repeated(3) }
+}
+
+fn is_radix_digits(word: Str) -> Bool {
+  word.get(0) is some('x' | 'o' | 'b')
+    and word.bytes[1..].all(byte => byte == '_' or byte.to_digit(16) is not none)
+}
+
+fn Shape.add_symbol(edit self, symbol: Str, is_adjacent: Bool) {
+  match symbol {
+    "(" => {
+      @open.push(@parts.size)
+      @parts.push(:punctuation(symbol))
+    }
+    ")" => {
+      @parts.push(:punctuation(symbol))
+      if @open.pop() is some(start) { @drop_if_repeated(@parts.size - start) }
+    }
+    ":" if is_adjacent and @back(1) is some(:punctuation(":")) => {
+      @drop(1)
+      @parts.push(:punctuation("::"))
+    }
+    "[" | "]" | "," | "." | ";" | ":" => @parts.push(:punctuation(symbol))
+    // A plus or a minus stays apart, since it may turn out to be a sign, as in a=-1.
+    "+" | "-" => @parts.push(:operator(symbol))
+    _ if is_adjacent and @back(1) is some(:operator(start)) => {
+      @parts[@parts.size - 1] = :operator("{start}{symbol}")
+    }
+    else => @parts.push(:operator(symbol))
+  }
+}
+
+// Drops the last `length` parts and their comma, if they repeat the item before that comma.
+fn Shape.drop_if_repeated(edit self, length: Size) {
+  comma = @parts.size - length - 1
+  if comma >= length
+      and @parts[comma] is :punctuation(",")
+      and @parts[comma - length..comma] == @parts[comma + 1..] {
+    @parts.truncate(comma)
+  }
+}
+
+fn Shape.text(self) -> Text {
+  var text = ""
+  for at, part in @parts {
+    if at > 0 and needs_space(@parts[at - 1], part) { text.add(" ") }
+    match part {
+      :value => text.add("?")
+      :name(written) | :operator(written) | :punctuation(written) => text.add(written)
+    }
+  }
+
+  text
+}
+
+fn needs_space(left: Part, right: Part) -> Bool {
+  match (left, right) {
+    (:punctuation("(" | "[" | "." | "::"), _) => false
+    (:name(word), :punctuation("(")) => keywords.has(word)
+    (_, :punctuation(mark)) => mark == "("
+    else => true
+  }
+}

@@ -1,0 +1,84 @@
+expect of("UPDATE works SET hits=hits+1, title = 'It''s' WHERE id = 42;")
+  == "update works set hits = hits + ?, title = ? where id = ?"
+
+expect of("") == ""
+
+test "every kind of value is removed" {
+  value = each(
+    "7",
+    "-7",
+    "+7",
+    "1.5",
+    ".5",
+    "5.",
+    "-.5e-3",
+    "0x1F",
+    "0b10",
+    "1_000.5",
+    "$12",
+    "TRUE",
+    "null",
+    "''",
+    "'a -- b'",
+    `E'it\'s'`,
+    "x'ff'",
+    "B'01'",
+    "N'a'",
+    `U&'\0061'`,
+    "$$a'b$$",
+    "$x$a$$b$x$",
+    "'one'\n'two'",
+  )
+  expect of("select a from t where b={value} and c") == "select a from t where b = ? and c"
+}
+
+test "names, operators and tests for null are kept" {
+  expect of(`SELECT "Works"."A 1", t2.x, été FROM t2`) == `select "Works"."A 1", t2.x, été from t2`
+  expect of("select a->>'k', b::int[], c<=-1, d-1, e!=2")
+    == "select a ->> ?, b::int[], c <= ?, d - ?, e != ?"
+  expect of("select count( * ) where a is null or b is not true")
+    == "select count(*) where a is null or b is not true"
+}
+
+test "comments are removed, since frameworks put ids in them" {
+  expect of("select/* user 7 /* nested */ ann */a -- bob\n/*+ cat */from t") == "select a from t"
+}
+
+test "a list has the same shape at any length" {
+  more = each(0, 1, 50)
+  expect of("where id in (1{", -2".repeat(more)})") == "where id in (?)"
+  expect of("array[$1::int{",$2::int".repeat(more)}]") == "array[?::int]"
+  expect of("values (1, now(), 'a'){", (2, now(), null)".repeat(more)} returning id")
+    == "values (?, now(), ?) returning id"
+}
+
+test "a query that was cut off gives nothing away" {
+  expect of(each("in (1, 'ann@exam", "in (1, $$ann", "in (1, 2,", "in (1 /* ann")) == "in (?"
+}
+
+test "whatever a string holds, the shape is the same" (value: Text) {
+  quoted = value.replace("'", "''")
+  expect of("update t set a = '{quoted}' where b") == "update t set a = ? where b"
+}
+
+table Piece | text: Str {
+  open      | "("
+  close     | ")"
+  comma     | ","
+  dot       | "."
+  colon     | ":"
+  minus     | "-"
+  ampersand | "&"
+  space     | " "
+  prefix    | "u"
+  number    | "7"
+  string    | " '7' "
+}
+
+test "no value is left, even in a query that makes no sense" (pieces: List<Piece>) {
+  // A digit that follows a letter is part of a name.
+  query = pieces.map(piece => piece.text).join("").replace("u7", "u 7")
+  expect not of(query).contains("7")
+}
+
+test "any text has a shape" (query: Text) { _ = of(query) }
