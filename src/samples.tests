@@ -20,6 +20,8 @@ pub fn waiter(number: Int, blocked_by: [Int], waited: Duration = 1m) -> Session 
   Session { ..holder(number), blocked_by: copy blocked_by, waiting_since: moment(-waited) }
 }
 
+pub fn backup(number: Int) -> Session { Session { ..holder(number), application: "pg_dump" } }
+
 pub fn snapshot(sessions: [Session], elapsed: Duration = 0s) -> Snapshot {
   Snapshot { taken_at: moment(elapsed), sessions: copy sessions }
 }

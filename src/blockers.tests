@@ -1,0 +1,68 @@
+import ./samples { backup, holder, snapshot, waiter }
+import ./sessions { Kind }
+
+const protected = Protected { users: ["admin"], applications: ["importer"] }
+
+fn standings(sessions: [Session]) -> List<(Int, Standing)> {
+  find(snapshot(sessions), protected).map(blocker => (blocker.session.id.number, blocker.standing))
+}
+
+expect standings([]) == []
+
+test "only the root of a chain is eligible, and bystanders aren't listed" {
+  expect standings([waiter(3, [2]), holder(9), waiter(2, [1]), holder(1)])
+    == [(1, :eligible), (2, :waiting_too)]
+}
+
+test "the longest total delay comes first, and then the most waiters" {
+  sessions = [
+    holder(1),
+    waiter(11, [1], 10s),
+    holder(2),
+    waiter(21, [2], 5s),
+    waiter(22, [2], 5s),
+    holder(3),
+    waiter(31, [3], 11s),
+  ]
+  expect standings(sessions).map(standing => standing.0) == [3, 2, 1]
+}
+
+test "named users and applications are protected, and so are backups" {
+  (session, reason) = each(
+    (Session { ..holder(1), user: "admin" }, Reason.user),
+    (Session { ..holder(1), application: "importer" }, Reason.application),
+    (backup(1), Reason.backup),
+  )
+  expect standings([session, waiter(2, [1])]) == [(1, :protected(reason))]
+}
+
+test "only an ordinary client is eligible" {
+  kind = each(Kind.all)
+  standing = standings([Session { ..holder(1), kind }, waiter(2, [1])])[0].1
+  expect (standing is :eligible) == (kind is :client)
+}
+
+test "a deadlock has no root, so it's left for Postgres to break" {
+  expect standings([waiter(1, [2]), waiter(2, [1])]) == [(1, :waiting_too), (2, :waiting_too)]
+}
+
+test "a session whose blocker isn't listed is not a root" {
+  expect standings([waiter(2, [1]), waiter(3, [2])]) == [(2, :waiting_too)]
+}
+
+test "a migration that waits for the backup and holds up readers is eligible" {
+  expect standings([backup(1), waiter(2, [1]), waiter(3, [2])])
+    == [(1, :protected(:backup)), (2, :eligible)]
+}
+
+test "a line for the lock or the row that a protected session holds is left alone" {
+  second_in_line = each(waiter(3, [1, 2]), Session { ..waiter(3, [2]), is_in_line_for_row: true })
+  expect standings([backup(1), waiter(2, [1]), second_in_line])
+    == [(1, :protected(:backup)), (2, :waiting_too)]
+}
+
+test "a protected session in the middle doesn't shift the blame from the root" {
+  middle = Session { ..waiter(2, [1]), user: "admin" }
+  expect standings([holder(1), middle, waiter(3, [2]), waiter(4, [3])])
+    == [(1, :eligible), (2, :protected(:user)), (3, :waiting_too)]
+}
