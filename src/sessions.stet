@@ -1,4 +1,5 @@
 // What one look at the database shows: who is connected, and who is waiting for whom.
+import sql
 
 // Postgres reuses a session's number, so it takes the start time as well to tell sessions apart.
 // That time is hidden for a session that our role may not see.
@@ -10,6 +11,8 @@ pub type Kind =
   | other_database
   | prepared_transaction  // holds locks, but has no process to signal
   | out_of_reach          // our role may not see it, or may not signal it
+
+pub Kind is sql.Row
 
 pub data Session {
   id: SessionId,

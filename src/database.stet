@@ -1,0 +1,16 @@
+// All that the program asks of the database. src/postgres.stet provides it.
+import ./sessions { Snapshot }
+
+pub port Database {
+  list_sessions() within 10s -> listed(Snapshot) | failed(Text)
+}
+
+pub data Unavailable { reason: Text }
+
+pub fn take_snapshot() -> Snapshot {
+  match Database.list_sessions() {
+    :listed(snapshot) => snapshot
+    :failed(reason) => fail Unavailable { reason }
+    :timed_out | :canceled | :malformed | :cut_short(_) => fail Unavailable { reason: "no answer" }
+  }
+}

@@ -1,0 +1,115 @@
+// Reads the sessions of the Postgres database that DATABASE_URL names.
+//
+// The statements are `unchecked` because checking them takes a migration, and this program must
+// create nothing in the site's database. The tests run each of them on a real Postgres.
+import settings
+import sql
+import server/db
+import ./database { Database }
+import ./sessions { Kind, Session, SessionId, Snapshot }
+
+pub type Postgres { pool: db.Database }
+
+// This doesn't connect yet, so it works while the database is down.
+pub fn Postgres.open() -> Postgres {
+  url = settings.postgres("DATABASE_URL") else fail settings.invalid("DATABASE_URL", "is required")
+  var pool = db.open(url, db.all_serializable())
+
+  // A pileup often uses up the server's connections, so never give ours back.
+  pool.max_connection_age = forever
+  Postgres { pool }
+}
+
+pub Postgres is Database {
+  fn list_sessions(self) -> Database.list_sessions {
+    with db.Db = @pool {
+      snapshot = read_snapshot() catch e { return :failed(e.operator_message()) }
+      :listed(snapshot)
+    }
+  }
+}
+
+data SessionRow is sql.Row {
+  number: Int,
+  started_at: Moment?,
+  kind: Kind,
+  user_name: Text,
+  application: Text,
+  query: Text,
+  work_started_at: Moment?,
+  blocked_by: List<Int>,
+  waiting_since: Moment?,
+  is_in_line_for_row: Bool,
+}
+
+// Lists only the sessions that wait in this database, and those that they wait for.
+//
+// The workers of a parallel query are folded into their leader, as pg_blocking_pids does. That
+// function locks all of the server's lock tables, so it's called only for sessions that wait.
+fn read_snapshot() -> Snapshot {
+  taken_at =
+    db.one<Moment>(db.unchecked("select clock_timestamp()")) else panic("it selects one row")
+  rows = db.all<SessionRow>(db.unchecked("""
+    with wait as materialized (
+      select
+        coalesce(activity.leader_pid, activity.pid) as pid,
+        pg_blocking_pids(coalesce(activity.leader_pid, activity.pid)) as blocked_by,
+        min(lock.waitstart) as since,
+        bool_or(lock.locktype = 'tuple') as is_in_line_for_row
+      from pg_locks lock join pg_stat_activity activity using (pid)
+      where not lock.granted and activity.datname = current_database()
+      group by coalesce(activity.leader_pid, activity.pid)
+    ), involved as (
+      select pid from wait union select unnest(blocked_by) from wait
+    )
+    select
+      coalesce(pid, 0) as number,
+      activity.backend_start as started_at,
+      case
+        when pid = 0 then 'prepared_transaction'
+        when activity.backend_type <> 'client backend' then 'system'
+        when activity.datname <> current_database() then 'other_database'
+        when activity.backend_start is null then 'out_of_reach'
+        when current_setting('is_superuser')::bool then 'client'
+        when role.rolsuper then 'out_of_reach'
+        when (pg_has_role(role.oid, 'usage') or pg_has_role('pg_signal_backend', 'usage'))
+          then 'client'
+        else 'out_of_reach'
+      end as kind,
+      coalesce(activity.usename, '') as user_name,
+      coalesce(activity.application_name, '') as application,
+      coalesce(
+        case
+          when activity.datname = current_database() and activity.backend_start is not null
+          then activity.query
+        end,
+        ''
+      ) as query,
+      coalesce(activity.xact_start, activity.query_start) as work_started_at,
+      coalesce(wait.blocked_by, '\{}') as blocked_by,
+      wait.since as waiting_since,
+      coalesce(wait.is_in_line_for_row, false) as is_in_line_for_row
+    from involved
+      left join wait using (pid)
+      left join pg_stat_activity activity using (pid)
+      left join pg_roles role on role.oid = activity.usesysid
+    where (activity.pid is not null or pid = 0)
+    order by pid
+    """))
+
+  Snapshot { taken_at, sessions: rows.map(row => row.session()) }
+}
+
+fn SessionRow.session(self) -> Session {
+  Session {
+    id: SessionId { number: @number, started_at: @started_at },
+    kind: @kind,
+    user: @user_name,
+    application: @application,
+    query: @query,
+    work_started_at: @work_started_at,
+    blocked_by: @blocked_by,
+    waiting_since: @waiting_since,
+    is_in_line_for_row: @is_in_line_for_row,
+  }
+}
