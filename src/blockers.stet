@@ -8,7 +8,12 @@ pub type Standing =
   | protected(Reason)
   | waiting_too  // The trouble is further up its chain.
 
-pub data Blocker { session: Session, standing: Standing, harm: Harm }
+pub data Blocker {
+  session: Session,
+  standing: Standing,
+  harm: Harm,
+  oldest_wait: Moment?,  // when the oldest of its direct waiters began to wait
+}
 
 // Returns the blockers, with the most harmful first.
 pub fn find(snapshot: Snapshot, protected: Protected) -> List<Blocker> {
@@ -32,7 +37,9 @@ pub fn find(snapshot: Snapshot, protected: Protected) -> List<Blocker> {
       :waiting_too
     }
 
-    blockers.push(Blocker { session, standing, harm })
+    oldest_wait =
+      chains.direct_waiters(at).filter_map(waiter => snapshot.sessions[waiter].waiting_since).min()
+    blockers.push(Blocker { session, standing, harm, oldest_wait })
   }
 
   blockers.sort_by(blocker => (-blocker.harm.delay, -blocker.harm.waiters))

@@ -10,7 +10,7 @@ pub fn report(blockers: [Blocker]) -> Text {
     ["SESSION", "WAITERS", "DELAY", "STANDING", "USER", "APPLICATION", "QUERY"],
   ]
   for blocker in blockers {
-    Blocker { session, standing, harm } = blocker
+    Blocker { session, standing, harm, .. } = blocker
     rows.push([
       "{session.id.number}",
       "{harm.waiters}",

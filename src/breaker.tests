@@ -1,0 +1,141 @@
+import ./samples { backup, holder, moment, snapshot, waiter }
+import ./sessions { Session }
+
+const policy = Policy {
+  protected: Protected { applications: ["importer"] },
+  min_delay: 30s,
+  patience: 2s,
+  grace: 3s,
+  retry_after: 2s,
+}
+
+// Polls once a second, and notes what happens as "SECOND EVENT SESSION".
+type Run { breaker: Breaker, start: MonotonicTime, second: Int = 0 }
+
+fn Run.new() -> Run {
+  Run { breaker: Breaker.new(policy), start: Clock.monotonic() }
+}
+
+fn Run.poll(edit self, times: Int, sessions: [Session], lost_for: Int? = none) -> List<Text> {
+  var happened = List<Text>()
+  for _ in 0..times {
+    now = @start + 1s * @second
+    var notices = @breaker.observe(snapshot(sessions, 1s * @second), now)
+    if @breaker.next_order(now) is some(order) {
+      if lost_for == order.blocker.session.id.number {
+        @breaker.record_unsent(order, now)
+      } else {
+        notices.push(@breaker.record_sent(order, now))
+      }
+    }
+
+    for notice in notices {
+      happened.push("{@second} {notice.event.name} {notice.blocker.session.id.number}")
+    }
+
+    @second += 1
+  }
+
+  happened
+}
+
+const jam: List<Session> = [holder(1), waiter(2, [1])]
+
+// A run in which session 1 was canceled at second 2, and is due a disconnect at the next poll.
+fn run_after_cancel() -> Run {
+  var run = Run.new()
+  expect run.poll(5, jam) == ["2 jam 1", "2 canceled 1"]
+  run
+}
+
+test "a blocker that lets go isn't disconnected" {
+  var run = run_after_cancel()
+  expect run.poll(20, [holder(1)]) == ["5 let_go 1"]
+}
+
+test "one that holds on is disconnected, just once" {
+  var run = run_after_cancel()
+  expect run.poll(20, jam) == ["5 disconnected 1", "8 lingering 1"]
+  expect run.poll(1, []) == ["25 let_go 1"]
+}
+
+test "a newcomer with the same number starts afresh" {
+  var run = run_after_cancel()
+  newcomer = Session { ..holder(1), id: SessionId { number: 1, started_at: moment(4.5s) } }
+  expect run.poll(4, [newcomer, waiter(2, [1])]) == ["5 let_go 1", "7 jam 1", "7 canceled 1"]
+}
+
+const next_transaction = Session { ..holder(1), work_started_at: moment(4.5s) }
+
+test "so does the same connection's next transaction" {
+  var run = run_after_cancel()
+  crowd = List.filled_by(20, at => waiter(at + 2, [1], -4.6s))
+  expect run.poll(4, [next_transaction] + crowd) == ["5 let_go 1", "7 jam 1", "7 canceled 1"]
+}
+
+test "a new transaction is no excuse if the same waiter is still stuck" {
+  var run = run_after_cancel()
+  expect run.poll(1, [next_transaction, waiter(2, [1])]) == ["5 disconnected 1"]
+}
+
+test "nor are new waiters, if it's the same transaction" {
+  var run = run_after_cancel()
+  crowd = List.filled_by(100, at => waiter(at + 3, [1], -4.6s))
+  expect run.poll(1, [holder(1)] + crowd) == ["5 disconnected 1"]
+}
+
+test "a blocker isn't disconnected once it's protected, waiting itself or doing little harm" {
+  var run = run_after_cancel()
+  sessions: List<Session> = each(
+    [Session { ..holder(1), application: "importer" }, waiter(2, [1])],
+    [waiter(1, [9]), waiter(2, [1])],
+    [holder(1), waiter(3, [1], 0s)],
+  )
+  expect run.poll(20, sessions) == []
+}
+
+test "a snapshot that was asked for during the grace period can't lead to a disconnect" {
+  var run = run_after_cancel()
+  _ = run.breaker.observe(snapshot(jam, 4.5s), run.start + 9s)
+  expect run.breaker.next_order(run.start + 4.5s) is none
+}
+
+test "nothing happens until the total delay reaches the limit" {
+  var run = Run.new()
+  expect run.poll(16, [holder(1), waiter(2, [1], 0s), waiter(3, [2], 0s)])
+    == ["15 jam 1", "15 canceled 1"]
+}
+
+test "the next in line gets its own chance to finish" {
+  var run = Run.new()
+  expect run.poll(3, jam + [waiter(3, [2])]) == ["2 jam 1", "2 canceled 1"]
+  expect run.poll(3, [holder(2), waiter(3, [2])]) == ["3 let_go 1", "5 jam 2", "5 canceled 2"]
+}
+
+test "a protected blocker is reported once, and never signaled" {
+  var run = Run.new()
+  expect run.poll(60, [backup(1), waiter(2, [1])]) == ["2 jam 1"]
+}
+
+const two_jams: List<Session> = jam + [holder(3), waiter(4, [3], 2m)]
+
+test "separate jams are worked on together, with the worst first" {
+  var run = Run.new()
+  expect run.poll(7, two_jams) == [
+    "2 jam 3", "2 jam 1", "2 canceled 3", "3 canceled 1", "5 disconnected 3", "6 disconnected 1",
+  ]
+}
+
+test "a cancel that isn't confirmed is tried again, and doesn't hold up other jams" {
+  var run = Run.new()
+  expect run.poll(6, two_jams, lost_for: 3) == ["2 jam 3", "2 jam 1", "3 canceled 1"]
+  expect run.poll(1, two_jams) == ["6 canceled 3"]
+}
+
+test "a signal is put down to the query that was reported" {
+  var run = run_after_cancel()
+  now = run.start + 5s
+  _ = run.breaker.observe(snapshot([Session { ..holder(1), query: "b" }, waiter(2, [1])], 5s), now)
+  order = run.breaker.next_order(now) else panic("it's due")
+  expect run.breaker.record_sent(order, now).query == holder(1).query
+}
