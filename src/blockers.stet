@@ -8,6 +8,14 @@ pub type Standing =
   | protected(Reason)
   | waiting_too  // The trouble is further up its chain.
 
+pub fn Standing.description(self) -> Str {
+  match self {
+    :eligible => "eligible"
+    :protected(reason) => reason.description
+    :waiting_too => "waiting too"
+  }
+}
+
 pub data Blocker {
   session: Session,
   standing: Standing,

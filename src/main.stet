@@ -1,20 +1,42 @@
+// pileup watch
 // pileup status
 //
 // Breaks chains of waiting sessions in the Postgres database that DATABASE_URL names.
 import cli
 import io
+import sockets
 import system
 import ./blockers
+import ./breaker { Policy }
 import ./database { Database }
 import ./postgres { Postgres }
 import ./protection { Protected }
 import ./status
+import ./watcher
 
 // Breaks chains of waiting sessions in the Postgres database that DATABASE_URL names.
 type Command =
+  | watch(WatchOptions)    // break jams until stopped
   | status(StatusOptions)  // show who is blocking whom, and change nothing
 
 Command is cli.Cli
+
+type Period = Duration where it > 0s, "has to be more than zero"
+
+data WatchOptions {
+  protect_user: List<Text>,  // never cancel this database user's sessions
+  protect_app: List<Text>,   // never cancel sessions with this application_name
+  min_delay: Period = 30s,   // act once a blocker's waiters have waited this long in total
+  patience: Period = 5s,     // watch a blocker for this long before canceling it
+  grace: Period = 5s,        // wait this long after a cancel before disconnecting
+  interval: Period = 1s,     // pause for this long between polls
+  dry_run: Bool,             // report jams, but leave them alone
+}
+
+WatchOptions is cli.Cli {
+  protect_user as "--protect-user NAME"
+  protect_app as "--protect-app NAME"
+}
 
 data StatusOptions {
   protect_user: List<Text>,  // never cancel this database user's sessions
@@ -24,6 +46,27 @@ data StatusOptions {
 StatusOptions is cli.Cli {
   protect_user as "--protect-user NAME"
   protect_app as "--protect-app NAME"
+}
+
+// This is long enough for a signal that's on its way to be confirmed.
+const time_to_stop = 15s
+
+fn watch(options: WatchOptions) -> u8 {
+  policy = Policy {
+    protected: Protected { users: options.protect_user, applications: options.protect_app },
+    min_delay: options.min_delay,
+    patience: options.patience,
+    grace: options.grace,
+    retry_after: options.interval * 3,
+  }
+
+  with Database = Postgres.open() {
+    _ = sockets.until_signal([:int, :term, :hup], time_to_stop, () => {
+      watcher.run(policy, options.interval, options.dry_run)
+    })
+  }
+
+  0
 }
 
 fn show_status(options: StatusOptions) -> u8 {
@@ -41,6 +84,7 @@ fn show_status(options: StatusOptions) -> u8 {
 fn main() -> u8 {
   command = cli.read<Command>("pileup") catch e { return cli.report(e) }
   match command {
+    :watch(options) => watch(options)
     :status(options) => show_status(options)
   }
 }

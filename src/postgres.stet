@@ -1,10 +1,11 @@
-// Reads the sessions of the Postgres database that DATABASE_URL names.
+// Reads and signals the sessions of the Postgres database that DATABASE_URL names.
 //
 // The statements are `unchecked` because checking them takes a migration, and this program must
 // create nothing in the site's database. The tests run each of them on a real Postgres.
 import settings
 import sql
 import server/db
+import ./breaker { Order }
 import ./database { Database }
 import ./sessions { Kind, Session, SessionId, Snapshot }
 
@@ -25,6 +26,13 @@ pub Postgres is Database {
     with db.Db = @pool {
       snapshot = read_snapshot() catch e { return :failed(e.operator_message()) }
       :listed(snapshot)
+    }
+  }
+
+  fn send(self, order: Order) -> Database.send {
+    with db.Db = @pool {
+      was_sent = signal(order) catch e { return :failed(e.operator_message()) }
+      if was_sent { :sent } else { :moved_on }
     }
   }
 }
@@ -112,4 +120,29 @@ fn SessionRow.session(self) -> Session {
     waiting_since: @waiting_since,
     is_in_line_for_row: @is_in_line_for_row,
   }
+}
+
+// Postgres can only signal a session by its number. So the statement that signals checks once more
+// who has that number, and that it's still in the way. Of the things that protect a session, only
+// its application can change.
+fn signal(order: Order) -> Bool {
+  target = order.blocker.session
+  was_sent = db.one<Bool>(db.unchecked("""
+    select case
+      when {order.signal is :disconnect} then pg_terminate_backend(target.pid)
+      else pg_cancel_backend(target.pid)
+    end
+    from pg_stat_activity target
+    where target.pid = {target.id.number}
+      and target.backend_start = {target.id.started_at}
+      and target.application_name = {target.application}
+      and exists (
+        select from pg_locks lock
+        where not lock.granted
+          and lock.waitstart <= {order.seen_at}
+          and target.pid = any(pg_blocking_pids(lock.pid))
+      )
+    """))
+
+  was_sent == true
 }

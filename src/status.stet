@@ -1,6 +1,6 @@
 // The table that `pileup status` prints.
 import unicode
-import ./blockers { Blocker, Standing }
+import ./blockers { Blocker }
 import ./shapes
 
 pub fn report(blockers: [Blocker]) -> Text {
@@ -15,7 +15,7 @@ pub fn report(blockers: [Blocker]) -> Text {
       "{session.id.number}",
       "{harm.waiters}",
       "{harm.delay.seconds()}s",
-      describe(standing),
+      standing.description(),
       session.user,
       session.application,
       shapes.of(session.query),
@@ -23,12 +23,4 @@ pub fn report(blockers: [Blocker]) -> Text {
   }
 
   unicode.format_table(rows, [:right, :right, :right])
-}
-
-fn describe(standing: Standing) -> Str {
-  match standing {
-    :eligible => "eligible"
-    :protected(reason) => reason.description
-    :waiting_too => "waiting too"
-  }
 }

@@ -1,8 +1,10 @@
 """Helpers for the scripts, which run $PROGRAM beside the empty database in $DATABASE_URL."""
 import atexit
 import os
+import pathlib
 import re
 import subprocess
+import tempfile
 import time
 
 PROGRAM = os.environ["PROGRAM"]
@@ -74,9 +76,33 @@ class Session:
     def is_blocked(self):
         return sql(f"select pg_blocking_pids({self.number})") != "{}"
 
+    def state(self):
+        return sql(f"select state from pg_stat_activity where pid = {self.number}")
+
     def is_connected(self):
-        return sql(f"select count(*) from pg_stat_activity where pid = {self.number}") == "1"
+        return self.state() != ""
 
 
 def create_works(table):
     sql(f"create table {table} as select id, '' as title from generate_series(1, 3) id")
+
+
+class Watcher:
+    """A running `pileup watch` that has little patience."""
+
+    def __init__(self, *options):
+        times = ["--min-delay", "200ms", "--patience", "1s", "--grace", "2s", "--interval", "50ms"]
+        self.log = tempfile.NamedTemporaryFile("r", dir=".")
+        with open(self.log.name, "a") as stderr:
+            self.process = start([PROGRAM, "watch", *times, *options], stderr=stderr)
+        self.wait_for("watching the database")
+
+    def logged(self):
+        return pathlib.Path(self.log.name).read_text()
+
+    def wait_for(self, text):
+        wait_until(lambda: text in self.logged())
+
+    def stop(self):
+        self.process.terminate()
+        assert self.process.wait(30) == 0

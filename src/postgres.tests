@@ -1,0 +1,51 @@
+// Tests the last check before a signal, on a real Postgres. Its views and functions have stand-ins
+// here, since a test can't make it reuse a session number between a poll and a signal.
+import fake_net
+import server/test_db
+import ./blockers { Blocker }
+import ./breaker { Signal }
+import ./chains { Harm }
+import ./samples { holder, moment }
+
+// Session 1 blocks session 2, and session 3 blocks nobody. The times match those in samples.
+const stand_ins: Sql = """
+  alter role current_user set search_path = public, pg_catalog;
+  create view public.pg_stat_activity as
+    select pid, to_timestamp(1800000000 - 3600) as backend_start, 'web' as application_name
+    from generate_series(1, 3) pid;
+  create view public.pg_locks as
+    select 2 as pid, false as granted, to_timestamp(1800000000 - 60) as waitstart;
+  create function public.pg_blocking_pids(int) returns int[] language sql as 'select array[1]';
+  create function public.pg_cancel_backend(int) returns bool language sql as 'select true';
+  create function public.pg_terminate_backend(int) returns bool language sql as 'select true';
+  """
+
+with fake_net.Network = test_db.network(),
+  Net = fake_net.FakeNet {},
+  test_db.TestDb = test_db.new([], existing: [stand_ins])
+
+fn is_sent(session: Session, seen_at: Moment = moment(0s)) -> Bool {
+  harm = Harm { waiters: 1, delay: 1m }
+  blocker = Blocker { session, standing: :eligible, harm, oldest_wait: moment(-1m) }
+  order = Order { signal: each(Signal.all), blocker, seen_at }
+  test_db.connect(connection => with db.Pool = db.new_pool(), db.Db = connection {
+    signal(order) catch e { panic("the statement failed: {e}") }
+  })
+}
+
+test "a session that's still in the way is signaled" { expect is_sent(holder(1)) }
+
+test "a newcomer that has taken its number isn't" {
+  earlier = Session { ..holder(1), id: SessionId { number: 1, started_at: moment(-1h - 1us) } }
+  expect not is_sent(earlier)
+}
+
+test "nor is one that has changed its application, which may now be protected" {
+  expect not is_sent(Session { ..holder(1), application: "psql" })
+}
+
+test "nor is one that blocks nobody, or has gone" { expect not is_sent(holder(each(3, 4))) }
+
+test "nor is one whose only waiter came after the snapshot" {
+  expect not is_sent(holder(1), seen_at: moment(-2m))
+}
