@@ -1,4 +1,4 @@
-// pileup watch
+// pileup watch --journal FILE
 // pileup status
 //
 // Breaks chains of waiting sessions in the Postgres database that DATABASE_URL names.
@@ -9,6 +9,7 @@ import system
 import ./blockers
 import ./breaker { Policy }
 import ./database { Database }
+import ./journal
 import ./postgres { Postgres }
 import ./protection { Protected }
 import ./status
@@ -24,6 +25,7 @@ Command is cli.Cli
 type Period = Duration where it > 0s, "has to be more than zero"
 
 data WatchOptions {
+  journal: cli.File,         // add each jam and signal to this file
   protect_user: List<Text>,  // never cancel this database user's sessions
   protect_app: List<Text>,   // never cancel sessions with this application_name
   min_delay: Period = 30s,   // act once a blocker's waiters have waited this long in total
@@ -34,6 +36,7 @@ data WatchOptions {
 }
 
 WatchOptions is cli.Cli {
+  journal as "--journal FILE"
   protect_user as "--protect-user NAME"
   protect_app as "--protect-app NAME"
 }
@@ -48,8 +51,8 @@ StatusOptions is cli.Cli {
   protect_app as "--protect-app NAME"
 }
 
-// This is long enough for a signal that's on its way to be confirmed.
-const time_to_stop = 15s
+// This is long enough for a signal that's on its way to be confirmed and saved.
+const time_to_stop = 20s
 
 fn watch(options: WatchOptions) -> u8 {
   policy = Policy {
@@ -60,13 +63,19 @@ fn watch(options: WatchOptions) -> u8 {
     retry_after: options.interval * 3,
   }
 
-  with Database = Postgres.open() {
-    _ = sockets.until_signal([:int, :term, :hup], time_to_stop, () => {
-      watcher.run(policy, options.interval, options.dry_run)
+  (is_saved, _) = with Database = Postgres.open() {
+    sockets.until_signal([:int, :term, :hup], time_to_stop, () => {
+      journal.keep(options.journal.path(), record => {
+        watcher.run(policy, options.interval, options.dry_run, record)
+      })
     })
   }
 
-  0
+  if is_saved {
+    0
+  } else {
+    io.report(1, "pileup: the journal's last entries weren't saved")
+  }
 }
 
 fn show_status(options: StatusOptions) -> u8 {

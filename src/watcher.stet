@@ -6,11 +6,15 @@ import ./database { Database }
 import ./shapes
 
 // Runs until the task is canceled. It outlasts an outage, and keeps its cases through one.
-pub fn run(policy: Policy, interval: Duration, is_dry_run: Bool) {
+pub fn run(policy: Policy, interval: Duration, is_dry_run: Bool, record: fn(Notice)) {
   var breaker = Breaker.new(policy), was_reachable: Bool? = none
   loop {
     is_reachable = {
-      poll(edit breaker, is_dry_run)
+      poll(edit breaker, is_dry_run, notice => {
+        announce(notice)
+        record(notice)
+      })
+
       true
     } catch e {
       if was_reachable != false and not tasks.is_canceled() {
@@ -27,10 +31,10 @@ pub fn run(policy: Policy, interval: Duration, is_dry_run: Bool) {
 }
 
 // Sends at most one signal, since that may change who blocks whom.
-fn poll(edit breaker: Breaker, is_dry_run: Bool) {
+fn poll(edit breaker: Breaker, is_dry_run: Bool, report: fn(Notice)) {
   asked_at = Clock.monotonic()
   snapshot = database.take_snapshot()
-  for notice in breaker.observe(snapshot, Clock.monotonic()) { announce(notice) }
+  for notice in breaker.observe(snapshot, Clock.monotonic()) { report(notice) }
   if is_dry_run or tasks.is_canceled() { return }
 
   order = breaker.next_order(asked_at) else return
@@ -38,7 +42,7 @@ fn poll(edit breaker: Breaker, is_dry_run: Bool) {
   // A shutdown waits for the answer, so that a signal doesn't go unreported.
   answer = tasks.uncanceled(forever, () => Database.send(order))
   match answer {
-    :sent | :cut_short(:sent) => return announce(breaker.record_sent(order, Clock.monotonic()))
+    :sent | :cut_short(:sent) => return report(breaker.record_sent(order, Clock.monotonic()))
     :moved_on | :cut_short(:moved_on) => {}
     :failed(reason) | :cut_short(:failed(reason)) => warn_unconfirmed(order, reason)
     :timed_out | :canceled | :malformed => warn_unconfirmed(order, "no answer")

@@ -55,7 +55,7 @@ const policy = Policy {
 }
 
 fn watch_for(time: Duration, is_dry_run: Bool = false) {
-  tasks.cancel_when(() => run(policy, 1s, is_dry_run), () => { _ = tasks.sleep(time) })
+  tasks.cancel_when(() => run(policy, 1s, is_dry_run, _ => {}), () => { _ = tasks.sleep(time) })
 }
 
 test "each jam gets no more force than it needs" {

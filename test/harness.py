@@ -92,9 +92,10 @@ class Watcher:
 
     def __init__(self, *options):
         times = ["--min-delay", "200ms", "--patience", "1s", "--grace", "2s", "--interval", "50ms"]
+        command = [PROGRAM, "watch", "--journal", "journal", *times, *options]
         self.log = tempfile.NamedTemporaryFile("r", dir=".")
         with open(self.log.name, "a") as stderr:
-            self.process = start([PROGRAM, "watch", *times, *options], stderr=stderr)
+            self.process = start(command, stderr=stderr)
         self.wait_for("watching the database")
 
     def logged(self):

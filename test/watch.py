@@ -1,5 +1,7 @@
 #!/usr/bin/env python3
 """Has `watch` break real jams, several at once."""
+import fcntl
+
 from harness import Session, Watcher, create_works
 
 for table in ["works", "drafts", "kudos", "tags"]:
@@ -26,6 +28,10 @@ importer = Session("importer").hold("begin; delete from tags where id = 1;")
 behind_importer = [Session().get_stuck("delete from tags where id = 1;") for _ in range(2)]
 bystander = Session().send("select pg_sleep(600);")
 
+# The journal is locked throughout, which must not hold up the work.
+journal = open("journal", "a+")
+fcntl.flock(journal, fcntl.LOCK_EX)
+
 watcher = Watcher("--protect-app", "importer")
 for session in [slow, forgotten, hoarder, migration]:
     watcher.wait_for(f"session {session.number}: let go")
@@ -40,8 +46,13 @@ assert all(session.is_blocked() for session in behind_importer)
 assert backup.run("commit;") == "" and importer.run("commit;") == ""
 assert bystander.state() == "active"
 
+watcher.wait_for("can't write the journal")
+journal.close()
 watcher.stop()
 log = watcher.logged()
 assert f"session {importer.number}: jam (protected application) waiters=2" in log, log
 assert log.count(": canceled") == 4 and log.count(": disconnected") == 2, log
-assert "secret" not in log, log
+
+saved = open("journal").read()
+assert len(saved.splitlines()) == log.count("session "), saved
+assert "secret" not in log + saved

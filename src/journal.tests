@@ -1,0 +1,88 @@
+import system { FakeDisk, FakeLog }
+import ./blockers { Blocker }
+import ./chains { Harm }
+import ./samples { holder, moment }
+
+with Fs, Disk, FileInfo, FileControl = FakeDisk.new(), Log = FakeLog.new()
+
+fn jam(number: Int) -> Notice {
+  harm = Harm { waiters: 3, delay: 45s }
+  blocker = Blocker { session: holder(number), standing: :eligible, harm, oldest_wait: none }
+  Notice { event: :jam, blocker, query: "DELETE FROM users WHERE email = 'ann@example.org'" }
+}
+
+fn saved_sessions(path: Path) -> List<Int> {
+  var sessions = List<Int>()
+  _ = each_entry(path, entry => sessions.push(entry.session))
+  sessions
+}
+
+test "an entry has the query's shape, and none of its values" {
+  expect json.encode(Entry.new(jam(7), moment(0s)))
+    == `{"at":"2027-01-15T08:00:00.000Z","event":"jam","session":7,"user":"site",`
+      + `"application":"web","waiters":3,"delay_ms":45000,`
+      + `"shape":"delete from users where email = ?"}`
+}
+
+test "what's reported during a shutdown is saved too" {
+  is_saved = tasks.cancel_when(
+    () => keep("journal", record => {
+      record(jam(1))
+      _ = tasks.sleep(forever)
+      record(jam(2))
+    }),
+    () => { _ = tasks.sleep(1s) },
+  )
+
+  expect is_saved and saved_sessions("journal") == [1, 2]
+}
+
+test "entries are kept until the journal can be written" {
+  is_saved = keep("logs/journal", record => {
+    record(jam(1))
+    _ = tasks.sleep(1m)
+    record(jam(2))
+    _ = tasks.sleep(1m)
+    io.make_folders("logs") catch e { panic("{e}") }
+    _ = tasks.sleep(11s)
+  })
+
+  expect is_saved and saved_sessions("logs/journal") == [1, 2]
+  expect Log.lines.size == 2 and Log.lines[1] == "the journal is up to date again"
+}
+
+test "it says so if they never could be" {
+  expect not keep("logs/journal", record => record(jam(1)))
+}
+
+test "two watchers can share a journal" {
+  simulate(only: [], () => {
+    _ = tasks.map_index(2, watcher => keep("journal", record => {
+      for at in 0..3 {
+        record(jam(watcher * 3 + at))
+        _ = tasks.sleep(1s)
+      }
+    }))
+  })
+
+  expect saved_sessions("journal").sorted() == [0, 1, 2, 3, 4, 5]
+}
+
+test "if the disk fails for a while, each entry still reads back once" {
+  is_saved = simulate(() => keep("journal", record => {
+    for number in 0..3 {
+      record(jam(number))
+      _ = tasks.sleep(1m)
+    }
+  }))
+
+  if is_saved { expect saved_sessions("journal") == [0, 1, 2] }
+}
+
+test "a repeated line is read once, and a torn one is counted as damaged" {
+  [first, second] = [1, 2].map(number => json.encode(Entry.new(jam(number), moment(0s))))
+    else panic("there are two")
+  io.save("journal", "{first}\n{second[..20]}\n{first}\n{second}\n")
+  expect saved_sessions("journal") == [1, 2]
+  expect each_entry("journal", _ => {}) == 1
+}
