@@ -20,7 +20,7 @@ pub type Event =
   | jam  // A blocker has done enough harm for long enough.
   | canceled
   | disconnected
-  | let_go     // A blocker that was sent a signal no longer holds what it held.
+  | let_go     // The jam is over. Its harm is as it was last seen.
   | lingering  // It's still there after a disconnect, so there's nothing left to try.
 
 // `query` is what the blocker ran when its jam was reported, though it may since have run another.
@@ -58,7 +58,7 @@ pub fn Breaker.observe(edit self, snapshot: Snapshot, now: MonotonicTime) -> Lis
 
   for id, earlier in @cases {
     holds_on = cases.get(id) is some(case) and earlier.is_continued_by(case.blocker)
-    if earlier.stage is not :watched and not holds_on { notices.push(earlier.notice(:let_go)) }
+    if earlier.is_reported() and not holds_on { notices.push(earlier.notice(:let_go)) }
   }
 
   @cases = cases
@@ -69,7 +69,7 @@ pub fn Breaker.observe(edit self, snapshot: Snapshot, now: MonotonicTime) -> Lis
 // may have gone on to another request's work, which deserves a fresh start.
 fn Case.is_continued_by(self, later: Blocker) -> Bool {
   // One that has just reached the front of the line hasn't had a chance to finish yet.
-  if @stage is :watched and @blocker.standing is :waiting_too { return false }
+  if not @is_reported() and @blocker.standing is :waiting_too { return false }
 
   // An advisory lock can outlast a transaction, so a wait that has lasted is evidence too.
   later.session.work_started_at == @blocker.session.work_started_at
@@ -78,7 +78,7 @@ fn Case.is_continued_by(self, later: Blocker) -> Bool {
 
 // Returns what there is to report of this case, once.
 fn Case.review(edit self, policy: Policy, now: MonotonicTime) -> Event? {
-  if @reported_query is none and @is_due(policy, now) {
+  if not @is_reported() and @blocker.standing is not :waiting_too and @is_due(policy, now) {
     @reported_query = @blocker.session.query
     return :jam
   }
@@ -90,6 +90,8 @@ fn Case.review(edit self, policy: Policy, now: MonotonicTime) -> Event? {
 
   none
 }
+
+fn Case.is_reported(self) -> Bool { @reported_query is not none }
 
 fn Case.is_due(self, policy: Policy, now: MonotonicTime) -> Bool {
   now >= @due_at and @blocker.harm.delay >= policy.min_delay

@@ -115,6 +115,7 @@ test "the next in line gets its own chance to finish" {
 test "a protected blocker is reported once, and never signaled" {
   var run = Run.new()
   expect run.poll(60, [backup(1), waiter(2, [1])]) == ["2 jam 1"]
+  expect run.poll(5, []) == ["60 let_go 1"]
 }
 
 const two_jams: List<Session> = jam + [holder(3), waiter(4, [3], 2m)]
