@@ -33,7 +33,7 @@ fn Entry.new(notice: Notice, at: Moment) -> Entry {
     user: session.user,
     application: session.application,
     waiters: notice.blocker.harm.waiters,
-    delay: time.Milliseconds(notice.blocker.harm.delay),
+    delay: notice.blocker.harm.delay,
     shape: shapes.of(notice.query),
   }
 }

@@ -1,5 +1,6 @@
 // pileup watch --journal FILE
 // pileup status
+// pileup digest --journal FILE
 //
 // Breaks chains of waiting sessions in the Postgres database that DATABASE_URL names.
 import cli
@@ -9,6 +10,7 @@ import system
 import ./blockers
 import ./breaker { Policy }
 import ./database { Database }
+import ./digest { Digest }
 import ./journal
 import ./postgres { Postgres }
 import ./protection { Protected }
@@ -19,6 +21,7 @@ import ./watcher
 type Command =
   | watch(WatchOptions)    // break jams until stopped
   | status(StatusOptions)  // show who is blocking whom, and change nothing
+  | digest(DigestOptions)  // list the queries that keep causing jams
 
 Command is cli.Cli
 
@@ -50,6 +53,15 @@ StatusOptions is cli.Cli {
   protect_user as "--protect-user NAME"
   protect_app as "--protect-app NAME"
 }
+
+type JamCount = Int where it >= 1
+
+data DigestOptions {
+  journal: cli.File,       // the file that `watch` wrote
+  min_jams: JamCount = 2,  // leave out queries with fewer jams than this
+}
+
+DigestOptions is cli.Cli { journal as "--journal FILE" }
 
 // This is long enough for a signal that's on its way to be confirmed and saved.
 const time_to_stop = 20s
@@ -90,10 +102,25 @@ fn show_status(options: StatusOptions) -> u8 {
   0
 }
 
+fn show_digest(options: DigestOptions) -> u8 {
+  var digest = Digest.new()
+  damaged = journal.each_entry(options.journal.path(), entry => digest.add(entry)) catch e {
+    return io.report(1, "pileup: {e}")
+  }
+
+  io.write_stdout(digest.report(options.min_jams))
+  if damaged == 0 {
+    0
+  } else {
+    io.report(1, "pileup: damaged lines were left out: {damaged}")
+  }
+}
+
 fn main() -> u8 {
   command = cli.read<Command>("pileup") catch e { return cli.report(e) }
   match command {
     :watch(options) => watch(options)
     :status(options) => show_status(options)
+    :digest(options) => show_digest(options)
   }
 }
