@@ -30,11 +30,14 @@ pub data Session {
 // Every time in a snapshot is by the database's clock.
 pub data Snapshot { taken_at: Moment, sessions: List<Session> }
 
-pub fn Session.waits_for(self, other: Session) -> Bool { @blocked_by.has(other.id.number) }
+pub spec fn Session.waits_for(self, other: Session) -> Bool { @blocked_by.has(other.id.number) }
 
 pub fn Session.is_root(self) -> Bool { @blocked_by.is_empty() }
 
 // A wait can begin while the snapshot is being taken, and has then caused no delay yet.
 pub fn Session.delay(self, now: Moment) -> Duration {
+  claim result.micros()
+    == if @waiting_since is some(since) { max(now.micros() - since.micros(), 0) } else { 0 }
+
   if @waiting_since is some(since) and since < now { now - since } else { 0s }
 }
