@@ -6,3 +6,4 @@ limits src/main.stet
   may connect to $DATABASE_URL
   may edit args
   only src/postgres may use db.unchecked
+  only src/watcher may use src/database.Database.send

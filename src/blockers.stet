@@ -25,6 +25,22 @@ pub data Blocker {
 
 // Returns the blockers, with the most harmful first.
 pub fn find(snapshot: Snapshot, protected: Protected) -> List<Blocker> {
+  spec sessions = snapshot.sessions
+  claim every i in 0..sessions.size {
+    if any j in 0..sessions.size { j != i and sessions[j].waits_for(sessions[i]) } {
+      any blocker in result { blocker.session == sessions[i] }
+    }
+  }
+
+  claim every blocker in result { snapshot.shows_blocking(blocker.session) }
+  claim every blocker in result {
+    (blocker.standing is :protected(_)) == protected.covers(blocker.session)
+  }
+
+  claim every blocker in result {
+    if blocker.session.is_root() { blocker.standing is not :waiting_too }
+  }
+
   chains = Chains.new(snapshot)
   protected_roots = Set.of(
     snapshot.sessions

@@ -38,11 +38,44 @@ data Case {
 }
 
 pub type Breaker { pub readonly policy: Policy, cases: Map<SessionId, Case> }
+  // A case belongs to one session, and a protected session's is never eligible.
+  claim every id, case in @cases { case.blocker.session.id == id }
+  claim every _, case in @cases {
+    if case.blocker.standing is :eligible { not @policy.protected.covers(case.blocker.session) }
+  }
 
-pub fn Breaker.new(take policy: Policy) -> Breaker { Breaker { policy, cases: Map() } }
+// Whether every case is of a session that this snapshot shows blocking somebody.
+pub spec fn Breaker.reflects(self, snapshot: Snapshot) -> Bool {
+  every _, case in @cases { snapshot.shows_blocking(case.blocker.session) }
+}
+
+// Whether this session's next signal would be a disconnect.
+pub spec fn Breaker.has_warned(self, id: SessionId) -> Bool {
+  @cases.get(id) is some(case) and case.stage is :canceled
+}
+
+pub fn Breaker.new(take policy: Policy) -> Breaker {
+  claim result.policy == old policy and result.cases.is_empty()
+
+  Breaker { policy, cases: Map() }
+}
 
 // Brings the cases up to date with a snapshot that arrived at `now`.
 pub fn Breaker.observe(edit self, snapshot: Snapshot, now: MonotonicTime) -> List<Notice> {
+  claim @policy == old @policy and @reflects(snapshot)
+
+  // A session starts with a clean slate, or else keeps the stage and the deadline that it had
+  // itself.
+  claim every _, case in @cases {
+    (case.stage is :watched and case.due_at == now + @policy.patience)
+      or any _, earlier in old @cases {
+        earlier.blocker.session.id.number == case.blocker.session.id.number
+          and earlier.blocker.session.id.started_at == case.blocker.session.id.started_at
+          and earlier.due_at == case.due_at
+          and (earlier.stage == case.stage or case.stage is :lingering)
+      }
+  }
+
   var cases = Map<SessionId, Case>(), notices = List<Notice>()
   for blocker in blockers.find(snapshot, @policy.protected) {
     id = blocker.session.id
@@ -110,9 +143,30 @@ fn Case.next_signal(self, policy: Policy, now: MonotonicTime) -> Signal? {
   }
 }
 
+spec fn Case.is_ready(self, policy: Policy, now: MonotonicTime) -> Bool {
+  @blocker.standing is :eligible
+    and @stage is :watched | :canceled
+    and @due_at <= now
+    and policy.min_delay <= @blocker.harm.delay
+}
+
 // Chooses the most harmful blocker that's due a signal. Pass the time when the latest snapshot was
 // asked for, so that a slow reply can't pass for a look that was taken after the grace period.
 pub fn Breaker.next_order(self, asked_at: MonotonicTime) -> Order? {
+  claim if result is some(order) {
+    @cases.get(order.blocker.session.id) is some(case)
+      and order.blocker == case.blocker
+      and case.is_ready(@policy, asked_at)
+      and (order.signal is :disconnect) == (case.stage is :canceled)
+  }
+
+  // No blocker that's ready is passed over, except for one that has done at least as much harm.
+  claim every _, case in @cases {
+    if case.is_ready(@policy, asked_at) {
+      result is some(order) and order.blocker.harm.delay >= case.blocker.harm.delay
+    }
+  }
+
   orders = @cases.filter_map((_, case) => {
     signal = try case.next_signal(@policy, asked_at)
     Order { signal, blocker: case.blocker, seen_at: case.seen_at }
@@ -121,8 +175,18 @@ pub fn Breaker.next_order(self, asked_at: MonotonicTime) -> Order? {
   orders.max_by(order => (order.blocker.harm.delay, order.blocker.harm.waiters))
 }
 
+spec fn Breaker.changes_only(self, id: SessionId, before: Breaker) -> Bool {
+  @policy == before.policy
+    and every other: SessionId { other == id or @cases.get(other) == before.cases.get(other) }
+}
+
 // Records that the database confirmed this order, which has to be the latest one.
 pub fn Breaker.record_sent(edit self, order: Order, now: MonotonicTime) -> Notice {
+  claim @changes_only(order.blocker.session.id, old self)
+  claim @cases.get(order.blocker.session.id) is some(case)
+    and case.due_at == now + @policy.grace
+    and case.stage == if order.signal is :cancel { Stage.canceled } else { Stage.disconnected }
+
   edit case = @cases.get(order.blocker.session.id) else panic("an order comes from a case")
   case.due_at = now + @policy.grace
   (stage, event): (Stage, Event) = match order.signal {
@@ -137,6 +201,10 @@ pub fn Breaker.record_sent(edit self, order: Order, now: MonotonicTime) -> Notic
 // Has the same signal tried again later. A cancel that may have been lost never counts as a
 // warning.
 pub fn Breaker.record_unsent(edit self, order: Order, now: MonotonicTime) {
+  claim @changes_only(order.blocker.session.id, old self)
+  claim @cases.get(order.blocker.session.id)?.stage
+    == (old @cases).get(order.blocker.session.id)?.stage
+
   edit case = @cases.get(order.blocker.session.id) else panic("an order comes from a case")
   case.due_at = now + @policy.retry_after
 }

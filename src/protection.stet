@@ -18,8 +18,17 @@ pub table Reason       | description: Str {
   out_of_reach         | "our role lacks the rights"
 }
 
+pub spec fn Protected.covers(self, session: Session) -> Bool {
+  session.kind is not :client
+    or @users.has(session.user)
+    or @applications.has(session.application)
+    or session.application is "pg_dump" | "pg_dumpall" | "pg_restore" | "pg_basebackup"
+}
+
 // Returns why the session is protected, or none if it isn't.
 pub fn Protected.reason(self, session: Session) -> Reason? {
+  claim (result is not none) == @covers(session)
+
   match session.kind {
     :system => :system
     :other_database => :other_database

@@ -32,6 +32,10 @@ pub data Snapshot { taken_at: Moment, sessions: List<Session> }
 
 pub spec fn Session.waits_for(self, other: Session) -> Bool { @blocked_by.has(other.id.number) }
 
+pub spec fn Snapshot.shows_blocking(self, session: Session) -> Bool {
+  @sessions.has(session) and any other in @sessions { other.waits_for(session) }
+}
+
 pub fn Session.is_root(self) -> Bool { @blocked_by.is_empty() }
 
 // A wait can begin while the snapshot is being taken, and has then caused no delay yet.

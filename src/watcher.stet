@@ -3,12 +3,41 @@ import system
 import tasks
 import ./breaker { Breaker, Notice, Order, Policy }
 import ./database { Database }
+import ./sessions { SessionId }
 import ./shapes
 
 // Runs until the task is canceled. It outlasts an outage, and keeps its cases through one.
 pub fn run(policy: Policy, interval: Duration, is_dry_run: Bool, record: fn(Notice)) {
+  // The latest poll showed that the session blocks somebody, and it isn't protected.
+  claim before Database.send(order) {
+    last Database.list_sessions returned :listed(snapshot)
+      and snapshot.shows_blocking(order.blocker.session)
+      and not policy.protected.covers(order.blocker.session)
+  } except [record]
+
+  // Nobody is disconnected unless the database confirmed a cancel of that very session.
+  claim before Database.send(order) {
+    order.signal is :cancel
+      or any Database.send(earlier) returned answer {
+        answer is :sent | :cut_short(:sent)
+          and earlier.signal is :cancel
+          and earlier.blocker.session.id == order.blocker.session.id
+      }
+  } except [record]
+
+  claim if is_dry_run { Database.send never called } except [record]
+
   var breaker = Breaker.new(policy), was_reachable: Bool? = none
   loop {
+    invariant every id: SessionId {
+      not breaker.has_warned(id)
+        or any Database.send(earlier) returned answer {
+          answer is :sent | :cut_short(:sent)
+            and earlier.signal is :cancel
+            and earlier.blocker.session.id == id
+        }
+    }
+
     is_reachable = {
       poll(edit breaker, is_dry_run, notice => {
         announce(notice)
