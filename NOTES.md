@@ -15,3 +15,29 @@
 5. Nobody is disconnected unless a cancel reached them, they had time to let go, and they didn't.
 6. Of the blockers that can be acted on, the most harmful goes first.
 7. The values in a query never reach the log, the journal or the digest.
+
+## Other rules
+- Each poll sends at most one signal. Separate jams go through their waiting periods side by side.
+- Harm is ranked by total delay, and then by the number of waiters. Only waits in the watched
+  database count.
+- A blocker that was waiting itself gets the whole `--patience` once it reaches the front.
+- A session hasn't let go if it still blocks somebody, and either it's in the same transaction or
+  a wait from before the previous poll is still stuck on it. Otherwise it starts afresh.
+- A cancel always comes first, even for an idle transaction, where it has no effect.
+- A disconnect also needs the blocker to be eligible still, and its harm to be at `--min-delay`.
+  It's sent once. If the session outlasts that too, the log says that it needs a person.
+- A signal that isn't confirmed is tried again after three intervals, and isn't in the journal.
+- A deadlock has no root, and is left for Postgres to break.
+- Penalties are kept only in memory, so a restart begins again with patience and a cancel.
+- `watch` carries on if it can't write the journal. It keeps the entries and tries every 10 seconds,
+  and exits with 1 if it's stopped with some unsaved. A kill loses those. Otherwise SIGINT, SIGTERM
+  and SIGHUP end it with 0.
+- The journal only grows. It may be moved away at any time, to start a new digest.
+- The digest counts a line that's repeated exactly just once. It leaves out damaged lines, says how
+  many there were, and exits with 1.
+- A jam and its signals are put down to the query that the session was running, or had last run,
+  when the jam was reported. An earlier one in its transaction may have taken the lock.
+- Queries are grouped regardless of their values, comments, spacing, case and the length of their
+  lists. Postgres keeps only the first 1,024 bytes by default (`track_activity_query_size`), so one
+  that's longer may be split over several rows of the digest.
+- The digest lists the most jams first, and then the worst delay. Its dates are in UTC.
