@@ -32,6 +32,12 @@ pub fn find(snapshot: Snapshot, protected: Protected) -> List<Blocker> {
     }
   }
 
+  claim every blocker in result {
+    any at in 0..sessions.size {
+      blocker.session == sessions[at] and blocker.harm == Chains.new(snapshot).harm(at)
+    }
+  }
+
   claim every blocker in result { snapshot.shows_blocking(blocker.session) }
   claim every blocker in result {
     (blocker.standing is :protected(_)) == protected.covers(blocker.session)
