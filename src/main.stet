@@ -66,6 +66,30 @@ DigestOptions is cli.Cli { journal as "--journal FILE" }
 // This is long enough for a signal that's on its way to be confirmed and saved.
 const time_to_stop = 20s
 
+// Only `watch` sends signals, never in a dry run, and never to a user or an application that the
+// command line names.
+claim before Postgres.send(_, order) {
+  last cli.read<Command> returned :watch(options)
+    and not options.dry_run
+    and not options.protect_user.has(order.blocker.session.user)
+    and not options.protect_app.has(order.blocker.session.application)
+}
+
+// The claims on `run` are in terms of its arguments, so those have to be what was asked for.
+claim before watcher.run(policy, interval, is_dry_run, _) {
+  last cli.read<Command> returned :watch(options)
+    and policy.protected.users == options.protect_user
+    and policy.protected.applications == options.protect_app
+    and policy.min_delay == options.min_delay
+    and policy.patience == options.patience
+    and policy.grace == options.grace
+    and interval == options.interval
+    and is_dry_run == options.dry_run
+}
+
+claim never uses Database.send except [watcher.run]
+claim never uses postgres.signal except [Database.send]
+
 fn watch(options: WatchOptions) -> u8 {
   policy = Policy {
     protected: Protected { users: options.protect_user, applications: options.protect_app },
