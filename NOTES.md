@@ -22,7 +22,8 @@
   database count.
 - A blocker that was waiting itself gets the whole `--patience` once it reaches the front.
 - A session hasn't let go if it still blocks somebody, and either it's in the same transaction or
-  a wait from before the previous poll is still stuck on it. Otherwise it starts afresh.
+  a wait from before the previous poll is still stuck on it. Otherwise it starts afresh. If Postgres
+  doesn't say when its transaction began (`track_activities` is off), a disconnect needs that wait.
 - A cancel always comes first, even for an idle transaction, where it has no effect.
 - A disconnect also needs the blocker to be eligible still, and its harm to be at `--min-delay`.
   It's sent once. If the session outlasts that too, the log says that it needs a person.

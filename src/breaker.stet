@@ -105,8 +105,12 @@ fn Case.is_continued_by(self, later: Blocker) -> Bool {
   if not @is_reported() and @blocker.standing is :waiting_too { return false }
 
   // An advisory lock can outlast a transaction, so a wait that has lasted is evidence too.
+  if later.oldest_wait is some(since) and since < @seen_at { return true }
+
+  // With track_activities off, all transactions look alike, which is no ground for a disconnect.
+  if @stage is :canceled and later.session.work_started_at is none { return false }
+
   later.session.work_started_at == @blocker.session.work_started_at
-    or (later.oldest_wait is some(since) and since < @seen_at)
 }
 
 // Returns what there is to report of this case, once.

@@ -84,6 +84,16 @@ test "nor are new waiters, if it's the same transaction" {
   expect run.poll(1, [holder(1)] + crowd) == ["5 disconnected 1"]
 }
 
+test "if Postgres doesn't track its transactions, only a lasting wait shows that it held on" {
+  untracked = Session { ..holder(1), work_started_at: none }
+  (waited, expected) = each((1m, "5 disconnected 1"), (-4.6s, "5 let_go 1"))
+
+  var run = Run.new()
+  expect run.poll(5, [untracked, waiter(2, [1])]) == ["2 jam 1", "2 canceled 1"]
+  expect run.poll(1, [untracked] + List.filled_by(100, at => waiter(at + 2, [1], waited)))
+    == [expected]
+}
+
 test "a blocker isn't disconnected once it's protected, waiting itself or doing little harm" {
   var run = run_after_cancel()
   sessions: List<Session> = each(
