@@ -47,6 +47,11 @@ pub fn find(snapshot: Snapshot, protected: Protected) -> List<Blocker> {
     if blocker.session.is_root() { blocker.standing is not :waiting_too }
   }
 
+  claim if snapshot.lists_each_once() { result.all_distinct(blocker => blocker.session.id) }
+  claim every i in 0..result.size {
+    every j in i..result.size { not result[j].harm.exceeds(result[i].harm) }
+  }
+
   chains = Chains.new(snapshot)
   protected_roots = Set.of(
     snapshot.sessions

@@ -64,6 +64,17 @@ pub fn Breaker.new(take policy: Policy) -> Breaker {
 pub fn Breaker.observe(edit self, snapshot: Snapshot, now: MonotonicTime) -> List<Notice> {
   claim @policy == old @policy and @reflects(snapshot)
 
+  // Every blocker gets a case, with this snapshot's harm and standing, and there are no others.
+  spec found = blockers.find(snapshot, (old @policy).protected)
+  claim every blocker in found {
+    @cases.get(blocker.session.id) is some(case)
+      and (case.blocker == blocker or not snapshot.lists_each_once())
+  }
+
+  claim every _, case in @cases {
+    found.has(case.blocker) and case.seen_at == snapshot.taken_at
+  }
+
   // A session starts with a clean slate, or else keeps the stage and the deadline that it had
   // itself.
   claim every _, case in @cases {
@@ -167,7 +178,7 @@ pub fn Breaker.next_order(self, asked_at: MonotonicTime) -> Order? {
   // No blocker that's ready is passed over, except for one that has done at least as much harm.
   claim every _, case in @cases {
     if case.is_ready(@policy, asked_at) {
-      result is some(order) and order.blocker.harm.delay >= case.blocker.harm.delay
+      result is some(order) and not case.blocker.harm.exceeds(order.blocker.harm)
     }
   }
 

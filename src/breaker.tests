@@ -137,6 +137,20 @@ test "separate jams are worked on together, with the worst first" {
   ]
 }
 
+test "a huge jam goes first, even if it's listed behind many small ones" {
+  small = List.filled_by(200, at => holder(at + 1000))
+    + List.filled_by(200, at => waiter(at + 2000, [at + 1000]))
+  huge = [holder(1)] + List.filled_by(500, at => waiter(at + 2, [1]))
+  var run = Run.new()
+  expect run.poll(3, small + huge).last() == "2 canceled 1"
+}
+
+test "blockers are ranked by the latest poll, and then by their waiters" {
+  var run = Run.new()
+  expect run.poll(2, two_jams) == []
+  expect run.poll(1, two_jams + [waiter(5, [1], 58s)]) == ["2 jam 1", "2 jam 3", "2 canceled 1"]
+}
+
 test "a cancel that isn't confirmed is tried again, and doesn't hold up other jams" {
   var run = Run.new()
   expect run.poll(6, two_jams, lost_for: 3) == ["2 jam 3", "2 jam 1", "3 canceled 1"]

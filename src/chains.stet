@@ -3,6 +3,10 @@ import ./sessions { Session, Snapshot }
 
 pub data Harm { waiters: Size, delay: Duration }
 
+pub spec fn Harm.exceeds(self, other: Harm) -> Bool {
+  @delay > other.delay or (@delay == other.delay and @waiters > other.waiters)
+}
+
 // Who waits for whom. A session is named by its position in the snapshot.
 pub type Chains { pub readonly snapshot: Snapshot, waiters_by_number: Map<Int, List<Size>> }
   claim indexes(@waiters_by_number, @snapshot.sessions)

@@ -33,10 +33,20 @@ pub data Snapshot { taken_at: Moment, sessions: List<Session> }
 pub spec fn Session.waits_for(self, other: Session) -> Bool { @blocked_by.has(other.id.number) }
 
 pub spec fn Snapshot.shows_blocking(self, session: Session) -> Bool {
-  @sessions.has(session) and any other in @sessions { other.waits_for(session) }
+  any at in 0..@sessions.size {
+    @sessions[at] == session
+      and any other in 0..@sessions.size { other != at and @sessions[other].waits_for(session) }
+  }
 }
 
-pub fn Session.is_root(self) -> Bool { @blocked_by.is_empty() }
+// The real database's snapshots do, but the proofs don't take that for granted.
+pub spec fn Snapshot.lists_each_once(self) -> Bool { @sessions.all_distinct(session => session.id) }
+
+pub fn Session.is_root(self) -> Bool {
+  claim result == (@blocked_by.size == 0)
+
+  @blocked_by.is_empty()
+}
 
 // A wait can begin while the snapshot is being taken, and has then caused no delay yet.
 pub fn Session.delay(self, now: Moment) -> Duration {
