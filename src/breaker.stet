@@ -54,6 +54,29 @@ pub spec fn Breaker.has_warned(self, id: SessionId) -> Bool {
   @cases.get(id) is some(case) and case.stage is :canceled
 }
 
+// The case of the jam that this sighting carries on, if it's the very same session and it hasn't
+// let go since the previous poll.
+spec fn Breaker.ongoing_case(self, later: Blocker) -> Case? {
+  earlier = try @cases.get(later.session.id)
+  was = earlier.blocker.session
+  is_same_session =
+    was.id.number == later.session.id.number and was.id.started_at == later.session.id.started_at
+  is_same_work = was.work_started_at == later.session.work_started_at
+    and (was.work_started_at is not none or earlier.stage is not :canceled)
+  has_lasting_wait = later.oldest_wait is some(since) and since < earlier.seen_at
+  was_in_line = earlier.blocker.standing is :waiting_too and earlier.reported_query is none
+  if is_same_session and (is_same_work or has_lasting_wait) and not was_in_line {
+    earlier
+  } else {
+    none
+  }
+}
+
+// Whether a blocker in the next snapshot will be due a signal, if that's asked for at `asked_at`.
+pub spec fn Breaker.owes_signal(self, blocker: Blocker, asked_at: MonotonicTime) -> Bool {
+  @ongoing_case(blocker) is some(case) and Case { ..case, blocker }.is_ready(@policy, asked_at)
+}
+
 pub fn Breaker.new(take policy: Policy) -> Breaker {
   claim result.policy == old policy and result.cases.is_empty()
 
@@ -75,16 +98,15 @@ pub fn Breaker.observe(edit self, snapshot: Snapshot, now: MonotonicTime) -> Lis
     found.has(case.blocker) and case.seen_at == snapshot.taken_at
   }
 
-  // A session starts with a clean slate, or else keeps the stage and the deadline that it had
-  // itself.
+  // A jam that goes on keeps its stage and its deadline. Any other starts with a clean slate.
   claim every _, case in @cases {
-    (case.stage is :watched and case.due_at == now + @policy.patience)
-      or any _, earlier in old @cases {
-        earlier.blocker.session.id.number == case.blocker.session.id.number
-          and earlier.blocker.session.id.started_at == case.blocker.session.id.started_at
-          and earlier.due_at == case.due_at
-          and (earlier.stage == case.stage or case.stage is :lingering)
-      }
+    if (old self).ongoing_case(case.blocker) is some(earlier) {
+      case.due_at == earlier.due_at
+        and (case.stage == earlier.stage
+          or (earlier.stage is :disconnected and case.stage is :lingering))
+    } else {
+      case.stage is :watched and case.due_at == now + @policy.patience
+    }
   }
 
   var cases = Map<SessionId, Case>(), notices = List<Notice>()

@@ -1,6 +1,7 @@
 // The loop that polls the database and carries out the breaker's orders.
 import system
 import tasks
+import ./blockers { Blocker }
 import ./breaker { Breaker, Notice, Order, Policy }
 import ./database { Database }
 import ./sessions { SessionId }
@@ -46,7 +47,7 @@ pub fn run(policy: Policy, interval: Duration, is_dry_run: Bool, record: fn(Noti
 
       true
     } catch e {
-      if was_reachable != false and not tasks.is_canceled() {
+      if was_reachable != false and not is_stopping() {
         Log.line("can't list the sessions, but will keep trying: {system.unquoted_line(e.reason)}")
       }
 
@@ -59,26 +60,64 @@ pub fn run(policy: Policy, interval: Duration, is_dry_run: Bool, record: fn(Noti
   }
 }
 
+// Whether the blocker was due a signal at each reading of the clock so far.
+spec fn is_due_throughout(breaker: Breaker, blocker: Blocker) -> Bool {
+  read_clock called and every read_clock returned time { breaker.owes_signal(blocker, time) }
+}
+
 // Sends at most one signal, since that may change who blocks whom.
 fn poll(edit breaker: Breaker, is_dry_run: Bool, report: fn(Notice)) {
-  asked_at = Clock.monotonic()
+  spec protected = (old breaker).policy.protected
+
+  // Nobody in the snapshot who is due a signal does more harm than the one who gets it.
+  claim before Database.send(order) {
+    last Database.list_sessions returned :listed(snapshot)
+      and blockers.find(snapshot, protected).has(order.blocker)
+      and every rival in blockers.find(snapshot, protected) {
+        if snapshot.lists_each_once() and is_due_throughout(old breaker, rival) {
+          not rival.harm.exceeds(order.blocker.harm)
+        }
+      }
+  } except [report]
+
+  // If anybody is due a signal then one is sent, except in a dry run or a shutdown.
+  claim if succeeds and not is_dry_run {
+    Database.send called
+      or is_stopping returned true
+      or every Database.list_sessions returned answer {
+        if answer is :listed(snapshot) and snapshot.lists_each_once() {
+          every blocker in blockers.find(snapshot, protected) {
+            not is_due_throughout(old breaker, blocker)
+          }
+        }
+      }
+  } except [report]
+
+  claim Database.send.calls.size <= 1 except [report]
+
+  asked_at = read_clock()
   snapshot = database.take_snapshot()
-  for notice in breaker.observe(snapshot, Clock.monotonic()) { report(notice) }
-  if is_dry_run or tasks.is_canceled() { return }
+  for notice in breaker.observe(snapshot, read_clock()) { report(notice) }
+  if is_dry_run or is_stopping() { return }
 
   order = breaker.next_order(asked_at) else return
 
   // A shutdown waits for the answer, so that a signal doesn't go unreported.
   answer = tasks.uncanceled(forever, () => Database.send(order))
   match answer {
-    :sent | :cut_short(:sent) => return report(breaker.record_sent(order, Clock.monotonic()))
+    :sent | :cut_short(:sent) => return report(breaker.record_sent(order, read_clock()))
     :moved_on | :cut_short(:moved_on) => {}
     :failed(reason) | :cut_short(:failed(reason)) => warn_unconfirmed(order, reason)
     :timed_out | :canceled | :malformed => warn_unconfirmed(order, "no answer")
   }
 
-  breaker.record_unsent(order, Clock.monotonic())
+  breaker.record_unsent(order, read_clock())
 }
+
+// Claims ask about the calls of these two. They can't name `tasks.is_canceled`, and naming the
+// Clock would take in the database driver's readings too.
+fn read_clock() -> MonotonicTime { Clock.monotonic() }
+fn is_stopping() -> Bool { tasks.is_canceled() }
 
 fn warn_unconfirmed(order: Order, reason: Str) {
   number = order.blocker.session.id.number
