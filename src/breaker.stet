@@ -49,9 +49,9 @@ pub spec fn Breaker.reflects(self, snapshot: Snapshot) -> Bool {
   every _, case in @cases { snapshot.shows_blocking(case.blocker.session) }
 }
 
-// Whether this session's next signal would be a disconnect.
-pub spec fn Breaker.has_warned(self, id: SessionId) -> Bool {
-  @cases.get(id) is some(case) and case.stage is :canceled
+// When this session may be disconnected, if that would be its next signal.
+pub spec fn Breaker.warned_until(self, id: SessionId) -> MonotonicTime? {
+  if @cases.get(id) is some(case) and case.stage is :canceled { case.due_at } else { none }
 }
 
 // The case of the jam that this sighting carries on, if it's the very same session and it hasn't
@@ -106,6 +106,13 @@ pub fn Breaker.observe(edit self, snapshot: Snapshot, now: MonotonicTime) -> Lis
           or (earlier.stage is :disconnected and case.stage is :lingering))
     } else {
       case.stage is :watched and case.due_at == now + @policy.patience
+    }
+  }
+
+  // So a warning only lasts while that very session blocks somebody, and a poll never starts one.
+  claim every id: SessionId {
+    if @warned_until(id) is some(deadline) {
+      (old self).warned_until(id) == deadline and snapshot.shows_id_blocking(id)
     }
   }
 
@@ -242,6 +249,11 @@ pub fn Breaker.record_unsent(edit self, order: Order, now: MonotonicTime) {
   claim @cases.get(order.blocker.session.id)?.stage
     == (old @cases).get(order.blocker.session.id)?.stage
 
+  // It never cuts a waiting period short.
+  claim @cases.get(order.blocker.session.id) is some(case)
+    and (old @cases).get(order.blocker.session.id) is some(earlier)
+    and case.due_at == max(earlier.due_at, now + @policy.retry_after)
+
   edit case = @cases.get(order.blocker.session.id) else panic("an order comes from a case")
-  case.due_at = now + @policy.retry_after
+  case.due_at = max(case.due_at, now + @policy.retry_after)
 }

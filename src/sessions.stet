@@ -39,6 +39,10 @@ pub spec fn Snapshot.shows_blocking(self, session: Session) -> Bool {
   }
 }
 
+pub spec fn Snapshot.shows_id_blocking(self, id: SessionId) -> Bool {
+  any session in @sessions { session.id == id and @shows_blocking(session) }
+}
+
 // The real database's snapshots do, but the proofs don't take that for granted.
 pub spec fn Snapshot.lists_each_once(self) -> Bool { @sessions.all_distinct(session => session.id) }
 

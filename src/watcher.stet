@@ -7,6 +7,28 @@ import ./database { Database }
 import ./sessions { SessionId }
 import ./shapes
 
+spec fn confirms_cancel(order: Order, answer: Database.send, id: SessionId) -> Bool {
+  order.signal is :cancel and order.blocker.session.id == id and answer is :sent | :cut_short(:sent)
+}
+
+// Inside an `after`, these three only see the calls that were made since.
+spec fn was_canceled(id: SessionId) -> Bool {
+  any Database.send(order) returned answer { confirms_cancel(order, answer, id) }
+}
+
+spec fn has_kept_blocking(id: SessionId) -> Bool {
+  every Database.list_sessions returned answer {
+    if answer is :listed(snapshot) { snapshot.shows_id_blocking(id) }
+  }
+}
+
+// Whether the clock showed `time` or later, and a snapshot was asked for and got after that.
+spec fn has_polled_since(time: MonotonicTime) -> Bool {
+  not after read_clock returned now {
+    now < time or Database.list_sessions never returned :listed(_)
+  }
+}
+
 // Runs until the task is canceled. It outlasts an outage, and keeps its cases through one.
 pub fn run(policy: Policy, interval: Duration, is_dry_run: Bool, record: fn(Notice)) {
   // The latest poll showed that the session blocks somebody, and it isn't protected.
@@ -16,14 +38,18 @@ pub fn run(policy: Policy, interval: Duration, is_dry_run: Bool, record: fn(Noti
       and not policy.protected.covers(order.blocker.session)
   } except [record]
 
-  // Nobody is disconnected unless the database confirmed a cancel of that very session.
+  // Nobody is disconnected unless the database confirmed a cancel of that very session. Since the
+  // latest such cancel, every poll has shown it blocking, and one began after the grace period.
   claim before Database.send(order) {
+    id = order.blocker.session.id
     order.signal is :cancel
-      or any Database.send(earlier) returned answer {
-        answer is :sent | :cut_short(:sent)
-          and earlier.signal is :cancel
-          and earlier.blocker.session.id == order.blocker.session.id
-      }
+      or (was_canceled(id)
+        and after Database.send(earlier) returned answer {
+          if confirms_cancel(earlier, answer, id) and not was_canceled(id) {
+            has_kept_blocking(id)
+              and any read_clock returned start { has_polled_since(start + policy.grace) }
+          }
+        })
   } except [record]
 
   claim if is_dry_run { Database.send never called } except [record]
@@ -31,12 +57,15 @@ pub fn run(policy: Policy, interval: Duration, is_dry_run: Bool, record: fn(Noti
   var breaker = Breaker.new(policy), was_reachable: Bool? = none
   loop {
     invariant every id: SessionId {
-      not breaker.has_warned(id)
-        or any Database.send(earlier) returned answer {
-          answer is :sent | :cut_short(:sent)
-            and earlier.signal is :cancel
-            and earlier.blocker.session.id == id
-        }
+      if breaker.warned_until(id) is some(deadline) {
+        was_canceled(id)
+          and after Database.send(earlier) returned answer {
+            if confirms_cancel(earlier, answer, id) and not was_canceled(id) {
+              has_kept_blocking(id)
+                and any read_clock returned start { start + policy.grace <= deadline }
+            }
+          }
+      }
     }
 
     is_reachable = {
