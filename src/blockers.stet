@@ -23,6 +23,28 @@ pub data Blocker {
   oldest_wait: Moment?,  // when the oldest of its direct waiters began to wait
 }
 
+spec fn may_stand_in(session: Session, snapshot: Snapshot, protected_roots: Set<Int>) -> Bool {
+  opaque
+  (every number in session.blocked_by { protected_roots.has(number) })
+    and any waiter in snapshot.sessions {
+      waiter.waits_for(session)
+        and not waiter.is_in_line_for_row
+        and every number in waiter.blocked_by { not protected_roots.has(number) }
+    }
+}
+
+spec fn is_oldest_wait(time: Moment?, blocker: Session, snapshot: Snapshot) -> Bool {
+  opaque
+  (time is none or any waiter in snapshot.sessions {
+    waiter.waits_for(blocker) and waiter.waiting_since == time
+  })
+    and every waiter in snapshot.sessions {
+      if waiter.waits_for(blocker) and waiter.waiting_since is some(since) {
+        time is some(oldest) and oldest <= since
+      }
+    }
+}
+
 // Returns the blockers, with the most harmful first.
 pub fn find(snapshot: Snapshot, protected: Protected) -> List<Blocker> {
   spec sessions = snapshot.sessions
@@ -47,20 +69,35 @@ pub fn find(snapshot: Snapshot, protected: Protected) -> List<Blocker> {
     if blocker.session.is_root() { blocker.standing is not :waiting_too }
   }
 
+  // Only the front of a chain is eligible: its root, or one that's in a protected root's place.
+  claim every blocker in result {
+    (blocker.standing is :eligible)
+      == (not protected.covers(blocker.session)
+        and (blocker.session.is_root()
+          or may_stand_in(blocker.session, snapshot, find_protected_roots(snapshot, protected))))
+  }
+
+  // The oldest wait is what shows that a blocker hasn't let go, so it has to be a wait for it.
+  claim every blocker in result {
+    is_oldest_wait(blocker.oldest_wait, blocker.session, snapshot)
+  }
+
   claim if snapshot.lists_each_once() { result.all_distinct(blocker => blocker.session.id) }
   claim every i in 0..result.size {
     every j in i..result.size { not result[j].harm.exceeds(result[i].harm) }
   }
 
   chains = Chains.new(snapshot)
-  protected_roots = Set.of(
-    snapshot.sessions
-      .filter(session => session.is_root() and protected.reason(session) is not none)
-      .map(session => session.id.number)
-  )
+  protected_roots = find_protected_roots(snapshot, protected)
 
   var blockers = List<Blocker>()
   for at, session in snapshot.sessions {
+    invariant every blocker in blockers {
+      any i in 0..at { blocker.session == sessions[i] }
+    }
+
+    invariant if snapshot.lists_each_once() { blockers.all_distinct(blocker => blocker.session.id) }
+
     harm = chains.harm(at)
     if harm.waiters == 0 { continue }
 
@@ -72,18 +109,55 @@ pub fn find(snapshot: Snapshot, protected: Protected) -> List<Blocker> {
       :waiting_too
     }
 
-    oldest_wait =
-      chains.direct_waiters(at).filter_map(waiter => snapshot.sessions[waiter].waiting_since).min()
-    blockers.push(Blocker { session, standing, harm, oldest_wait })
+    blockers.push(Blocker { session, standing, harm, oldest_wait: oldest_wait(chains, at) })
+  }
+
+  sort_by_harm(edit blockers)
+  blockers
+}
+
+fn sort_by_harm(edit blockers: List<Blocker>) {
+  claim is_permutation(blockers, old blockers)
+  claim if (old blockers).all_distinct(blocker => blocker.session.id) {
+    blockers.all_distinct(blocker => blocker.session.id)
+  }
+
+  claim every i in 0..blockers.size {
+    every j in i..blockers.size { not blockers[j].harm.exceeds(blockers[i].harm) }
   }
 
   blockers.sort_by(blocker => (-blocker.harm.delay, -blocker.harm.waiters))
-  blockers
+}
+
+fn find_protected_roots(snapshot: Snapshot, protected: Protected) -> Set<Int> {
+  claim every number: Int {
+    result.has(number) == any root in snapshot.sessions {
+      root.id.number == number and root.is_root() and protected.covers(root)
+    }
+  }
+
+  Set.of(
+    snapshot.sessions
+      .filter(session => session.is_root() and protected.reason(session) is not none)
+      .map(session => session.id.number)
+  )
+}
+
+fn oldest_wait(chains: Chains, at: Size) -> Moment? {
+  require at < chains.snapshot.sessions.size
+  claim is_oldest_wait(result, chains.snapshot.sessions[at], chains.snapshot)
+
+  chains.direct_waiters(at)
+    .filter_map(waiter => chains.snapshot.sessions[waiter].waiting_since)
+    .min()
 }
 
 // Whether this session waits only for protected roots, and holds up somebody whom those wouldn't.
 // Canceling any other waiter would just move the next one to the front of the line.
 fn stands_in_for_root(chains: Chains, at: Size, protected_roots: Set<Int>) -> Bool {
+  require at < chains.snapshot.sessions.size
+  claim result == may_stand_in(chains.snapshot.sessions[at], chains.snapshot, protected_roots)
+
   sessions = chains.snapshot.sessions
   if not sessions[at].blocked_by.all(number => protected_roots.has(number)) { return false }
 
