@@ -19,24 +19,28 @@ fn Run.new() -> Run {
 fn Run.poll(edit self, times: Int, sessions: [Session], lost_for: Int? = none) -> List<Text> {
   var happened = List<Text>()
   for _ in 0..times {
-    now = @start + 1s * @second
-    var notices = @breaker.observe(snapshot(sessions, 1s * @second), now)
-    if @breaker.next_order(now) is some(order) {
-      if lost_for == order.blocker.session.id.number {
-        @breaker.record_unsent(order, now)
-      } else {
-        notices.push(@breaker.record_sent(order, now))
-      }
+    second = @second
+    for notice in @poll_once(sessions, number => lost_for == number) {
+      happened.push("{second} {notice.event.name} {notice.blocker.session.id.number}")
     }
-
-    for notice in notices {
-      happened.push("{@second} {notice.event.name} {notice.blocker.session.id.number}")
-    }
-
-    @second += 1
   }
 
   happened
+}
+
+fn Run.poll_once(edit self, sessions: [Session], is_lost_for: fn(Int) -> Bool) -> List<Notice> {
+  now = @start + 1s * @second
+  var notices = @breaker.observe(snapshot(sessions, 1s * @second), now)
+  if @breaker.next_order(now) is some(order) {
+    if is_lost_for(order.blocker.session.id.number) {
+      @breaker.record_unsent(order, now)
+    } else {
+      notices.push(@breaker.record_sent(order, now))
+    }
+  }
+
+  @second += 1
+  notices
 }
 
 const jam: List<Session> = [holder(1), waiter(2, [1])]
@@ -122,6 +126,12 @@ test "the next in line gets its own chance to finish" {
   expect run.poll(3, [holder(2), waiter(3, [2])]) == ["3 let_go 1", "5 jam 2", "5 canceled 2"]
 }
 
+test "a jam that's been reported gets no new patience by waiting for somebody in between" {
+  var run = run_after_cancel()
+  expect run.poll(2, [waiter(1, [9]), waiter(2, [1])]) == []
+  expect run.poll(1, jam) == ["7 disconnected 1"]
+}
+
 test "a protected blocker is reported once, and never signaled" {
   var run = Run.new()
   expect run.poll(60, [backup(1), waiter(2, [1])]) == ["2 jam 1"]
@@ -163,4 +173,78 @@ test "a signal is put down to the query that was reported" {
   _ = run.breaker.observe(snapshot([Session { ..holder(1), query: "b" }, waiter(2, [1])], 5s), now)
   order = run.breaker.next_order(now) else panic("it's due")
   expect run.breaker.record_sent(order, now).query == holder(1).query
+}
+
+type Number = Int where 1 <= it <= 4
+
+// What can happen on the site. A signal frees nothing here, until a later step says so.
+type Step =
+  | waits(Number, Number)
+  | releases(Number)
+  | begins_transaction(Number)
+  | is_replaced(Number)
+  | becomes_importer(Number)
+  | polls(Number, is_lost: Bool)
+
+// The site's sessions, and the last thing that was reported of each jam that's still open.
+type Site { run: Run, sessions: List<Session>, reported: Map<SessionId, Event> = Map() }
+
+fn Site.take_step(edit self, step: Step) {
+  now = moment(1s * @run.second - 500ms)
+  match step {
+    :waits(waiting, blocker) => {
+      @sessions[waiting - 1].blocked_by = [blocker]
+      @sessions[waiting - 1].waiting_since = now
+    }
+    :releases(number) => {
+      for edit session in @sessions { session.blocked_by.retain(blocker => blocker != number) }
+    }
+    :begins_transaction(number) => @sessions[number - 1].work_started_at = now
+    :is_replaced(number) => {
+      @sessions[number - 1] = Session {
+        ..holder(number),
+        id: SessionId { number, started_at: now },
+      }
+    }
+    :becomes_importer(number) => @sessions[number - 1].application = "importer"
+    :polls(times, is_lost) => for _ in 0..times * 2 { @poll(is_lost) }
+  }
+}
+
+fn Site.poll(edit self, is_lost: Bool) {
+  for notice in @run.poll_once(@sessions, _ => is_lost) {
+    id = notice.blocker.session.id
+    expected_before: List<Event?> = match notice.event {
+      :jam => [none]
+      :canceled => [Event.jam]
+      :disconnected => [Event.canceled]
+      :lingering => [Event.disconnected]
+      :let_go => [Event.jam, Event.canceled, Event.disconnected, Event.lingering]
+    }
+
+    expect expected_before.has(@reported.swap_remove(id))
+    if notice.event is not :let_go { @reported[id] = notice.event }
+
+    if notice.event is :canceled | :disconnected {
+      expect @sessions[id.number - 1].id == id and @sessions[id.number - 1].application == "web"
+      expect @sessions.any(other => other.id != id and other.blocked_by.has(id.number))
+    }
+  }
+}
+
+test "on any site, each jam is reported once, escalates in order and ends" (steps: List<Step>) {
+  var site = Site { run: Run.new(), sessions: two_jams }
+  for step in steps { site.take_step(step) }
+
+  // However it got here, a blocker that stays put is disconnected in the end.
+  site.sessions = [site.sessions[0]] + [waiter(2, [1])]
+  site.sessions[0].blocked_by = []
+  for _ in 0..8 { site.poll(is_lost: false) }
+  if site.sessions[0].application == "web" {
+    expect site.reported.get(site.sessions[0].id) is some(:disconnected | :lingering)
+  }
+
+  site.sessions = []
+  site.poll(is_lost: false)
+  expect site.reported.is_empty()
 }
