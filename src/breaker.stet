@@ -1,6 +1,7 @@
 // Follows each blocker from one poll to the next, and decides whom to cancel or disconnect.
 import ./blockers { Blocker }
 import ./protection { Protected }
+import ./queries { Query }
 import ./sessions { SessionId, Snapshot }
 
 pub data Policy {
@@ -24,7 +25,7 @@ pub type Event =
   | lingering  // It's still there after a disconnect, so there's nothing left to try.
 
 // `query` is what the blocker ran when its jam was reported, though it may since have run another.
-pub data Notice { event: Event, blocker: Blocker, query: Text }
+pub data Notice { event: Event, blocker: Blocker, query: Query }
 
 type Stage = watched | canceled | disconnected | lingering
 
@@ -34,7 +35,7 @@ data Case {
   seen_at: Moment,
   stage: Stage = :watched,
   due_at: MonotonicTime,  // when it may go on to the next stage
-  reported_query: Text? = none,
+  reported_query: Query? = none,
 }
 
 pub type Breaker { pub readonly policy: Policy, cases: Map<SessionId, Case> }

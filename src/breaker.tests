@@ -170,7 +170,10 @@ test "a cancel that isn't confirmed is tried again, and doesn't hold up other ja
 test "a signal is put down to the query that was reported" {
   var run = run_after_cancel()
   now = run.start + 5s
-  _ = run.breaker.observe(snapshot([Session { ..holder(1), query: "b" }, waiter(2, [1])], 5s), now)
+  _ = run.breaker.observe(
+    snapshot([Session { ..holder(1), query: Query("b") }, waiter(2, [1])], 5s),
+    now,
+  )
   order = run.breaker.next_order(now) else panic("it's due")
   expect run.breaker.record_sent(order, now).query == holder(1).query
 }

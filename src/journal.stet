@@ -6,7 +6,6 @@ import system
 import tasks
 import time
 import ./breaker { Event, Notice }
-import ./shapes
 
 pub data Entry {
   at: Moment,
@@ -34,7 +33,7 @@ fn Entry.new(notice: Notice, at: Moment) -> Entry {
     application: session.application,
     waiters: notice.blocker.harm.waiters,
     delay: notice.blocker.harm.delay,
-    shape: shapes.of(notice.query),
+    shape: notice.query.shape(),
   }
 }
 

@@ -1,6 +1,7 @@
 import system { FakeDisk, FakeLog }
 import ./blockers { Blocker }
 import ./chains { Harm }
+import ./queries { Query }
 import ./samples { holder, moment }
 
 with Fs, Disk, FileInfo, FileControl = FakeDisk.new(), Log = FakeLog.new()
@@ -8,7 +9,8 @@ with Fs, Disk, FileInfo, FileControl = FakeDisk.new(), Log = FakeLog.new()
 fn jam(number: Int) -> Notice {
   harm = Harm { waiters: 3, delay: 45s }
   blocker = Blocker { session: holder(number), standing: :eligible, harm, oldest_wait: none }
-  Notice { event: :jam, blocker, query: "DELETE FROM users WHERE email = 'ann@example.org'" }
+  query = Query("DELETE FROM users WHERE email = 'ann@example.org'")
+  Notice { event: :jam, blocker, query }
 }
 
 fn saved_sessions(path: Path) -> List<Int> {

@@ -7,6 +7,7 @@ import sql
 import server/db
 import ./breaker { Order }
 import ./database { Database }
+import ./queries { Query }
 import ./sessions { Kind, Session, SessionId, Snapshot }
 
 pub type Postgres { pool: db.Database }
@@ -114,7 +115,7 @@ fn SessionRow.session(self) -> Session {
     kind: @kind,
     user: @user_name,
     application: @application,
-    query: @query,
+    query: Query(@query),
     work_started_at: @work_started_at,
     blocked_by: @blocked_by,
     waiting_since: @waiting_since,

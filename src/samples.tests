@@ -1,4 +1,5 @@
 // Sessions and snapshots for the tests.
+import ./queries { Query }
 import ./sessions { Session, SessionId, Snapshot }
 
 // The database's clock, this long after the test began.
@@ -10,7 +11,7 @@ pub fn holder(number: Int) -> Session {
     id: SessionId { number, started_at: moment(-1h) },
     user: "site",
     application: "web",
-    query: "UPDATE works SET hits = {number}",
+    query: Query("UPDATE works SET hits = {number}"),
     work_started_at: moment(-10m),
   }
 }

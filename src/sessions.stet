@@ -1,5 +1,6 @@
 // What one look at the database shows: who is connected, and who is waiting for whom.
 import sql
+import ./queries { Query }
 
 // Postgres reuses a session's number, so it takes the start time as well to tell sessions apart.
 // That time is hidden for a session that our role may not see.
@@ -19,7 +20,7 @@ pub data Session {
   kind: Kind = :client,
   user: Text,
   application: Text,
-  query: Text,               // the running query, or else the last one
+  query: Query,              // the running query, or else the last one
   work_started_at: Moment?,  // when its transaction began, or else its last query
   blocked_by: List<Int> = [],
   waiting_since: Moment? = none,

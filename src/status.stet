@@ -1,7 +1,6 @@
 // The table that `pileup status` prints.
 import unicode
 import ./blockers { Blocker }
-import ./shapes
 
 pub fn report(blockers: [Blocker]) -> Text {
   if blockers.is_empty() { return "Nobody is waiting.\n" }
@@ -18,7 +17,7 @@ pub fn report(blockers: [Blocker]) -> Text {
       standing.description(),
       session.user,
       session.application,
-      shapes.of(session.query),
+      session.query.shape(),
     ])
   }
 

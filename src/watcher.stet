@@ -5,7 +5,6 @@ import ./blockers { Blocker }
 import ./breaker { Breaker, Notice, Order, Policy }
 import ./database { Database }
 import ./sessions { SessionId }
-import ./shapes
 
 spec fn confirms_cancel(order: Order, answer: Database.send, id: SessionId) -> Bool {
   order.signal is :cancel and order.blocker.session.id == id and answer is :sent | :cut_short(:sent)
@@ -160,7 +159,7 @@ fn announce(notice: Notice) {
     :jam => {
       standing = system.unquoted_line(notice.blocker.standing.description())
       who: LogLine = "user={session.user} application={session.application}"
-      query = shapes.of(notice.query)
+      query = notice.query.shape()
       "jam ({standing}) waiters={harm.waiters} delay={harm.delay.seconds()}s {who} query={query}"
     }
     :canceled => "canceled"
