@@ -16,12 +16,16 @@ const keywords = Set.of([
 ])
 
 pub fn of(query: Str) -> Text {
-  var shape = Shape {}, is_adjacent = false
+  var shape = Shape {}, is_adjacent = false, rest = query
   for token in sql.tokens(query) {
+    rest = rest[token.text.size..]
     match token.kind {
       :space | :line_comment | :block_comment | :hint => {}
       :number | :parameter => shape.add_number(is_adjacent)
-      :string => shape.add_string(is_adjacent)
+      :string => {
+        shape.add_string(is_adjacent)
+        if may_end_later(token.text, rest, query) { break }
+      }
       :word => shape.add_word(token.text.lower_ascii(), is_adjacent)
       :quoted_name => shape.parts.push(:name(token.text))
       :symbol => shape.add_symbol(token.text, is_adjacent)
@@ -33,6 +37,17 @@ pub fn of(query: Str) -> Text {
   // Postgres cuts a long query off, perhaps in the middle of a list.
   while shape.back(1) is some(:punctuation(";" | ",")) { shape.drop(1) }
   shape.text()
+}
+
+// By default Postgres keeps 1,023 bytes of a query, less any character that would be split.
+const min_cut_off_size = 1020
+
+// Where standard_conforming_strings is off, \' doesn't end a string. We can't see another session's
+// setting, so what looks like the rest of the query may be more of the value.
+fn may_end_later(string: Str, rest: Str, query: Str) -> Bool {
+  string.starts_with("'")
+    and string.contains(`\'`)
+    and (rest.contains("'") or query.size >= min_cut_off_size)
 }
 
 // Returns the last part if `distance` is 1, the one before it if it's 2, and so on.

@@ -58,7 +58,30 @@ test "a query that was cut off gives nothing away" {
 
 test "whatever a string holds, the shape is the same" (value: Text) {
   quoted = value.replace("'", "''")
-  expect of("update t set a = '{quoted}' where b") == "update t set a = ? where b"
+  query = "update t set a = '{quoted}' where b"
+
+  // One this long may have been cut off inside its value, as in the tests of backslashes below.
+  is_ambiguous = query.size >= 1020 and query.contains(`\'`)
+  expect of(query) == if is_ambiguous { "update t set a = ?" } else { "update t set a = ? where b" }
+}
+
+test "a value is removed even if its session lets a backslash escape a quote" {
+  value = each(`'it\'s secret'`, `'the dogs\' secret'`, `'a\'s secret -- \''`, `'\\\' secret'`)
+  expect of("update t set a = {value} where b") == "update t set a = ?"
+}
+
+test "or if such a value is cut off" {
+  expect of(`set a = 'it\'s ` + "secret ".repeat(200).first_bytes(1008)) == "set a = ?"
+  expect of("set a = '{`\''`.repeat(340)}' where b") == "set a = ?"
+}
+
+test "whatever such a value holds, none of it is left" (start: Text, end: Text) {
+  escaped = "{start} secret {end}".replace(`\`, `\\`).replace("'", `\'`)
+  expect of("select '{escaped}' from t") is "select ?" | "select ? from t"
+}
+
+test "a backslash loses nothing where the string can only end there" {
+  expect of(`where a like 'x\_%' escape '\' order by b`) == "where a like ? escape ? order by b"
 }
 
 table Piece | text: Str {
