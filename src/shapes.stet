@@ -4,15 +4,15 @@ import sql
 
 type Part = value | name(Text) | operator(Text) | punctuation(Text)
 
-// The parts so far, and the position of each parenthesis that's still open.
-type Shape { parts: List<Part> = [], open: List<Size> = [] }
+// The parts so far, and the positions of each open parenthesis and of the latest statement.
+type Shape { parts: List<Part> = [], open: List<Size> = [], statement_start: Size = 0 }
 
 // These are followed by an expression, so a minus after one is a sign, and a parenthesis isn't a
 // call.
 const keywords = Set.of([
   "and", "as", "between", "by", "case", "else", "exists", "from", "having", "in", "join", "limit",
-  "not", "offset", "on", "or", "returning", "select", "set", "then", "using", "values", "when",
-  "where",
+  "not", "offset", "on", "or", "returning", "select", "set", "then", "to", "using", "values",
+  "when", "where",
 ])
 
 pub fn of(query: Str) -> Text {
@@ -26,6 +26,7 @@ pub fn of(query: Str) -> Text {
         shape.add_string(is_adjacent)
         if may_end_later(token.text, rest, query) { break }
       }
+      :word | :quoted_name if shape.expects_setting_value() => shape.add_value()
       :word => shape.add_word(token.text.lower_ascii(), is_adjacent)
       :quoted_name => shape.parts.push(:name(token.text))
       :symbol => shape.add_symbol(token.text, is_adjacent)
@@ -54,6 +55,13 @@ fn may_end_later(string: Str, rest: Str, query: Str) -> Bool {
 fn Shape.back(self, distance: Int) -> read Part? { @parts.get(@parts.size - distance) }
 
 fn Shape.drop(edit self, count: Size) { @parts.truncate(@parts.size - count) }
+
+// A SET statement takes a word or a quoted name as a string, as in `set app.member to "ann"`.
+fn Shape.expects_setting_value(self) -> Bool {
+  @parts.get(@statement_start) is some(:name("set"))
+    and (@back(1) is some(:name("to") | :operator("="))
+      or (@back(1) is some(:punctuation(",")) and @back(2) is some(:value)))
+}
 
 fn Shape.add_number(edit self, is_adjacent: Bool) {
   if is_adjacent and @back(1) is some(:punctuation(".")) { @drop(1) }
@@ -121,7 +129,11 @@ fn Shape.add_symbol(edit self, symbol: Str, is_adjacent: Bool) {
       @drop(1)
       @parts.push(:punctuation("::"))
     }
-    "[" | "]" | "," | "." | ";" | ":" => @parts.push(:punctuation(symbol))
+    ";" => {
+      @parts.push(:punctuation(symbol))
+      @statement_start = @parts.size
+    }
+    "[" | "]" | "," | "." | ":" => @parts.push(:punctuation(symbol))
     // A plus or a minus stays apart, since it may turn out to be a sign, as in a=-1.
     "+" | "-" => @parts.push(:operator(symbol))
     _ if is_adjacent and @back(1) is some(:operator(start)) => {

@@ -84,6 +84,13 @@ test "a backslash loses nothing where the string can only end there" {
   expect of(`where a like 'x\_%' escape '\' order by b`) == "where a like ? escape ? order by b"
 }
 
+test "a setting's value is removed even if it's written like a name" {
+  value = each("ann", `"ann@example.org"`, "ann, bob", "'ann'", "-7")
+  expect of("SET LOCAL app.email TO {value}") == "set local app.email to ?"
+  expect of("begin; set app.email = {value}; update t set a = b")
+    == "begin; set app.email = ?; update t set a = b"
+}
+
 table Piece | text: Str {
   open      | "("
   close     | ")"
