@@ -20,6 +20,8 @@
 7. The values in a query never reach the log, the journal or the digest.
 
 ## Other rules
+- A name to protect is matched exactly. One that Postgres would change is refused, with exit code 2:
+  any over 63 bytes, and an application's that isn't printable ASCII. Give it as `status` shows it.
 - Each poll sends at most one signal. Separate jams go through their waiting periods side by side.
 - Harm is ranked by total delay, and then by the number of waiters. Only waits in the watched
   database count.

@@ -27,15 +27,24 @@ Command is cli.Cli
 
 type Period = Duration where it > 0s, "has to be more than zero"
 
+// Postgres cuts a name off at 63 bytes, and rewrites what isn't printable ASCII in an
+// application's. A name that it would change could never match, so it would protect nobody.
+type UserNames = List<Text>
+  where it.all(name => name.size <= 63), "has to be as Postgres shows it, in at most 63 bytes"
+
+type AppNames = List<Text>
+  where it.all(name => name.size <= 63 and name.bytes.all(byte => byte is ' '..='~')),
+    "has to be as Postgres shows it, in at most 63 characters of printable ASCII"
+
 data WatchOptions {
-  journal: cli.File,         // add each jam and signal to this file
-  protect_user: List<Text>,  // never cancel this database user's sessions
-  protect_app: List<Text>,   // never cancel sessions with this application_name
-  min_delay: Period = 30s,   // act once a blocker's waiters have waited this long in total
-  patience: Period = 5s,     // watch a blocker for this long before canceling it
-  grace: Period = 5s,        // wait this long after a cancel before disconnecting
-  interval: Period = 1s,     // pause for this long between polls
-  dry_run: Bool,             // report jams, but leave them alone
+  journal: cli.File,        // add each jam and signal to this file
+  protect_user: UserNames,  // never cancel this database user's sessions
+  protect_app: AppNames,    // never cancel sessions with this application_name
+  min_delay: Period = 30s,  // act once a blocker's waiters have waited this long in total
+  patience: Period = 5s,    // watch a blocker for this long before canceling it
+  grace: Period = 5s,       // wait this long after a cancel before disconnecting
+  interval: Period = 1s,    // pause for this long between polls
+  dry_run: Bool,            // report jams, but leave them alone
 }
 
 WatchOptions is cli.Cli {
@@ -45,8 +54,8 @@ WatchOptions is cli.Cli {
 }
 
 data StatusOptions {
-  protect_user: List<Text>,  // never cancel this database user's sessions
-  protect_app: List<Text>,   // never cancel sessions with this application_name
+  protect_user: UserNames,  // never cancel this database user's sessions
+  protect_app: AppNames,    // never cancel sessions with this application_name
 }
 
 StatusOptions is cli.Cli {

@@ -46,6 +46,26 @@ test "watch refuses a time that isn't positive" with scenarios {
   })
 }
 
+test "a name that Postgres would change is refused, since it would protect nobody" with scenarios {
+  command = each("status", "watch --journal journal")
+  option = each(
+    "--protect-app importé",
+    "--protect-app web --protect-app {"a".repeat(64)}",
+    "--protect-user {"é".repeat(32)}",
+  )
+  with_database(() => {
+    ran = run_command("{command} {option}")
+    expect ran.exit_code == 2 and ran.stderr.contains("has to be as Postgres shows it")
+  })
+}
+
+test "the longest names that Postgres keeps are accepted" with scenarios {
+  with_database(() => {
+    expect run_command("status --protect-app {"~".repeat(63)} --protect-user a{"é".repeat(31)}")
+      == CommandResult { stdout: "Nobody is waiting.\n" }
+  })
+}
+
 // Stands in for Postgres's views and signals. Sessions 1 to 3 each block one session, which has
 // waited for 30, 29.999 or 29.998 seconds, and nothing makes them let go.
 const three_jams: Sql = """
