@@ -73,6 +73,11 @@ spec fn Breaker.ongoing_case(self, later: Blocker) -> Case? {
   }
 }
 
+// Whether a blocker in the next snapshot was canceled in this same jam, and hasn't let go.
+pub spec fn Breaker.has_ignored_cancel(self, blocker: Blocker) -> Bool {
+  @ongoing_case(blocker) is some(case) and case.stage is :canceled
+}
+
 // Whether a blocker in the next snapshot will be due a signal, if that's asked for at `asked_at`.
 pub spec fn Breaker.owes_signal(self, blocker: Blocker, asked_at: MonotonicTime) -> Bool {
   @ongoing_case(blocker) is some(case) and Case { ..case, blocker }.is_ready(@policy, asked_at)

@@ -31,6 +31,9 @@ pub Postgres is Database {
   }
 
   fn send(self, order: Order) -> Database.send {
+    // Only a signal that was delivered is confirmed, since that's what allows a disconnect.
+    claim (result is :sent) == (signal(order) returned true)
+
     with db.Db = @pool {
       was_sent = signal(order) catch e { return :failed(e.operator_message()) }
       if was_sent { :sent } else { :moved_on }

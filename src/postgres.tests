@@ -1,23 +1,34 @@
-// Tests the last check before a signal, on a real Postgres. Its views and functions have stand-ins
-// here, since a test can't make it reuse a session number between a poll and a signal.
+// Tests the two statements on a real Postgres. Its views and functions have stand-ins here, since a
+// test can't make it reuse a session number between a poll and a signal.
 import fake_net
 import server/test_db
 import ./blockers { Blocker }
 import ./breaker { Signal }
 import ./chains { Harm }
-import ./samples { holder, moment }
+import ./samples { holder, moment, snapshot, waiter }
 
-// Session 1 blocks session 2, and session 3 blocks nobody. The times match those in samples.
+// Sessions 1 and 5 block session 2, and session 3 blocks nobody. Session 5 has no transaction, and
+// ends just as it's signaled. The times match those in samples.
 const stand_ins: Sql = """
   alter role current_user set search_path = public, pg_catalog;
   create view public.pg_stat_activity as
-    select pid, to_timestamp(1800000000 - 3600) as backend_start, 'web' as application_name
-    from generate_series(1, 3) pid;
+    select
+      pid, null::int as leader_pid, 'site' as usename, 'web' as application_name,
+      current_user::regrole::oid as usesysid, current_database() as datname,
+      'client backend' as backend_type, 'UPDATE works SET hits = ' || pid as query,
+      to_timestamp(1800000000 - 3600) as backend_start,
+      case when pid <> 5 then to_timestamp(1800000000 - 600) end as xact_start,
+      to_timestamp(1800000000 - 120) as query_start
+    from unnest(array[1, 2, 3, 5]) pid;
   create view public.pg_locks as
-    select 2 as pid, false as granted, to_timestamp(1800000000 - 60) as waitstart;
-  create function public.pg_blocking_pids(int) returns int[] language sql as 'select array[1]';
-  create function public.pg_cancel_backend(int) returns bool language sql as 'select true';
-  create function public.pg_terminate_backend(int) returns bool language sql as 'select true';
+    select
+      2 as pid, 'relation' as locktype, false as granted,
+      to_timestamp(1800000000 - 60) as waitstart;
+  create function public.clock_timestamp() returns timestamptz language sql
+    as 'select to_timestamp(1800000000)';
+  create function public.pg_blocking_pids(int) returns int[] language sql as 'select array[1, 5]';
+  create function public.pg_cancel_backend(int) returns bool language sql as 'select $1 <> 5';
+  create function public.pg_terminate_backend(int) returns bool language sql as 'select $1 <> 5';
   """
 
 with fake_net.Network = test_db.network(),
@@ -48,4 +59,15 @@ test "nor is one that blocks nobody, or has gone" { expect not is_sent(holder(ea
 
 test "nor is one whose only waiter came after the snapshot" {
   expect not is_sent(holder(1), seen_at: moment(-2m))
+}
+
+test "a signal that Postgres couldn't deliver doesn't count" { expect not is_sent(holder(5)) }
+
+test "a snapshot lists each session in a jam once, with the times that tell its work apart" {
+  listed = test_db.connect(connection => with db.Pool = db.new_pool(), db.Db = connection {
+    read_snapshot() catch e { panic("the statement failed: {e}") }
+  })
+
+  between_transactions = Session { ..holder(5), work_started_at: moment(-2m) }
+  expect listed == snapshot([holder(1), waiter(2, [1, 5]), between_transactions])
 }

@@ -108,6 +108,10 @@ fn poll(edit breaker: Breaker, is_dry_run: Bool, report: fn(Notice)) {
       }
   } except [report]
 
+  claim before Database.send(order) {
+    (order.signal is :disconnect) == (old breaker).has_ignored_cancel(order.blocker)
+  } except [report]
+
   // If anybody is due a signal then one is sent, except in a dry run or a shutdown.
   claim if succeeds and not is_dry_run {
     Database.send called
