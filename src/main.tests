@@ -1,8 +1,8 @@
 // These run the real main beside a real Postgres. The scripts in test/ add real locks.
 import sql
 import server/scenarios {
-  CommandResult, HostProcess, becomes_true, read_file, run_command, set_peer, start_command, wait,
-  write_file,
+  CommandResult, HostProcess, becomes_true, power_loss, read_file, run_command, set_peer,
+  start_command, wait, write_file,
 }
 import server/test_db
 
@@ -75,7 +75,8 @@ const three_jams: Sql = """
       pid, null::int as leader_pid, 'user' || pid as usename, 'app' || pid as application_name,
       current_user::regrole::oid as usesysid, current_database() as datname,
       'client backend' as backend_type, to_timestamp(0) as backend_start,
-      to_timestamp(0) as xact_start, to_timestamp(0) as query_start, 'lock works' as query
+      to_timestamp(0) as xact_start, to_timestamp(0) as query_start,
+      'delete from users where email = ''ann@example.org''' as query
     from unnest(array[1, 2, 3, 11, 12, 13]) pid;
   create view public.pg_locks as
     select
@@ -193,6 +194,32 @@ test "watch breaks jams without a journal, and exits with 1 if it's never saved"
     watcher.signal(:term)
     expect watcher.wait_for_exit(20s) == 1
     expect watcher.stderr().ends_with("pileup: the journal's last entries weren't saved\n")
+  })
+}
+
+test "a jam survives a power cut and reaches the digest, and its values don't" with scenarios {
+  with_jams(() => {
+    var logged = ""
+    for _ in 0..2 {
+      watcher = start_watching("")
+      wait(20s)
+      logged += watcher.stderr()
+      power_loss()
+    }
+
+    shape = "delete from users where email = ?"
+    journal = read_file("journal") else panic("watch creates it")
+    for shown in [logged, journal, run_command("status").stdout] {
+      expect shown.contains(shape) and not shown.contains("ann@")
+    }
+
+    expect run_command("digest --journal journal") == CommandResult {
+      stdout: """
+        JAMS  CANCELS  DISCONNECTS  WORST DELAY  LAST SEEN   QUERY
+           2        2            2          30s  2027-03-01  {shape}
+
+        """,
+    }
   })
 }
 
