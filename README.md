@@ -41,23 +41,48 @@ that the role may not see or signal. Their jams are still reported. NOTES.md has
 
 ## What's proved
 These hold for any lists of sessions that the database returns, whichever calls to it fail.
-- A signal is only ever asked for if the latest poll showed somebody waiting for that session, and
-  showed that it isn't protected. A dry run asks for none.
-- A blocker's harm counts everyone behind it exactly once, and nobody else.
-- A disconnect is only asked for after the database confirmed a cancel of that very session, with
-  the same number and start time. A newcomer with a reused number starts with a clean slate.
-- Of the blockers that are due a signal, the one with the most delay behind it is chosen.
+- **The options.** Only `watch` asks for a signal, never in a dry run, and never for a user or an
+  application that the command line names. It runs with the times that were given there.
+- **Who is left alone.** A signal is only asked for if the latest poll showed another session
+  waiting for that one, and showed that it isn't protected. It's also at the root of its chain, or
+  in a protected root's place as NOTES.md describes.
+- **Harm.** A blocker's harm counts everyone in the list who is behind it exactly once, and nobody
+  else.
+- **Who goes first.** Every blocker in a poll is considered, with the harm and the standing that it
+  has in that poll. If any was due a signal as the poll began, one signal is asked for, except in a
+  dry run or a shutdown. None of those that were due has more delay behind it than the one that's
+  chosen, or as much delay and more waiters.
+- **Disconnects.** One is only asked for after the database confirmed a cancel of that very session,
+  with the same number and start time. Every poll since the latest such cancel has shown it
+  blocking somebody, and one of those began at least `--grace` after it.
+- **Fresh starts.** A blocker keeps its penalty from one poll to the next only if it's the same
+  session and hasn't let go, as NOTES.md defines that. Any other, such as a newcomer with a reused
+  number, starts again with the whole `--patience` and a cancel.
+
+The compiler also checks that once a query has been read from the database, only its shape can be
+logged, saved or printed. Whether the shape is free of values is only tested.
+
+## Where the proofs stop
+- They start from the parsed command line and the list of sessions, and end at asking for a signal.
+  They say nothing of what the SQL does, or of what happens between two polls.
+- The ranking is proved for a list that has each session once, and harm is counted per entry in the
+  list. That the SQL lists each session once is only tested.
+- They don't say that the watcher keeps polling, or that it never panics or runs out of memory.
 
 ## What's only tested
 - The SQL that lists and signals sessions. It runs on a real Postgres with real locks, also with
   every connection taken. Other roles, other databases, autovacuum, parallel workers, prepared
   transactions and a reused number are tested with stand-ins for Postgres's views.
-- That jams do get cleared, the timing of each step, whether a session has let go, and who is
-  eligible when a root is protected.
-- Removing the values from a query, the journal and the digest.
-- Size: `status` takes under 2 seconds on a line of 2,000 sessions.
+- That jams do get cleared, the default times, the pause between polls and before a retry, and that
+  each jam and its end are reported once.
+- Removing the values from a query, the journal, the digest and the table that `status` prints.
+- Size: `status` is right about a line of 2,000 sessions, and `digest` about half a million jams.
+  The scripts print how long those take, but don't fail if they're slow.
 
 ## What's checked at run time
 The statement that sends a signal first checks the session's start time and application, and that
 it's still blocking somebody. Postgres can only signal by number, so an instant remains between
 that check and the signal.
+
+A name to protect is refused at the start if Postgres would cut it off or rewrite it. A name that's
+just misspelled isn't noticed, so try it with `status`, which takes both `--protect` options.
