@@ -45,7 +45,7 @@ These hold for any lists of sessions that the database returns, whichever calls 
   application that the command line names. It runs with the times that were given there.
 - **Who is left alone.** A signal is only asked for if the latest poll showed another session
   waiting for that one, and showed that it isn't protected. It's also at the root of its chain, or
-  in a protected root's place as NOTES.md describes.
+  in a protected root's place as NOTES.md describes, and its harm has reached `--min-delay`.
 - **Harm.** A blocker's harm counts everyone in the list who is behind it exactly once, and nobody
   else.
 - **Who goes first.** Every blocker in a poll is considered, with the harm and the standing that it

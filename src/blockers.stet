@@ -92,10 +92,12 @@ pub fn find(snapshot: Snapshot, protected: Protected) -> List<Blocker> {
 
   var blockers = List<Blocker>()
   for at, session in snapshot.sessions {
+    // Each blocker comes from an earlier position, so this session isn't among them yet.
     invariant every blocker in blockers {
       any i in 0..at { blocker.session == sessions[i] }
     }
 
+    // So no session is listed twice, unless the snapshot has it twice.
     invariant if snapshot.lists_each_once() { blockers.all_distinct(blocker => blocker.session.id) }
 
     harm = chains.harm(at)

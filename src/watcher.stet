@@ -108,8 +108,11 @@ fn poll(edit breaker: Breaker, is_dry_run: Bool, report: fn(Notice)) {
       }
   } except [report]
 
+  // A signal goes only to an eligible jam, and is a disconnect only if that has ignored a cancel.
   claim before Database.send(order) {
-    (order.signal is :disconnect) == (old breaker).has_ignored_cancel(order.blocker)
+    order.blocker.standing is :eligible
+      and order.blocker.harm.delay >= (old breaker).policy.min_delay
+      and (order.signal is :disconnect) == (old breaker).has_ignored_cancel(order.blocker)
   } except [report]
 
   // If anybody is due a signal then one is sent, except in a dry run or a shutdown.
