@@ -61,6 +61,20 @@ test "a line for the lock or the row that a protected session holds is left alon
     == [(1, :protected(:backup)), (2, :waiting_too)]
 }
 
+test "a migration is left alone if its readers are also behind a protected one" {
+  admin_migration = Session { ..waiter(3, [1, 2]), user: "admin" }
+  line = [backup(1), waiter(2, [1]), admin_migration, waiter(4, [2, 3])]
+  expect standings(line).has((2, :waiting_too))
+
+  // A reader that came between the two would be freed.
+  expect standings(line + [waiter(5, [2])]).has((2, :eligible))
+}
+
+test "of two migrations that hold up the same readers, the first is eligible" {
+  expect standings([backup(1), waiter(2, [1]), waiter(3, [1, 2]), waiter(4, [2, 3])])
+    == [(1, :protected(:backup)), (2, :eligible), (3, :waiting_too)]
+}
+
 test "a protected session in the middle doesn't shift the blame from the root" {
   middle = Session { ..waiter(2, [1]), user: "admin" }
   expect standings([holder(1), middle, waiter(3, [2]), waiter(4, [3])])
