@@ -77,6 +77,20 @@ pub fn find(snapshot: Snapshot, protected: Protected) -> List<Blocker> {
           or may_stand_in(blocker.session, snapshot, find_protected_roots(snapshot, protected))))
   }
 
+  // A session that's waiting itself is never given up just for those whom a protected one would
+  // keep waiting anyway.
+  claim every blocker in result {
+    if blocker.standing is :eligible and not blocker.session.is_root() {
+      any waiter in sessions {
+        waiter.waits_for(blocker.session) and every other in sessions {
+          if waiter.waits_for(other) and protected.covers(other) {
+            other.id.number == blocker.session.id.number
+          }
+        }
+      }
+    }
+  }
+
   // The oldest wait is what shows that a blocker hasn't let go, so it has to be a wait for it.
   claim every blocker in result {
     is_oldest_wait(blocker.oldest_wait, blocker.session, snapshot)
