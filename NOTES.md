@@ -4,8 +4,9 @@
   cancel from a disconnect as the spec does.
 - **What if the root is protected?** The spec says both "the one at the root" and "the most harmful
   eligible query". So a session that waits only for protected roots is eligible in their place, but
-  only if canceling it would free somebody. That covers a migration that waits for the backup while
-  every reader queues behind it. A plain line for one row or one lock is left alone.
+  only if it holds up somebody who isn't also waiting for a protected session. That covers a
+  migration that waits for the backup while every reader queues behind it. A plain line for one row
+  or one lock is left alone.
 - **What if a reported jam's blocker then waits for somebody, and gets back to the front?** It
   never let go, so it keeps its stage and its deadline, and may be signaled at once. The fresh
   `--patience` below is only for a session that was `waiting too` before its jam was reported.

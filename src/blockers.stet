@@ -23,13 +23,18 @@ pub data Blocker {
   oldest_wait: Moment?,  // when the oldest of its direct waiters began to wait
 }
 
-spec fn may_stand_in(session: Session, snapshot: Snapshot, protected_roots: Set<Int>) -> Bool {
+// The numbers of a snapshot's protected sessions, and of those among them that are roots.
+data ProtectedNumbers { all: Set<Int>, roots: Set<Int> }
+
+spec fn may_stand_in(session: Session, snapshot: Snapshot, protected: ProtectedNumbers) -> Bool {
   opaque
-  (every number in session.blocked_by { protected_roots.has(number) })
+  (every number in session.blocked_by { protected.roots.has(number) })
     and any waiter in snapshot.sessions {
       waiter.waits_for(session)
         and not waiter.is_in_line_for_row
-        and every number in waiter.blocked_by { not protected_roots.has(number) }
+        and every number in waiter.blocked_by {
+          number == session.id.number or not protected.all.has(number)
+        }
     }
 }
 
@@ -74,7 +79,7 @@ pub fn find(snapshot: Snapshot, protected: Protected) -> List<Blocker> {
     (blocker.standing is :eligible)
       == (not protected.covers(blocker.session)
         and (blocker.session.is_root()
-          or may_stand_in(blocker.session, snapshot, find_protected_roots(snapshot, protected))))
+          or may_stand_in(blocker.session, snapshot, find_protected(snapshot, protected))))
   }
 
   // A session that's waiting itself is never given up just for those whom a protected one would
@@ -102,7 +107,7 @@ pub fn find(snapshot: Snapshot, protected: Protected) -> List<Blocker> {
   }
 
   chains = Chains.new(snapshot)
-  protected_roots = find_protected_roots(snapshot, protected)
+  protected_numbers = find_protected(snapshot, protected)
 
   var blockers = List<Blocker>()
   for at, session in snapshot.sessions {
@@ -119,7 +124,7 @@ pub fn find(snapshot: Snapshot, protected: Protected) -> List<Blocker> {
 
     standing: Standing = if protected.reason(session) is some(reason) {
       :protected(reason)
-    } else if session.is_root() or stands_in_for_root(chains, at, protected_roots) {
+    } else if session.is_root() or stands_in_for_root(chains, at, protected_numbers) {
       :eligible
     } else {
       :waiting_too
@@ -145,18 +150,24 @@ fn sort_by_harm(edit blockers: List<Blocker>) {
   blockers.sort_by(blocker => (-blocker.harm.delay, -blocker.harm.waiters))
 }
 
-fn find_protected_roots(snapshot: Snapshot, protected: Protected) -> Set<Int> {
+fn find_protected(snapshot: Snapshot, protected: Protected) -> ProtectedNumbers {
   claim every number: Int {
-    result.has(number) == any root in snapshot.sessions {
+    result.all.has(number) == any session in snapshot.sessions {
+      session.id.number == number and protected.covers(session)
+    }
+  }
+
+  claim every number: Int {
+    result.roots.has(number) == any root in snapshot.sessions {
       root.id.number == number and root.is_root() and protected.covers(root)
     }
   }
 
-  Set.of(
-    snapshot.sessions
-      .filter(session => session.is_root() and protected.reason(session) is not none)
-      .map(session => session.id.number)
-  )
+  sessions = snapshot.sessions.filter(session => protected.reason(session) is not none)
+  ProtectedNumbers {
+    all: Set.of(sessions.map(session => session.id.number)),
+    roots: Set.of(sessions.filter(session => session.is_root()).map(root => root.id.number)),
+  }
 }
 
 fn oldest_wait(chains: Chains, at: Size) -> Moment? {
@@ -168,17 +179,19 @@ fn oldest_wait(chains: Chains, at: Size) -> Moment? {
     .min()
 }
 
-// Whether this session waits only for protected roots, and holds up somebody whom those wouldn't.
-// Canceling any other waiter would just move the next one to the front of the line.
-fn stands_in_for_root(chains: Chains, at: Size, protected_roots: Set<Int>) -> Bool {
+// Whether this session waits only for protected roots, and holds up somebody whom no other
+// protected session does. Canceling any other waiter would just move the next one to the front of
+// the line.
+fn stands_in_for_root(chains: Chains, at: Size, protected: ProtectedNumbers) -> Bool {
   require at < chains.snapshot.sessions.size
-  claim result == may_stand_in(chains.snapshot.sessions[at], chains.snapshot, protected_roots)
+  claim result == may_stand_in(chains.snapshot.sessions[at], chains.snapshot, protected)
 
   sessions = chains.snapshot.sessions
-  if not sessions[at].blocked_by.all(number => protected_roots.has(number)) { return false }
+  if not sessions[at].blocked_by.all(number => protected.roots.has(number)) { return false }
 
   chains.direct_waiters(at).any(waiter => {
-    not sessions[waiter].is_in_line_for_row
-      and not sessions[waiter].blocked_by.any(number => protected_roots.has(number))
+    not sessions[waiter].is_in_line_for_row and sessions[waiter].blocked_by.all(number => {
+      number == sessions[at].id.number or not protected.all.has(number)
+    })
   })
 }
