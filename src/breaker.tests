@@ -138,6 +138,29 @@ test "a protected blocker is reported once, and never signaled" {
   expect run.poll(5, []) == ["60 let_go 1"]
 }
 
+fn importer(session: Session) -> Session { Session { ..session, application: "importer" } }
+
+test "protected sessions that are only stuck in a jam aren't blamed for it" {
+  line = [waiter(2, [1]), waiter(3, [1, 2]), waiter(4, [1, 2, 3])].map(importer)
+  (root, expected): (Session, List<Text>) =
+    each((holder(1), ["2 jam 1", "2 canceled 1"]), (importer(holder(1)), ["2 jam 1"]))
+  var run = Run.new()
+  expect run.poll(4, [root] + line) == expected
+}
+
+test "one is reported once it has been at the front for the whole patience" {
+  var run = Run.new()
+  expect run.poll(3, [holder(1), importer(waiter(2, [1])), waiter(3, [2])])
+    == ["2 jam 1", "2 canceled 1"]
+  expect run.poll(3, [importer(holder(2)), waiter(3, [2])]) == ["3 let_go 1", "5 jam 2"]
+}
+
+test "a protected migration that waits for the backup and holds up readers is reported" {
+  var run = Run.new()
+  expect run.poll(9, [backup(1), importer(waiter(2, [1])), waiter(3, [2])])
+    == ["2 jam 1", "2 jam 2"]
+}
+
 const two_jams: List<Session> = jam + [holder(3), waiter(4, [3], 2m)]
 
 test "separate jams are worked on together, with the worst first" {
