@@ -38,6 +38,11 @@ spec fn may_stand_in(session: Session, snapshot: Snapshot, protected: ProtectedN
     }
 }
 
+// The front of a chain is its root, or a session that's in a protected root's place.
+pub spec fn is_front_of_chain(session: Session, snapshot: Snapshot, protected: Protected) -> Bool {
+  session.is_root() or may_stand_in(session, snapshot, find_protected(snapshot, protected))
+}
+
 spec fn is_oldest_wait(time: Moment?, blocker: Session, snapshot: Snapshot) -> Bool {
   opaque
   (time is none or any waiter in snapshot.sessions {

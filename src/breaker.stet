@@ -122,6 +122,13 @@ pub fn Breaker.observe(edit self, snapshot: Snapshot, now: MonotonicTime) -> Lis
     }
   }
 
+  // A jam is never blamed on a session that's only stuck in it, whether or not that's protected.
+  claim every notice in result {
+    if notice.event is :jam {
+      blockers.is_front_of_chain(notice.blocker.session, snapshot, @policy.protected)
+    }
+  }
+
   var cases = Map<SessionId, Case>(), notices = List<Notice>()
   for blocker in blockers.find(snapshot, @policy.protected) {
     id = blocker.session.id
