@@ -9,7 +9,7 @@
   or one lock is left alone.
 - **What if a reported jam's blocker then waits for somebody, and gets back to the front?** It
   never let go, so it keeps its stage and its deadline, and may be signaled at once. The fresh
-  `--patience` below is only for a session that was `waiting too` before its jam was reported.
+  `--patience` below is only for a session that was further back before its jam was reported.
 
 ## Rules that must always hold
 1. A protected session is never canceled or disconnected.
@@ -26,6 +26,8 @@
 - Each poll sends at most one signal. Separate jams go through their waiting periods side by side.
 - Harm is ranked by total delay, and then by the number of waiters. Only waits in the watched
   database count.
+- A jam is put down to the front of its chain: the root, or a session in a protected root's place.
+  Those further back aren't reported, even if they're protected.
 - A blocker that was waiting itself gets the whole `--patience` once it reaches the front.
 - A session hasn't let go if it still blocks somebody, and either it's in the same transaction or
   a wait from before the previous poll is still stuck on it. Otherwise it starts afresh. If Postgres

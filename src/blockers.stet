@@ -18,9 +18,20 @@ pub fn Standing.description(self) -> Str {
 
 pub data Blocker {
   session: Session,
-  standing: Standing,
+  protection: Reason? = none,
+  is_at_front: Bool,  // Otherwise it's only stuck in somebody else's jam.
   harm: Harm,
   oldest_wait: Moment?,  // when the oldest of its direct waiters began to wait
+}
+
+pub fn Blocker.standing(self) -> Standing {
+  if @protection is some(reason) {
+    :protected(reason)
+  } else if @is_at_front {
+    :eligible
+  } else {
+    :waiting_too
+  }
 }
 
 // The numbers of a snapshot's protected sessions, and of those among them that are roots.
@@ -72,25 +83,24 @@ pub fn find(snapshot: Snapshot, protected: Protected) -> List<Blocker> {
 
   claim every blocker in result { snapshot.shows_blocking(blocker.session) }
   claim every blocker in result {
-    (blocker.standing is :protected(_)) == protected.covers(blocker.session)
+    (blocker.standing() is :protected(_)) == protected.covers(blocker.session)
   }
 
   claim every blocker in result {
-    if blocker.session.is_root() { blocker.standing is not :waiting_too }
+    if blocker.session.is_root() { blocker.standing() is not :waiting_too }
   }
 
-  // Only the front of a chain is eligible: its root, or one that's in a protected root's place.
+  // Only the front of a chain is eligible.
   claim every blocker in result {
-    (blocker.standing is :eligible)
-      == (not protected.covers(blocker.session)
-        and (blocker.session.is_root()
-          or may_stand_in(blocker.session, snapshot, find_protected(snapshot, protected))))
+    blocker.is_at_front == is_front_of_chain(blocker.session, snapshot, protected)
+      and (blocker.standing() is :eligible)
+        == (blocker.is_at_front and not protected.covers(blocker.session))
   }
 
   // A session that's waiting itself is never given up just for those whom a protected one would
   // keep waiting anyway.
   claim every blocker in result {
-    if blocker.standing is :eligible and not blocker.session.is_root() {
+    if blocker.standing() is :eligible and not blocker.session.is_root() {
       any waiter in sessions {
         waiter.waits_for(blocker.session) and every other in sessions {
           if waiter.waits_for(other) and protected.covers(other) {
@@ -127,15 +137,13 @@ pub fn find(snapshot: Snapshot, protected: Protected) -> List<Blocker> {
     harm = chains.harm(at)
     if harm.waiters == 0 { continue }
 
-    standing: Standing = if protected.reason(session) is some(reason) {
-      :protected(reason)
-    } else if session.is_root() or stands_in_for_root(chains, at, protected_numbers) {
-      :eligible
-    } else {
-      :waiting_too
-    }
-
-    blockers.push(Blocker { session, standing, harm, oldest_wait: oldest_wait(chains, at) })
+    blockers.push(Blocker {
+      session,
+      protection: protected.reason(session),
+      is_at_front: session.is_root() or stands_in_for_root(chains, at, protected_numbers),
+      harm,
+      oldest_wait: oldest_wait(chains, at),
+    })
   }
 
   sort_by_harm(edit blockers)

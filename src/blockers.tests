@@ -4,7 +4,8 @@ import ./sessions { Kind }
 const protected = Protected { users: ["admin"], applications: ["importer"] }
 
 fn standings(sessions: [Session]) -> List<(Int, Standing)> {
-  find(snapshot(sessions), protected).map(blocker => (blocker.session.id.number, blocker.standing))
+  find(snapshot(sessions), protected)
+    .map(blocker => (blocker.session.id.number, blocker.standing()))
 }
 
 expect standings([]) == []

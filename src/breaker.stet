@@ -42,7 +42,7 @@ pub type Breaker { pub readonly policy: Policy, cases: Map<SessionId, Case> }
   // A case belongs to one session, and a protected session's is never eligible.
   claim every id, case in @cases { case.blocker.session.id == id }
   claim every _, case in @cases {
-    if case.blocker.standing is :eligible { not @policy.protected.covers(case.blocker.session) }
+    if case.blocker.standing() is :eligible { not @policy.protected.covers(case.blocker.session) }
   }
 
 // Whether every case is of a session that this snapshot shows blocking somebody.
@@ -65,7 +65,7 @@ spec fn Breaker.ongoing_case(self, later: Blocker) -> Case? {
   is_same_work = was.work_started_at == later.session.work_started_at
     and (was.work_started_at is not none or earlier.stage is not :canceled)
   has_lasting_wait = later.oldest_wait is some(since) and since < earlier.seen_at
-  was_in_line = earlier.blocker.standing is :waiting_too and earlier.reported_query is none
+  was_in_line = not earlier.blocker.is_at_front and earlier.reported_query is none
   if is_same_session and (is_same_work or has_lasting_wait) and not was_in_line {
     earlier
   } else {
@@ -155,7 +155,7 @@ pub fn Breaker.observe(edit self, snapshot: Snapshot, now: MonotonicTime) -> Lis
 // may have gone on to another request's work, which deserves a fresh start.
 fn Case.is_continued_by(self, later: Blocker) -> Bool {
   // One that has just reached the front of the line hasn't had a chance to finish yet.
-  if not @is_reported() and @blocker.standing is :waiting_too { return false }
+  if not @is_reported() and not @blocker.is_at_front { return false }
 
   // An advisory lock can outlast a transaction, so a wait that has lasted is evidence too.
   if later.oldest_wait is some(since) and since < @seen_at { return true }
@@ -168,7 +168,7 @@ fn Case.is_continued_by(self, later: Blocker) -> Bool {
 
 // Returns what there is to report of this case, once.
 fn Case.review(edit self, policy: Policy, now: MonotonicTime) -> Event? {
-  if not @is_reported() and @blocker.standing is not :waiting_too and @is_due(policy, now) {
+  if not @is_reported() and @blocker.is_at_front and @is_due(policy, now) {
     @reported_query = @blocker.session.query
     return :jam
   }
@@ -192,7 +192,7 @@ fn Case.notice(self, event: Event) -> Notice {
 }
 
 fn Case.next_signal(self, policy: Policy, now: MonotonicTime) -> Signal? {
-  if @blocker.standing is not :eligible or not @is_due(policy, now) { return none }
+  if @blocker.standing() is not :eligible or not @is_due(policy, now) { return none }
   match @stage {
     :watched => :cancel
     :canceled => :disconnect
@@ -201,7 +201,7 @@ fn Case.next_signal(self, policy: Policy, now: MonotonicTime) -> Signal? {
 }
 
 spec fn Case.is_ready(self, policy: Policy, now: MonotonicTime) -> Bool {
-  @blocker.standing is :eligible
+  @blocker.standing() is :eligible
     and @stage is :watched | :canceled
     and @due_at <= now
     and policy.min_delay <= @blocker.harm.delay

@@ -8,7 +8,7 @@ with Fs, Disk, FileInfo, FileControl = FakeDisk.new(), Log = FakeLog.new()
 
 fn jam(number: Int) -> Notice {
   harm = Harm { waiters: 3, delay: 45s }
-  blocker = Blocker { session: holder(number), standing: :eligible, harm, oldest_wait: none }
+  blocker = Blocker { session: holder(number), is_at_front: true, harm, oldest_wait: none }
   query = Query("DELETE FROM users WHERE email = 'ann@example.org'")
   Notice { event: :jam, blocker, query }
 }

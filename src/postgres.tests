@@ -37,7 +37,7 @@ with fake_net.Network = test_db.network(),
 
 fn is_sent(session: Session, seen_at: Moment = moment(0s)) -> Bool {
   harm = Harm { waiters: 1, delay: 1m }
-  blocker = Blocker { session, standing: :eligible, harm, oldest_wait: moment(-1m) }
+  blocker = Blocker { session, is_at_front: true, harm, oldest_wait: moment(-1m) }
   order = Order { signal: each(Signal.all), blocker, seen_at }
   test_db.connect(connection => with db.Pool = db.new_pool(), db.Db = connection {
     signal(order) catch e { panic("the statement failed: {e}") }

@@ -9,12 +9,12 @@ pub fn report(blockers: [Blocker]) -> Text {
     ["SESSION", "WAITERS", "DELAY", "STANDING", "USER", "APPLICATION", "QUERY"],
   ]
   for blocker in blockers {
-    Blocker { session, standing, harm, .. } = blocker
+    Blocker { session, harm, .. } = blocker
     rows.push([
       "{session.id.number}",
       "{harm.waiters}",
       "{harm.delay.seconds()}s",
-      standing.description(),
+      blocker.standing().description(),
       session.user,
       session.application,
       session.query.shape(),
