@@ -6,7 +6,9 @@ It also keeps a journal, and makes a digest of the queries that keep causing jam
 ## Running it
 It needs PostgreSQL 14 or later, with a UTF-8 database. Connect straight to the primary, and not
 through a pooler. It creates nothing there. The site's own role can deal with the site's sessions.
-For a separate role, `grant pg_read_all_stats, pg_signal_backend to pileup`.
+For a separate role, `grant pg_read_all_stats, pg_signal_backend to pileup`. It ignores the
+role's and the database's `search_path`, so that the site's functions can't run with its rights.
+Don't set one in the address.
 
 Build it with `stet release -o out/pileup`, and ship the whole of out/.
 

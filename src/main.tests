@@ -69,7 +69,6 @@ test "the longest names that Postgres keeps are accepted" with scenarios {
 // Stands in for Postgres's views and signals. Sessions 1 to 3 each block one session, which has
 // waited for 30, 29.999 or 29.998 seconds, and nothing makes them let go.
 const three_jams: Sql = """
-  alter role current_user set search_path = public, pg_catalog;
   create view public.pg_stat_activity as
     select
       pid, null::int as leader_pid, 'user' || pid as usename, 'app' || pid as application_name,
@@ -92,7 +91,8 @@ const three_jams: Sql = """
   """
 
 fn with_jams(scene: fn()) {
-  test_db.run(main, [], autostart: false, existing: [three_jams], scene)
+  url = "DATABASE_URL={test_db.url}&options=-c%20search_path%3Dpublic,pg_catalog"
+  test_db.run(main, [], autostart: false, settings: [url], existing: [three_jams], scene)
 }
 
 // Returns the signals that the watcher has logged, in order.

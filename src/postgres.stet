@@ -15,7 +15,12 @@ pub type Postgres { pool: db.Database }
 // This doesn't connect yet, so it works while the database is down.
 pub fn Postgres.open() -> Postgres {
   url = settings.postgres("DATABASE_URL") else fail settings.invalid("DATABASE_URL", "is required")
-  var pool = db.open(url.with_setting("application_name", "pileup"), db.all_serializable())
+
+  // With the site's schemas on the search path, its functions could run with our role's rights.
+  var pool = db.open(
+    url.with_setting("application_name", "pileup").with_setting("search_path", "pg_catalog"),
+    db.all_serializable(),
+  )
 
   // A pileup often uses up the server's connections, so never give ours back.
   pool.max_connection_age = forever

@@ -3,6 +3,7 @@
 
 Tables stand in for Postgres's views, by coming before them on the search path.
 """
+import os
 import time
 
 from harness import cells, pileup, sql
@@ -13,8 +14,8 @@ sql("""
     create table public.waits (pid int primary key, blocked_by int[]);
     create function public.pg_blocking_pids(int) returns int[] language sql
       as 'select blocked_by from public.waits where pid = $1';
-    alter role current_user set search_path = public, pg_catalog;
 """)
+os.environ["DATABASE_URL"] += "&options=-c%20search_path%3Dpublic,pg_catalog"
 
 
 def add_sessions(first, last, blocked_by=None, **columns):
