@@ -1,3 +1,4 @@
+import ./chains { Harm }
 import ./samples { backup, holder, moment, snapshot, waiter }
 import ./sessions { Session }
 
@@ -199,6 +200,18 @@ test "a signal is put down to the query that was reported" {
   )
   order = run.breaker.next_order(now) else panic("it's due")
   expect run.breaker.record_sent(order, now).query == holder(1).query
+}
+
+test "a jam's end is reported with its worst harm, even if most waiters have given up by then" {
+  var run = Run.new()
+  one_stuck = [backup(1), waiter(2, [1])]
+  expect run.poll(3, one_stuck) == ["2 jam 1"]
+  expect run.poll(1, one_stuck + List.filled_by(9, at => waiter(at + 3, [1]))) == []
+  expect run.poll(2, one_stuck) == []
+
+  ended = run.poll_once([], _ => false)
+  expect ended.map(notice => (notice.event, notice.blocker.harm))
+    == [(:let_go, Harm { waiters: 10, delay: 630s })]
 }
 
 type Number = Int where 1 <= it <= 4
