@@ -225,8 +225,12 @@ type Step =
   | becomes_importer(Number)
   | polls(Number, is_lost: Bool)
 
-// The site's sessions, and the last thing that was reported of each jam that's still open.
-type Site { run: Run, sessions: List<Session>, reported: Map<SessionId, Event> = Map() }
+type Site {
+  run: Run,
+  sessions: List<Session>,
+  reported: Map<SessionId, Event> = Map(),  // the last thing that was reported of each open jam
+  delays: Map<SessionId, List<Duration>> = Map(),  // its delay at each poll since it was reported
+}
 
 fn Site.take_step(edit self, step: Step) {
   now = moment(1s * @run.second - 500ms)
@@ -251,6 +255,7 @@ fn Site.take_step(edit self, step: Step) {
 }
 
 fn Site.poll(edit self, is_lost: Bool) {
+  found = blockers.find(snapshot(@sessions, 1s * @run.second), policy.protected)
   for notice in @run.poll_once(@sessions, _ => is_lost) {
     id = notice.blocker.session.id
     expected_before: List<Event?> = match notice.event {
@@ -263,15 +268,23 @@ fn Site.poll(edit self, is_lost: Bool) {
 
     expect expected_before.has(@reported.swap_remove(id))
     if notice.event is not :let_go { @reported[id] = notice.event }
+    if notice.event is :let_go {
+      expect notice.blocker.harm.delay == @delays.swap_remove(id)?.max()
+    }
 
     if notice.event is :canceled | :disconnected {
       expect @sessions[id.number - 1].id == id and @sessions[id.number - 1].application == "web"
       expect @sessions.any(other => other.id != id and other.blocked_by.has(id.number))
     }
   }
+
+  for blocker in found {
+    id = blocker.session.id
+    if @reported.has(id) { @delays.get_or_insert(id, []).push(blocker.harm.delay) }
+  }
 }
 
-test "on any site, each jam is reported once, escalates in order and ends" (steps: List<Step>) {
+test "any jam is reported once, escalates in order and ends with its peak" (steps: List<Step>) {
   var site = Site { run: Run.new(), sessions: two_jams }
   for step in steps { site.take_step(step) }
 
