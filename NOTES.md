@@ -52,4 +52,5 @@
 - What a `SET` statement assigns counts as a value, even if it's a bare word or in double quotes.
 - A query is shown only as far as a string with `\'` in it, if that string might go on, as it would
   with `standard_conforming_strings` off.
-- The digest lists the most jams first, and then the worst delay. Its dates are in UTC.
+- The digest lists the most jams first, and then the worst delay. Its dates are in UTC. A jam's peak
+  is saved when the jam ends.

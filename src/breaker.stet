@@ -1,5 +1,6 @@
 // Follows each blocker from one poll to the next, and decides whom to cancel or disconnect.
 import ./blockers { Blocker }
+import ./chains { Harm }
 import ./protection { Protected }
 import ./queries { Query }
 import ./sessions { SessionId, Snapshot }
@@ -21,7 +22,7 @@ pub type Event =
   | jam  // A blocker has done enough harm for long enough.
   | canceled
   | disconnected
-  | let_go     // The jam is over. Its harm is as it was last seen.
+  | let_go     // The jam is over. Its harm is the worst that was seen.
   | lingering  // It's still there after a disconnect, so there's nothing left to try.
 
 // `query` is what the blocker ran when its jam was reported, though it may since have run another.
@@ -29,13 +30,16 @@ pub data Notice { event: Event, blocker: Blocker, query: Query }
 
 type Stage = watched | canceled | disconnected | lingering
 
+// What's kept of a jam from when it's reported. Waiters give up, so its harm can fall.
+data Report { query: Query, worst_harm: Harm }
+
 // One unbroken spell of blocking by one session.
 data Case {
   blocker: Blocker,  // as it was in the latest snapshot
   seen_at: Moment,
   stage: Stage = :watched,
   due_at: MonotonicTime,  // when it may go on to the next stage
-  reported_query: Query? = none,
+  report: Report? = none,
 }
 
 pub type Breaker { pub readonly policy: Policy, cases: Map<SessionId, Case> }
@@ -65,7 +69,7 @@ spec fn Breaker.ongoing_case(self, later: Blocker) -> Case? {
   is_same_work = was.work_started_at == later.session.work_started_at
     and (was.work_started_at is not none or earlier.stage is not :canceled)
   has_lasting_wait = later.oldest_wait is some(since) and since < earlier.seen_at
-  was_in_line = not earlier.blocker.is_at_front and earlier.reported_query is none
+  was_in_line = not earlier.blocker.is_at_front and earlier.report is none
   if is_same_session and (is_same_work or has_lasting_wait) and not was_in_line {
     earlier
   } else {
@@ -166,11 +170,15 @@ fn Case.is_continued_by(self, later: Blocker) -> Bool {
   later.session.work_started_at == @blocker.session.work_started_at
 }
 
-// Returns what there is to report of this case, once.
+// Takes in the latest sighting, and returns what there is to report of this case, once.
 fn Case.review(edit self, policy: Policy, now: MonotonicTime) -> Event? {
   if not @is_reported() and @blocker.is_at_front and @is_due(policy, now) {
-    @reported_query = @blocker.session.query
+    @report = Report { query: @blocker.session.query, worst_harm: @blocker.harm }
     return :jam
+  }
+
+  if edit @report is some(report) and @blocker.harm.delay > report.worst_harm.delay {
+    report.worst_harm = @blocker.harm
   }
 
   if @stage is :disconnected and now >= @due_at {
@@ -181,14 +189,16 @@ fn Case.review(edit self, policy: Policy, now: MonotonicTime) -> Event? {
   none
 }
 
-fn Case.is_reported(self) -> Bool { @reported_query is not none }
+fn Case.is_reported(self) -> Bool { @report is not none }
 
 fn Case.is_due(self, policy: Policy, now: MonotonicTime) -> Bool {
   now >= @due_at and @blocker.harm.delay >= policy.min_delay
 }
 
 fn Case.notice(self, event: Event) -> Notice {
-  Notice { event, blocker: @blocker, query: @reported_query else @blocker.session.query }
+  report = @report else panic("a jam is reported before anything else happens to it")
+  harm = if event is :let_go { report.worst_harm } else { @blocker.harm }
+  Notice { event, blocker: Blocker { ..@blocker, harm }, query: report.query }
 }
 
 fn Case.next_signal(self, policy: Policy, now: MonotonicTime) -> Signal? {
