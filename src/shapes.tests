@@ -91,6 +91,23 @@ test "a setting's value is removed even if it's written like a name" {
     == "begin; set app.email = ?; update t set a = b"
 }
 
+test "or if the statement has no TO, or stores the setting" {
+  expect of(`SET LOCAL ROLE "ann@example.org"`) == "set local role ?"
+  expect of(`ALTER ROLE site SET app.email TO "ann@example.org"`)
+    == "alter role site set app.email to ?"
+}
+
+test "statements that only look like a setting keep their names" {
+  query = each(
+    "set transaction isolation level serializable",
+    "set constraints works_fk deferred",
+    "alter role site rename to archive",
+    "alter table works set schema attic",
+    "update users set role = admin_role where zone = home",
+  )
+  expect of(query) == query
+}
+
 table Piece | text: Str {
   open      | "("
   close     | ")"
