@@ -128,4 +128,22 @@ test "no value is left, even in a query that makes no sense" (pieces: List<Piece
   expect not of(query).contains("7")
 }
 
+test "whatever a setting is given, in any of its forms, is one value" (pieces: List<Piece>) {
+  form = each(
+    "set app.email to",
+    "set session app.role =",
+    "set role",
+    "set local role",
+    "set session authorization",
+    "set local time zone",
+    "alter user site in database archive set app.email =",
+    "alter database archive set time zone",
+    "alter system set app.email to",
+  )
+
+  // With spaces between the pieces, two minus signs don't start a comment.
+  value = each("ann", `"ann"`, `U&"ann"`) + " " + pieces.map(piece => piece.text).join(" ")
+  expect of("{form} {value}; select a") == "{form} ?; select a"
+}
+
 test "any text has a shape" (query: Text) { _ = of(query) }
