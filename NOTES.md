@@ -50,6 +50,7 @@
   lists. Postgres keeps only the first 1,024 bytes by default (`track_activity_query_size`), so one
   that's longer may be split over several rows of the digest.
 - What a `SET` statement assigns counts as a value, even if it's a bare word or in double quotes.
+  That includes `SET ROLE`, and a setting that's stored by `ALTER ROLE`, `DATABASE` or `SYSTEM`.
 - A query is shown only as far as a string with `\'` in it, if that string might go on, as it would
   with `standard_conforming_strings` off.
 - The digest lists the most jams first, and then the worst delay. Its dates are in UTC. A jam's peak

@@ -4,8 +4,12 @@ import sql
 
 type Part = value | name(Text) | operator(Text) | punctuation(Text)
 
-// The parts so far, and the positions of each open parenthesis and of the latest statement.
-type Shape { parts: List<Part> = [], open: List<Size> = [], statement_start: Size = 0 }
+type Shape {
+  parts: List<Part> = [],
+  open: List<Size> = [],  // the position of each open parenthesis
+  statement_start: Size = 0,
+  is_setting: Bool = false,  // whether this statement changes one of Postgres's settings
+}
 
 // These are followed by an expression, so a minus after one is a sign, and a parenthesis isn't a
 // call.
@@ -26,7 +30,7 @@ pub fn of(query: Str) -> Text {
         shape.add_string(is_adjacent)
         if may_end_later(token.text, rest, query) { break }
       }
-      :word | :quoted_name if shape.expects_setting_value() => shape.add_value()
+      _ if shape.is_in_setting_value() and token.text != ";" => shape.add_value()
       :word => shape.add_word(token.text.lower_ascii(), is_adjacent)
       :quoted_name => shape.parts.push(:name(token.text))
       :symbol => shape.add_symbol(token.text, is_adjacent)
@@ -56,11 +60,20 @@ fn Shape.back(self, distance: Int) -> read Part? { @parts.get(@parts.size - dist
 
 fn Shape.drop(edit self, count: Size) { @parts.truncate(@parts.size - count) }
 
-// A SET statement takes a word or a quoted name as a string, as in `set app.member to "ann"`.
-fn Shape.expects_setting_value(self) -> Bool {
-  @parts.get(@statement_start) is some(:name("set"))
-    and (@back(1) is some(:name("to") | :operator("="))
-      or (@back(1) is some(:punctuation(",")) and @back(2) is some(:value)))
+// Whether a SET here would name a setting, and not a column or a property of a table.
+fn Shape.may_start_setting(self) -> Bool {
+  @parts[@statement_start..] is []
+    | [:name("alter"), :name("role" | "user" | "database" | "system"), ..]
+}
+
+// A setting takes a word or a quoted name as a string, as in `set app.member to "ann"` or
+// `set role ann`. So its value is all of the rest of the statement.
+fn Shape.is_in_setting_value(self) -> Bool {
+  @is_setting and match @back(1) {
+    some(:value | :name("to") | :operator("=")) => true
+    some(:name("role" | "authorization" | "zone")) => @back(2) is some(:name(_))
+    else => false
+  }
 }
 
 fn Shape.add_number(edit self, is_adjacent: Bool) {
@@ -106,6 +119,7 @@ fn Shape.add_word(edit self, word: Str, is_adjacent: Bool) {
     return @add_value()
   }
 
+  if word == "set" and @may_start_setting() { @is_setting = true }
   @parts.push(:name(word))
   if @back(2) is some(:punctuation("::")) and @back(3) is some(:value) { @drop_if_repeated(3) }
 }
@@ -132,6 +146,7 @@ fn Shape.add_symbol(edit self, symbol: Str, is_adjacent: Bool) {
     ";" => {
       @parts.push(:punctuation(symbol))
       @statement_start = @parts.size
+      @is_setting = false
     }
     "[" | "]" | "," | "." | ":" => @parts.push(:punctuation(symbol))
     // A plus or a minus stays apart, since it may turn out to be a sign, as in a=-1.
