@@ -52,6 +52,12 @@ test "a list has the same shape at any length" {
     == "values (?, now(), ?) returning id"
 }
 
+test "so does a list whose values have a type or a function around them" {
+  more = each(0, 1, 50)
+  expect of("in ($1::VARCHAR(255){", $2::VARCHAR(255)".repeat(more)})") == "in (?::varchar(?))"
+  expect of("in (lower('a'){", lower('b')".repeat(more)})") == "in (lower(?))"
+}
+
 test "a query that was cut off gives nothing away" {
   expect of(each("in (1, 'ann@exam", "in (1, $$ann", "in (1, 2,", "in (1 /* ann")) == "in (?"
 }
