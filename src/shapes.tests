@@ -58,6 +58,33 @@ test "so does a list whose values have a type or a function around them" {
   expect of("in (lower('a'){", lower('b')".repeat(more)})") == "in (lower(?))"
 }
 
+// What may be written around a value, or around the result of another of these.
+table Wrapper | before: Str | after: Str {
+  cast        | ""          | "::int"
+  long_cast   | ""          | "::timestamp(3) with time zone"
+  quoted_cast | ""          | `::public."Rating"[]`
+  spelled_out | "cast("     | " as text)"
+  call        | "lower("    | ")"
+  row         | "(now(), "  | ")"
+  array       | "array["    | "]"
+  sum         | ""          | " + 1"
+  product     | "2 * "      | ""
+  zone        | ""          | " at time zone 'UTC'"
+}
+
+test "whatever its items are, a list has the same shape at any length" (wrappers: List<Wrapper>) {
+  var item: Text = each("'a'", "date '2027-01-15'")
+  for wrapper in wrappers { item = "{wrapper.before}{item}{wrapper.after}" }
+
+  (start, end) = each(("where a in (", ") and b"), ("array[", "]"), ("values ", " returning id"))
+  expect of("{start}{item}{", {item}".repeat(each(1, 4))}{end}") == of("{start}{item}{end}")
+}
+
+test "items that differ, or hold no value, are all kept" {
+  query = each("select a + ?, ? from t", "values (?, now(), now())", "in (lower(?), upper(?))")
+  expect of(query.replace("?", "1")) == query
+}
+
 test "a query that was cut off gives nothing away" {
   expect of(each("in (1, 'ann@exam", "in (1, $$ann", "in (1, 2,", "in (1 /* ann")) == "in (?"
 }
@@ -117,6 +144,8 @@ test "statements that only look like a setting keep their names" {
 table Piece | text: Str {
   open      | "("
   close     | ")"
+  open_box  | "["
+  close_box | "]"
   comma     | ","
   dot       | "."
   colon     | ":"
