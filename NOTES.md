@@ -47,8 +47,9 @@
 - A jam and its signals are put down to the query that the session was running, or had last run,
   when the jam was reported. An earlier one in its transaction may have taken the lock.
 - Queries are grouped regardless of their values, comments, spacing, case and the length of their
-  lists. Postgres keeps only the first 1,024 bytes by default (`track_activity_query_size`), so one
-  that's longer may be split over several rows of the digest.
+  lists, where a list is items of one form between commas. So a chain of `or` or `when` gets a row
+  of the digest for each length. Postgres keeps only the first 1,024 bytes by default
+  (`track_activity_query_size`), so a query that's longer may be split over several rows too.
 - What a `SET` statement assigns counts as a value, even if it's a bare word or in double quotes.
   That includes `SET ROLE`, and a setting that's stored by `ALTER ROLE`, `DATABASE` or `SYSTEM`.
 - A query is shown only as far as a string with `\'` in it, if that string might go on, as it would

@@ -6,7 +6,8 @@ type Part = value | name(Text) | operator(Text) | punctuation(Text)
 
 type Shape {
   parts: List<Part> = [],
-  open: List<Size> = [],  // the position of each open parenthesis
+  item_start: Size = 0,                // where the current item of the innermost list begins
+  outer_item_starts: List<Size> = [],  // the same for the list around each open bracket
   statement_start: Size = 0,
   is_setting: Bool = false,  // whether this statement changes one of Postgres's settings
 }
@@ -26,16 +27,15 @@ pub fn of(query: Str) -> Text {
     match token.kind {
       :space | :line_comment | :block_comment | :hint => {}
       :number | :parameter => shape.add_number(is_adjacent)
-      :string => {
-        shape.add_string(is_adjacent)
-        if may_end_later(token.text, rest, query) { break }
-      }
+      :string => shape.add_string(is_adjacent)
       _ if shape.is_in_setting_value() and token.text != ";" => shape.add_value()
       :word => shape.add_word(token.text.lower_ascii(), is_adjacent)
       :quoted_name => shape.parts.push(:name(token.text))
       :symbol => shape.add_symbol(token.text, is_adjacent)
     }
 
+    shape.drop_repeated_item()
+    if token.kind is :string and may_end_later(token.text, rest, query) { break }
     is_adjacent = token.kind is not (:space | :line_comment | :block_comment | :hint)
   }
 
@@ -107,7 +107,6 @@ fn Shape.add_string(edit self, is_adjacent: Bool) {
 fn Shape.add_value(edit self) {
   if @back(1) is some(:value) { return }  // It's another piece of the same one.
   @parts.push(:value)
-  @drop_if_repeated(1)
 }
 
 fn Shape.add_word(edit self, word: Str, is_adjacent: Bool) {
@@ -121,7 +120,6 @@ fn Shape.add_word(edit self, word: Str, is_adjacent: Bool) {
 
   if word == "set" and @may_start_setting() { @is_setting = true }
   @parts.push(:name(word))
-  if @back(2) is some(:punctuation("::")) and @back(3) is some(:value) { @drop_if_repeated(3) }
 }
 
 fn is_radix_digits(word: Str) -> Bool {
@@ -131,13 +129,18 @@ fn is_radix_digits(word: Str) -> Bool {
 
 fn Shape.add_symbol(edit self, symbol: Str, is_adjacent: Bool) {
   match symbol {
-    "(" => {
-      @open.push(@parts.size)
+    "(" | "[" => {
       @parts.push(:punctuation(symbol))
+      @outer_item_starts.push(@item_start)
+      @item_start = @parts.size
     }
-    ")" => {
+    ")" | "]" => {
       @parts.push(:punctuation(symbol))
-      if @open.pop() is some(start) { @drop_if_repeated(@parts.size - start) }
+      if @outer_item_starts.pop() is some(start) { @item_start = start }
+    }
+    "," => {
+      @parts.push(:punctuation(symbol))
+      @item_start = @parts.size
     }
     ":" if is_adjacent and @back(1) is some(:punctuation(":")) => {
       @drop(1)
@@ -146,9 +149,11 @@ fn Shape.add_symbol(edit self, symbol: Str, is_adjacent: Bool) {
     ";" => {
       @parts.push(:punctuation(symbol))
       @statement_start = @parts.size
+      @item_start = @parts.size
+      @outer_item_starts.clear()
       @is_setting = false
     }
-    "[" | "]" | "," | "." | ":" => @parts.push(:punctuation(symbol))
+    "." | ":" => @parts.push(:punctuation(symbol))
     // A plus or a minus stays apart, since it may turn out to be a sign, as in a=-1.
     "+" | "-" => @parts.push(:operator(symbol))
     _ if is_adjacent and @back(1) is some(:operator(start)) => {
@@ -158,14 +163,23 @@ fn Shape.add_symbol(edit self, symbol: Str, is_adjacent: Bool) {
   }
 }
 
-// Drops the last `length` parts and their comma, if they repeat the item before that comma.
-fn Shape.drop_if_repeated(edit self, length: Size) {
-  comma = @parts.size - length - 1
-  if comma >= length
-      and @parts[comma] is :punctuation(",")
-      and @parts[comma - length..comma] == @parts[comma + 1..] {
+// Drops the current item and its comma, if it holds data and repeats the whole item before it.
+fn Shape.drop_repeated_item(edit self) {
+  item = @parts[@item_start..]
+  comma = @item_start - 1
+  previous_start = Size.of(comma - item.size) else return
+  if @parts[comma] is :punctuation(",")
+      and @may_start_item(previous_start)
+      and @parts[previous_start..comma] == item
+      and (item.has(:value) or item is [:punctuation("("), ..]) {
     @parts.truncate(comma)
+    @item_start = previous_start
   }
+}
+
+fn Shape.may_start_item(self, at: Size) -> Bool {
+  @parts.get(at - 1)
+    is some(:punctuation("(" | "[" | ",") | :name("by" | "returning" | "select" | "values"))
 }
 
 fn Shape.text(self) -> Text {

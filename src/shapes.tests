@@ -80,6 +80,10 @@ test "whatever its items are, a list has the same shape at any length" (wrappers
   expect of("{start}{item}{", {item}".repeat(each(1, 4))}{end}") == of("{start}{item}{end}")
 }
 
+test "a list never reaches across two statements" {
+  expect of("select (1;), (1;) set") == "select (?;), (?;) set"
+}
+
 test "items that differ, or hold no value, are all kept" {
   query = each("select a + ?, ? from t", "values (?, now(), now())", "in (lower(?), upper(?))")
   expect of(query.replace("?", "1")) == query
