@@ -53,6 +53,11 @@ pub fn run(policy: Policy, interval: Duration, is_dry_run: Bool, record: fn(Noti
 
   claim if is_dry_run { Database.send never called } except [record]
 
+  // The claims on `poll` are in terms of its arguments, so those have to be the ones given here.
+  claim before poll(polled, is_dry_poll, _) {
+    polled.policy == policy and is_dry_poll == is_dry_run
+  } except [record]
+
   var breaker = Breaker.new(policy), was_reachable: Bool? = none
   loop {
     invariant every id: SessionId {
@@ -126,6 +131,16 @@ fn poll(edit breaker: Breaker, is_dry_run: Bool, report: fn(Notice)) {
           }
         }
       }
+  } except [report]
+
+  // Patience is counted by the clock, from a reading that was taken once the snapshot had arrived.
+  claim before Breaker.observe(_, _, now) {
+    (last read_clock returned time and time == now)
+      and after Database.list_sessions returned _ { read_clock called }
+  } except [report]
+
+  claim before Breaker.next_order(_, now) {
+    any read_clock returned time { time == now }
   } except [report]
 
   claim Database.send.calls.size <= 1 except [report]
