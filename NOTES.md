@@ -7,9 +7,30 @@
   only if it holds up somebody who isn't also waiting for a protected session. That covers a
   migration that waits for the backup while every reader queues behind it. A plain line for one row
   or one lock is left alone.
+- **Should that go further down a protected root's chain?** Say that a protected import holds a row,
+  an editor waits for that row, and a migration waits for both. Every reader queues behind the
+  migration, but it isn't eligible, so the jam is reported and lasts as long as the import. The
+  alternative is to cancel a waiter at any depth, if nobody ahead of it is eligible.
 - **What if a reported jam's blocker then waits for somebody, and gets back to the front?** It
   never let go, so it keeps its stage and its deadline, and may be signaled at once. The fresh
   `--patience` below is only for a session that was further back before its jam was reported.
+  So one that was canceled while idle can be disconnected just as it gets its lock and starts work.
+  The alternative is to start again with patience and a cancel, which takes longer to clear a jam.
+- **Should a backup under another name be protected?** One is known only by its `application_name`,
+  so a pg_dump that's run with `PGAPPNAME=nightly` is eligible until `--protect-app` names it. The
+  alternative is to guess from its queries, which would protect others too.
+- **Should a query that may have failed be shown?** In a mistyped one, a value can look like a name,
+  as in `title = "ann@example.org"` or `'O'Brien'`. It's then shown, despite rule 7, if it's the last
+  query of a session that still has a lock, as it can after a savepoint. The alternative is to hide
+  the query of an aborted transaction. That loses those that timed out, and misses a session that
+  has an advisory lock and no transaction.
+- **Is a jam that outlasts a restart one jam or two?** It's reported again, so by itself it can make
+  a repeat offender, and the peak that it had before the restart is lost. Two watchers that share a
+  journal count it twice too. The alternative is to save in each entry when its session and its
+  transaction began, and count by those.
+- **Which query should an idle transaction be listed under?** Postgres shows only its last one, so
+  the digest can name a harmless `select ?` when an earlier `update` took the lock. The alternative
+  is to group such jams by the locked table.
 
 ## Rules that must always hold
 1. A protected session is never canceled or disconnected.
@@ -25,7 +46,8 @@
   any over 63 bytes, and an application's that isn't printable ASCII. Give it as `status` shows it.
 - Each poll sends at most one signal. Separate jams go through their waiting periods side by side.
 - Harm is ranked by total delay, and then by the number of waiters. Only waits in the watched
-  database count.
+  database count, and only while they last. So if the site's own timeouts end them quickly, its
+  jams may never reach `--min-delay`.
 - A jam is put down to the front of its chain: the root, or a session in a protected root's place.
   Those further back aren't reported, even if they're protected.
 - A blocker that was waiting itself gets the whole `--patience` once it reaches the front.

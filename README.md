@@ -35,11 +35,13 @@ others.
 | `--patience` | 5s | How long it's watched first, so that a short query with many waiters can finish |
 | `--grace` | 5s | How long it has to let go after a cancel |
 | `--interval` | 1s | The pause between polls |
-| `--protect-user`, `--protect-app` | | Never cancel this role or `application_name`. Both can be repeated |
+| `--protect-user`, `--protect-app` | | Never cancel a session that logged in as this role, or has this `application_name`. Both can be repeated |
 
-These are always protected: pg_dump, pg_dumpall, pg_restore and pg_basebackup, Postgres's own
-processes such as autovacuum, prepared transactions, sessions in other databases, and sessions
-that the role may not see or signal. Their jams are still reported. NOTES.md has the finer rules.
+These are always protected: Postgres's own processes such as autovacuum, prepared transactions,
+sessions in other databases, and sessions that the role may not see or signal. So are pg_dump,
+pg_dumpall, pg_restore and pg_basebackup, but only under those application names. **If `PGAPPNAME`
+or its address gives your backup another name, pass that to `--protect-app`.** A protected session's
+jams are still reported. NOTES.md has the finer rules.
 
 ## What's proved
 These hold for any lists of sessions that the database returns, whichever calls to it fail.
@@ -48,6 +50,8 @@ These hold for any lists of sessions that the database returns, whichever calls 
 - **Who is left alone.** A signal is only asked for if the latest poll showed another session
   waiting for that one, and showed that it isn't protected. It's also at the root of its chain, or
   in a protected root's place as NOTES.md describes, and its harm has reached `--min-delay`.
+- **Who is blamed.** A jam is only reported against such a root or a session in its place, and never
+  against one that's further back, protected or not.
 - **Harm.** A blocker's harm counts everyone in the list who is behind it exactly once, and nobody
   else.
 - **Who goes first.** Every blocker in a poll is considered, with the harm and the standing that it
@@ -62,7 +66,8 @@ These hold for any lists of sessions that the database returns, whichever calls 
   number, starts again with the whole `--patience` and a cancel.
 
 The compiler also checks that once a query has been read from the database, only its shape can be
-logged, saved or printed. Whether the shape is free of values is only tested.
+logged, saved or printed. Whether the shape is free of values is only tested, and a mistyped query's
+may not be (see NOTES.md).
 
 ## Where the proofs stop
 - They start from the parsed command line and the list of sessions, and end at asking for a signal.
@@ -75,8 +80,9 @@ logged, saved or printed. Whether the shape is free of values is only tested.
 - The SQL that lists and signals sessions. It runs on a real Postgres with real locks, also with
   every connection taken. Other roles, other databases, autovacuum, parallel workers, prepared
   transactions and a reused number are tested with stand-ins for Postgres's views.
+- That the site's functions aren't run in place of Postgres's own.
 - That jams do get cleared, the default times, the pause between polls and before a retry, and that
-  each jam and its end are reported once.
+  each jam and its end are reported once in a run, the end with its worst harm.
 - Removing the values from a query, the journal, the digest and the table that `status` prints.
 - Size: `status` is right about a line of 2,000 sessions, and `digest` about half a million jams.
   The scripts print how long those take, but don't fail if they're slow.
