@@ -20,10 +20,10 @@
   so a pg_dump that's run with `PGAPPNAME=nightly` is eligible until `--protect-app` names it. The
   alternative is to guess from its queries, which would protect others too.
 - **Should a query that may have failed be shown?** In a mistyped one, a value can look like a name,
-  as in `title = "ann@example.org"` or `'O'Brien'`. It's then shown, despite rule 7, if it's the last
-  query of a session that still has a lock, as it can after a savepoint. The alternative is to hide
-  the query of an aborted transaction. That loses those that timed out, and misses a session that
-  has an advisory lock and no transaction.
+  as in `title = "ann@example.org"` or `'O'Brien'`. It's then shown, despite rule 7, if it's the
+  last query of a session that still has a lock, as it can after a savepoint. The alternative is to
+  hide the query of an aborted transaction. That loses those that timed out, and misses a session
+  that has an advisory lock and no transaction.
 - **Is a jam that outlasts a restart one jam or two?** It's reported again, so by itself it can make
   a repeat offender, and the peak that it had before the restart is lost. Two watchers that share a
   journal count it twice too. The alternative is to save in each entry when its session and its
