@@ -1,7 +1,5 @@
 # Notes
 ## Open questions about the spec
-- **Which database?** The spec names none. This is for PostgreSQL 14 or later, which tells a
-  cancel from a disconnect as the spec does.
 - **What if the root is protected?** The spec says both "the one at the root" and "the most harmful
   eligible query". So a session that waits only for protected roots is eligible in their place, but
   only if it holds up somebody who isn't also waiting for a protected session. That covers a
@@ -11,14 +9,6 @@
   an editor waits for that row, and a migration waits for both. Every reader queues behind the
   migration, but it isn't eligible, so the jam is reported and lasts as long as the import. The
   alternative is to cancel a waiter at any depth, if nobody ahead of it is eligible.
-- **What if a reported jam's blocker then waits for somebody, and gets back to the front?** It
-  never let go, so it keeps its stage and its deadline, and may be signaled at once. The fresh
-  `--patience` below is only for a session that was further back before its jam was reported.
-  So one that was canceled while idle can be disconnected just as it gets its lock and starts work.
-  The alternative is to start again with patience and a cancel, which takes longer to clear a jam.
-- **Should a backup under another name be protected?** One is known only by its `application_name`,
-  so a pg_dump that's run with `PGAPPNAME=nightly` is eligible until `--protect-app` names it. The
-  alternative is to guess from its queries, which would protect others too.
 - **Should a query that may have failed be shown?** In a mistyped one, a value can look like a name,
   as in `title = "ann@example.org"` or `'O'Brien'`. It's then shown, despite rule 7, if it's the
   last query of a session that still has a lock, as it can after a savepoint. The alternative is to
@@ -28,9 +18,6 @@
   a repeat offender, and the peak that it had before the restart is lost. Two watchers that share a
   journal count it twice too. The alternative is to save in each entry when its session and its
   transaction began, and count by those.
-- **Which query should an idle transaction be listed under?** Postgres shows only its last one, so
-  the digest can name a harmless `select ?` when an earlier `update` took the lock. The alternative
-  is to group such jams by the locked table.
 
 ## Rules that must always hold
 1. A protected session is never canceled or disconnected.
@@ -42,6 +29,8 @@
 7. The values in a query never reach the log, the journal or the digest.
 
 ## Other rules
+- It's for PostgreSQL 14 or later.
+- A backup is known only by its application name.
 - A name to protect is matched exactly. One that Postgres would change is refused, with exit code 2:
   any over 63 bytes, and an application's that isn't printable ASCII. Give it as `status` shows it.
 - Each poll sends at most one signal. Separate jams go through their waiting periods side by side.
@@ -50,7 +39,9 @@
   jams may never reach `--min-delay`.
 - A jam is put down to the front of its chain: the root, or a session in a protected root's place.
   Those further back aren't reported, even if they're protected.
-- A blocker that was waiting itself gets the whole `--patience` once it reaches the front.
+- A blocker that was waiting itself gets the whole `--patience` once it reaches the front. But a
+  reported blocker that waits and returns to the front keeps its stage and its deadline, so it may
+  be signaled at once.
 - A session hasn't let go if it still blocks somebody, and either it's in the same transaction or
   a wait from before the previous poll is still stuck on it. Otherwise it starts afresh. If Postgres
   doesn't say when its transaction began (`track_activities` is off), a disconnect needs that wait.
@@ -67,7 +58,8 @@
 - The digest counts a line that's repeated exactly just once. It leaves out damaged lines, says how
   many there were, and exits with 1.
 - A jam and its signals are put down to the query that the session was running, or had last run,
-  when the jam was reported. An earlier one in its transaction may have taken the lock.
+  when the jam was reported.
+- An idle transaction is listed under its last query, though an earlier one may have taken the lock.
 - Queries are grouped regardless of their values, comments, spacing, case and the length of their
   lists, where a list is items of one form between commas. So a chain of `or` or `when` gets a row
   of the digest for each length. Postgres keeps only the first 1,024 bytes by default
