@@ -1,4 +1,4 @@
-import ./samples { backup, holder, snapshot, waiter }
+import ./samples { backup, holder, importer, snapshot, waiter }
 import ./sessions { Kind }
 
 const protected = Protected { users: ["admin"], applications: ["importer"] }
@@ -57,7 +57,7 @@ test "a migration that waits for the backup and holds up readers is eligible" {
 }
 
 test "a line for the lock or the row that a protected session holds is left alone" {
-  second_in_line = each(waiter(3, [1, 2]), Session { ..waiter(3, [2]), is_in_line_for_row: true })
+  second_in_line = each(waiter(3, [1, 2]), in_line(waiter(3, [2])))
   expect standings([backup(1), waiter(2, [1]), second_in_line])
     == [(1, :protected(:backup)), (2, :waiting_too)]
 }
@@ -80,4 +80,20 @@ test "a protected session in the middle doesn't shift the blame from the root" {
   middle = Session { ..waiter(2, [1]), user: "admin" }
   expect standings([holder(1), middle, waiter(3, [2]), waiter(4, [3])])
     == [(1, :eligible), (2, :protected(:user)), (3, :waiting_too)]
+}
+
+fn in_line(session: Session) -> Session { Session { ..session, is_in_line_for_row: true } }
+
+test "a migration that waits for an import and for an editor behind it is eligible" {
+  readers = [4, 5, 6].map(number => waiter(number, [3]))
+  expect standings([importer(holder(1)), waiter(2, [1]), waiter(3, [1, 2])] + readers)
+    == [(1, :protected(:application)), (2, :waiting_too), (3, :eligible)]
+}
+
+test "so is the second in line for a row, if it holds a row that others want" {
+  first_row = [importer(holder(1)), waiter(2, [1]), in_line(waiter(3, [2]))]
+  second_row =
+    [waiter(4, [3])] + [waiter(5, [4]), waiter(6, [4, 5]), waiter(7, [4, 5, 6])].map(in_line)
+  expect standings(first_row + second_row).filter(standing => standing.1 is not :waiting_too)
+    == [(1, :protected(:application)), (3, :eligible)]
 }

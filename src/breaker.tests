@@ -1,5 +1,5 @@
 import ./chains { Harm }
-import ./samples { backup, holder, moment, snapshot, waiter }
+import ./samples { backup, holder, importer, moment, snapshot, waiter }
 import ./sessions { Session }
 
 const policy = Policy {
@@ -139,8 +139,6 @@ test "a protected blocker is reported once, and never signaled" {
   expect run.poll(5, []) == ["60 let_go 1"]
 }
 
-fn importer(session: Session) -> Session { Session { ..session, application: "importer" } }
-
 test "protected sessions that are only stuck in a jam aren't blamed for it" {
   line = [waiter(2, [1]), waiter(3, [1, 2]), waiter(4, [1, 2, 3])].map(importer)
   (root, expected): (Session, List<Text>) =
@@ -160,6 +158,13 @@ test "a protected migration that waits for the backup and holds up readers is re
   var run = Run.new()
   expect run.poll(9, [backup(1), importer(waiter(2, [1])), waiter(3, [2])])
     == ["2 jam 1", "2 jam 2"]
+}
+
+test "a migration deep behind the backup gets the whole patience once nobody ahead is eligible" {
+  line = [backup(1), waiter(2, [1]), waiter(3, [1, 2]), waiter(4, [3])]
+  var run = Run.new()
+  expect run.poll(9, line + [waiter(5, [2])], lost_for: 2) == ["2 jam 1", "2 jam 2"]
+  expect run.poll(3, line) == ["11 jam 3", "11 canceled 3"]
 }
 
 const two_jams: List<Session> = jam + [holder(3), waiter(4, [3], 2m)]

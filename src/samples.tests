@@ -23,6 +23,8 @@ pub fn waiter(number: Int, blocked_by: [Int], waited: Duration = 1m) -> Session 
 
 pub fn backup(number: Int) -> Session { Session { ..holder(number), application: "pg_dump" } }
 
+pub fn importer(session: Session) -> Session { Session { ..session, application: "importer" } }
+
 pub fn snapshot(sessions: [Session], elapsed: Duration = 0s) -> Snapshot {
   Snapshot { taken_at: moment(elapsed), sessions: copy sessions }
 }
