@@ -1,3 +1,4 @@
+import random
 import ./samples { backup, holder, importer, snapshot, waiter }
 import ./sessions { Kind }
 
@@ -96,4 +97,91 @@ test "so is the second in line for a row, if it holds a row that others want" {
     [waiter(4, [3])] + [waiter(5, [4]), waiter(6, [4, 5]), waiter(7, [4, 5, 6])].map(in_line)
   expect standings(first_row + second_row).filter(standing => standing.1 is not :waiting_too)
     == [(1, :protected(:application)), (3, :eligible)]
+}
+
+// Eight sessions in any order, behind a protected root. Most wait for one or two of those just
+// before them, so chains are long. A few also wait for anybody at all, or for the unlisted 8.
+fn draw_pileup(edit rng: random.Rng) -> List<Session> {
+  var sessions: List<Session> = [importer(holder(0))]
+  for number in 1..8 {
+    var session = waiter(number, [])
+    session.is_in_line_for_row = rng.below(2) == 0
+    if rng.below(10) > 0 { session.blocked_by.push(max(number - 1 - rng.below(2), 0)) }
+    if rng.below(2) == 0 { session.blocked_by.push(rng.below(number)) }
+    if rng.below(10) == 0 { session.blocked_by.push(rng.below(9)) }
+    sessions.push(if rng.below(5) == 0 { importer(session) } else { session })
+  }
+
+  rng.shuffle(edit sessions)
+  sessions
+}
+
+// The rule in NOTES.md, written slowly and plainly.
+data Model { sessions: List<Session> }
+
+fn Model.ahead_of(self, session: Session) -> List<Session> {
+  var numbers = Set.of(session.blocked_by)
+  for _ in @sessions {
+    for other in @sessions {
+      if numbers.has(other.id.number) { numbers.extend(other.blocked_by) }
+    }
+  }
+
+  @sessions.filter(other => numbers.has(other.id.number))
+}
+
+fn Model.is_protected(self, number: Int) -> Bool {
+  @sessions.any(session => session.id.number == number and session.application == "importer")
+}
+
+fn Model.reaches_deadlock_or_unlisted(self, session: Session) -> Bool {
+  ([session] + @ahead_of(session)).any(other => {
+    @ahead_of(other).has(other)
+      or other.blocked_by.any(number => @sessions.all(listed => listed.id.number != number))
+  })
+}
+
+fn Model.is_eligible(self, session: Session) -> Bool {
+  not @is_protected(session.id.number) and @is_at_front(session)
+}
+
+fn Model.is_at_front(self, session: Session) -> Bool {
+  if session.blocked_by.is_empty() { return true }
+
+  holds_somebody_up = @sessions.any(other => {
+    other.blocked_by.has(session.id.number)
+      and not other.is_in_line_for_row
+      and not other.blocked_by.any(number => number != session.id.number and @is_protected(number))
+  })
+
+  ahead = @ahead_of(session)
+  holds_somebody_up
+    and not @reaches_deadlock_or_unlisted(session)
+    and ahead.all(other => not other.blocked_by.is_empty() or @is_protected(other.id.number))
+    and not ahead.any(other => @is_eligible(other))
+}
+
+test "at any depth, the front of a chain is where a simple model puts it" (seed: u64) {
+  var rng = random.new(seed)
+  for _ in 0..20 {
+    model = Model { sessions: draw_pileup(edit rng) }
+    for blocker in find(snapshot(model.sessions), protected) {
+      expect blocker.is_at_front == model.is_at_front(blocker.session)
+      expect (blocker.standing() is :eligible) == model.is_eligible(blocker.session)
+    }
+  }
+}
+
+test "a reader that only unprotected sessions hold up has somebody eligible ahead" (seed: u64) {
+  var rng = random.new(seed)
+  for _ in 0..20 {
+    model = Model { sessions: draw_pileup(edit rng) }
+    found = standings(model.sessions)
+    for reader in model.sessions {
+      if reader.is_root() or reader.is_in_line_for_row { continue }
+      if reader.blocked_by.any(number => model.is_protected(number)) { continue }
+      expect model.ahead_of(reader).any(other => found.has((other.id.number, :eligible)))
+        or model.reaches_deadlock_or_unlisted(reader)
+    }
+  }
 }
