@@ -1,14 +1,5 @@
 # Notes
 ## Open questions about the spec
-- **What if the root is protected?** The spec says both "the one at the root" and "the most harmful
-  eligible query". So a session that waits only for protected roots is eligible in their place, but
-  only if it holds up somebody who isn't also waiting for a protected session. That covers a
-  migration that waits for the backup while every reader queues behind it. A plain line for one row
-  or one lock is left alone.
-- **Should that go further down a protected root's chain?** Say that a protected import holds a row,
-  an editor waits for that row, and a migration waits for both. Every reader queues behind the
-  migration, but it isn't eligible, so the jam is reported and lasts as long as the import. The
-  alternative is to cancel a waiter at any depth, if nobody ahead of it is eligible.
 - **Should a query that may have failed be shown?** In a mistyped one, a value can look like a name,
   as in `title = "ann@example.org"` or `'O'Brien'`. It's then shown, despite rule 7, if it's the
   last query of a session that still has a lock, as it can after a savepoint. The alternative is to
@@ -27,6 +18,8 @@
 5. Nobody is disconnected unless a cancel reached them, they had time to let go, and they didn't.
 6. Of the blockers that can be acted on, the most harmful goes first.
 7. The values in a query never reach the log, the journal or the digest.
+8. A waiting session is never signaled while somebody ahead of it is eligible. "Ahead of it" means
+   those that it waits for, directly or through others.
 
 ## Other rules
 - It's for PostgreSQL 14 or later.
@@ -37,6 +30,12 @@
 - Harm is ranked by total delay, and then by the number of waiters. Only waits in the watched
   database count, and only while they last. So if the site's own timeouts end them quickly, its
   jams may never reach `--min-delay`.
+- A waiting session is in a protected root's place, at any depth, if all of these hold. It's then
+  reported like a root, and is eligible unless it's protected.
+  - Every chain ahead of it ends at a protected root. None reaches a deadlock or an unlisted session.
+  - Nobody ahead of it is eligible.
+  - Somebody waits directly for it who is neither just in line for a row, nor also waiting directly
+    for another protected session. So a plain line for one row or one lock is left alone.
 - A jam is put down to the front of its chain: the root, or a session in a protected root's place.
   Those further back aren't reported, even if they're protected.
 - A blocker that was waiting itself gets the whole `--patience` once it reaches the front. But a

@@ -1,5 +1,6 @@
 // Lists the sessions that block others, and says which of them may be canceled.
 import ./chains { Chains, Harm }
+import ./fronts { is_front_of_chain }
 import ./protection { Protected, Reason }
 import ./sessions { Session, Snapshot }
 
@@ -32,26 +33,6 @@ pub fn Blocker.standing(self) -> Standing {
   } else {
     :waiting_too
   }
-}
-
-// The numbers of a snapshot's protected sessions, and of those among them that are roots.
-data ProtectedNumbers { all: Set<Int>, roots: Set<Int> }
-
-spec fn may_stand_in(session: Session, snapshot: Snapshot, protected: ProtectedNumbers) -> Bool {
-  opaque
-  (every number in session.blocked_by { protected.roots.has(number) })
-    and any waiter in snapshot.sessions {
-      waiter.waits_for(session)
-        and not waiter.is_in_line_for_row
-        and every number in waiter.blocked_by {
-          number == session.id.number or not protected.all.has(number)
-        }
-    }
-}
-
-// The front of a chain is its root, or a session that's in a protected root's place.
-pub spec fn is_front_of_chain(session: Session, snapshot: Snapshot, protected: Protected) -> Bool {
-  session.is_root() or may_stand_in(session, snapshot, find_protected(snapshot, protected))
 }
 
 spec fn is_oldest_wait(time: Moment?, blocker: Session, snapshot: Snapshot) -> Bool {
@@ -122,7 +103,7 @@ pub fn find(snapshot: Snapshot, protected: Protected) -> List<Blocker> {
   }
 
   chains = Chains.new(snapshot)
-  protected_numbers = find_protected(snapshot, protected)
+  is_at_front = fronts.find(chains, protected)
 
   var blockers = List<Blocker>()
   for at, session in snapshot.sessions {
@@ -140,7 +121,7 @@ pub fn find(snapshot: Snapshot, protected: Protected) -> List<Blocker> {
     blockers.push(Blocker {
       session,
       protection: protected.reason(session),
-      is_at_front: session.is_root() or stands_in_for_root(chains, at, protected_numbers),
+      is_at_front: is_at_front[at],
       harm,
       oldest_wait: oldest_wait(chains, at),
     })
@@ -163,26 +144,6 @@ fn sort_by_harm(edit blockers: List<Blocker>) {
   blockers.sort_by(blocker => (-blocker.harm.delay, -blocker.harm.waiters))
 }
 
-fn find_protected(snapshot: Snapshot, protected: Protected) -> ProtectedNumbers {
-  claim every number: Int {
-    result.all.has(number) == any session in snapshot.sessions {
-      session.id.number == number and protected.covers(session)
-    }
-  }
-
-  claim every number: Int {
-    result.roots.has(number) == any root in snapshot.sessions {
-      root.id.number == number and root.is_root() and protected.covers(root)
-    }
-  }
-
-  sessions = snapshot.sessions.filter(session => protected.reason(session) is not none)
-  ProtectedNumbers {
-    all: Set.of(sessions.map(session => session.id.number)),
-    roots: Set.of(sessions.filter(session => session.is_root()).map(root => root.id.number)),
-  }
-}
-
 fn oldest_wait(chains: Chains, at: Size) -> Moment? {
   require at < chains.snapshot.sessions.size
   claim is_oldest_wait(result, chains.snapshot.sessions[at], chains.snapshot)
@@ -190,21 +151,4 @@ fn oldest_wait(chains: Chains, at: Size) -> Moment? {
   chains.direct_waiters(at)
     .filter_map(waiter => chains.snapshot.sessions[waiter].waiting_since)
     .min()
-}
-
-// Whether this session waits only for protected roots, and holds up somebody whom no other
-// protected session does. Canceling any other waiter would just move the next one to the front of
-// the line.
-fn stands_in_for_root(chains: Chains, at: Size, protected: ProtectedNumbers) -> Bool {
-  require at < chains.snapshot.sessions.size
-  claim result == may_stand_in(chains.snapshot.sessions[at], chains.snapshot, protected)
-
-  sessions = chains.snapshot.sessions
-  if not sessions[at].blocked_by.all(number => protected.roots.has(number)) { return false }
-
-  chains.direct_waiters(at).any(waiter => {
-    not sessions[waiter].is_in_line_for_row and sessions[waiter].blocked_by.all(number => {
-      number == sessions[at].id.number or not protected.all.has(number)
-    })
-  })
 }

@@ -1,6 +1,7 @@
 // Follows each blocker from one poll to the next, and decides whom to cancel or disconnect.
 import ./blockers { Blocker }
 import ./chains { Harm }
+import ./fronts
 import ./protection { Protected }
 import ./queries { Query }
 import ./sessions { SessionId, Snapshot }
@@ -129,7 +130,7 @@ pub fn Breaker.observe(edit self, snapshot: Snapshot, now: MonotonicTime) -> Lis
   // A jam is never blamed on a session that's only stuck in it, whether or not that's protected.
   claim every notice in result {
     if notice.event is :jam {
-      blockers.is_front_of_chain(notice.blocker.session, snapshot, @policy.protected)
+      fronts.is_front_of_chain(notice.blocker.session, snapshot, @policy.protected)
     }
   }
 

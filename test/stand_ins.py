@@ -38,8 +38,8 @@ def add_sessions(first, last, blocked_by=None, **columns):
                 select n, 'relation', false, now() - interval '1 minute' {numbers}""")
 
 
-def status():
-    return cells(pileup("status"))
+def status(*options):
+    return cells(pileup("status", *options))
 
 
 superuser = "(select min(oid) from pg_roles where rolsuper)"
@@ -73,3 +73,11 @@ rows = status()
 print(f"a line of 2,000 sessions took {time.monotonic() - started:.1f} s")
 assert [(row[0], row[1]) for row in rows] == [(str(n), str(2000 - n)) for n in range(1, 2000)]
 assert [row[0] for row in rows if row[3] == "eligible"] == ["1"]
+
+# Behind a protected root, that line is left alone, except for the last, who holds up a reader.
+sql("update public.pg_stat_activity set application_name = 'importer' where pid = 1")
+add_sessions(2001, 2001, blocked_by="array[2000]")
+started = time.monotonic()
+rows = status("--protect-app", "importer")
+print(f"behind a protected root, it took {time.monotonic() - started:.1f} s")
+assert [row[0] for row in rows if row[3] == "eligible"] == ["2000"]
