@@ -92,6 +92,19 @@ pub fn find(snapshot: Snapshot, protected: Protected) -> List<Blocker> {
     }
   }
 
+  // Nobody is blamed who is behind an eligible session, however far.
+  claim every blocker in result {
+    every ahead in result {
+      if snapshot.uses_each_number_once()
+          and blocker.is_at_front
+          and ahead.standing() is :eligible {
+        not any through: Size {
+          snapshot.shows_behind(blocker.session, ahead.session, through)
+        }
+      }
+    }
+  }
+
   // The oldest wait is what shows that a blocker hasn't let go, so it has to be a wait for it.
   claim every blocker in result {
     is_oldest_wait(blocker.oldest_wait, blocker.session, snapshot)

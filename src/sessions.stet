@@ -44,8 +44,20 @@ pub spec fn Snapshot.shows_id_blocking(self, id: SessionId) -> Bool {
   any session in @sessions { session.id == id and @shows_blocking(session) }
 }
 
-// The real database's snapshots do, but the proofs don't take that for granted.
+// Whether `waiter` waits for `ahead`, directly or through at most `through` others.
+pub spec fn Snapshot.shows_behind(self, waiter: Session, ahead: Session, through: Int) -> Bool {
+  waiter.waits_for(ahead)
+    or (through > 0 and any next in @sessions {
+      waiter.waits_for(next) and @shows_behind(next, ahead, through - 1)
+    })
+}
+
+// The real database's snapshots do both of these, but the proofs don't take that for granted.
 pub spec fn Snapshot.lists_each_once(self) -> Bool { @sessions.all_distinct(session => session.id) }
+
+pub spec fn Snapshot.uses_each_number_once(self) -> Bool {
+  @sessions.all_distinct(session => session.id.number)
+}
 
 pub fn Session.is_root(self) -> Bool {
   claim result == (@blocked_by.size == 0)

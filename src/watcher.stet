@@ -120,6 +120,18 @@ fn poll(edit breaker: Breaker, is_dry_run: Bool, report: fn(Notice)) {
       and (order.signal is :disconnect) == (old breaker).has_ignored_cancel(order.blocker)
   } except [report]
 
+  // Nobody is signaled while somebody whom they wait for, directly or through others, is eligible.
+  claim before Database.send(order) {
+    last Database.list_sessions returned :listed(snapshot)
+      and every ahead in blockers.find(snapshot, protected) {
+        if snapshot.uses_each_number_once() and ahead.standing() is :eligible {
+          not any through: Size {
+            snapshot.shows_behind(order.blocker.session, ahead.session, through)
+          }
+        }
+      }
+  } except [report]
+
   // If anybody is due a signal then one is sent, except in a dry run or a shutdown.
   claim if succeeds and not is_dry_run {
     Database.send called
