@@ -11,12 +11,12 @@ import ./samples { holder, moment, snapshot, waiter }
 // ends just as it's signaled. The times match those in samples.
 const stand_ins: Sql = """
   alter role current_user set search_path = public, pg_catalog;
-  create view public.pg_stat_activity as
+  create table public.pg_stat_activity as
     select
       pid, null::int as leader_pid, 'site' as usename, 'web' as application_name,
       current_user::regrole::oid as usesysid, current_database() as datname,
       'client backend' as backend_type, 'UPDATE works SET hits = ' || pid as query,
-      to_timestamp(1800000000 - 3600) as backend_start,
+      'active' as state, to_timestamp(1800000000 - 3600) as backend_start,
       case when pid <> 5 then to_timestamp(1800000000 - 600) end as xact_start,
       to_timestamp(1800000000 - 120) as query_start
     from unnest(array[1, 2, 3, 5]) pid;
@@ -70,4 +70,26 @@ test "a snapshot lists each session in a jam once, with the times that tell its 
 
   between_transactions = Session { ..holder(5), work_started_at: moment(-2m) }
   expect listed == snapshot([holder(1), waiter(2, [1, 5]), between_transactions])
+}
+
+const aborted = "idle in transaction (aborted)"
+
+// Returns the query that's read for session 1, if Postgres shows this state and this text.
+fn query_read(state: Str, text: Str) -> Query {
+  listed = test_db.connect(connection => with db.Pool = db.new_pool(), db.Db = connection {
+    _ = db.execute(
+      db.unchecked("update pg_stat_activity set state = {state}, query = {text} where pid = 1")
+    ) catch e {
+      panic("the statement failed: {e}")
+    }
+
+    read_snapshot() catch e { panic("the statement failed: {e}") }
+  })
+
+  listed.sessions[0].query
+}
+
+test "a mistyped query's value isn't shown" {
+  mistyped = `select 1 from works where title = "ann@example.org"`
+  expect query_read(aborted, mistyped).shape() == "(failed query)"
 }
