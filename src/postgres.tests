@@ -93,3 +93,11 @@ test "a mistyped query's value isn't shown" {
   mistyped = `select 1 from works where title = "ann@example.org"`
   expect query_read(aborted, mistyped).shape() == "(failed query)"
 }
+
+test "nothing is read of an aborted transaction's query, and all of any other" (drawn: Text) {
+  text = drawn.replace("\0", "")  // Postgres can't hold a NUL.
+  expect query_read(aborted, text) == Query("(failed query)")
+  for state in ["active", "idle", "idle in transaction", "fastpath function call", "disabled"] {
+    expect query_read(state, text) == Query(text)
+  }
+}
