@@ -1,10 +1,5 @@
 # Notes
 ## Open questions about the spec
-- **Should a query that may have failed be shown?** In a mistyped one, a value can look like a name,
-  as in `title = "ann@example.org"` or `'O'Brien'`. It's then shown, despite rule 7, if it's the
-  last query of a session that still has a lock, as it can after a savepoint. The alternative is to
-  hide the query of an aborted transaction. That loses those that timed out, and misses a session
-  that has an advisory lock and no transaction.
 - **Is a jam that outlasts a restart one jam or two?** It's reported again, so by itself it can make
   a repeat offender, and the peak that it had before the restart is lost. Two watchers that share a
   journal count it twice too. The alternative is to save in each entry when its session and its
@@ -17,9 +12,11 @@
 4. A newcomer that reuses a session number never inherits the earlier session's penalty.
 5. Nobody is disconnected unless a cancel reached them, they had time to let go, and they didn't.
 6. Of the blockers that can be acted on, the most harmful goes first.
-7. The values in a query never reach the log, the journal or the digest.
+7. The values in a query never reach the log, the journal or the digest. README.md gives the limit
+   for a mistyped query.
 8. A waiting session is never signaled while somebody ahead of it is eligible. "Ahead of it" means
    those that it waits for, directly or through others.
+9. What a session shows while idle in an aborted transaction is never printed or saved as its query.
 
 ## Other rules
 - It's for PostgreSQL 14 or later.
@@ -57,8 +54,9 @@
 - The digest counts a line that's repeated exactly just once. It leaves out damaged lines, says how
   many there were, and exits with 1.
 - A jam and its signals are put down to the query that the session was running, or had last run,
-  when the jam was reported.
-- An idle transaction is listed under its last query, though an earlier one may have taken the lock.
+  when the jam was reported. It keeps that query even if a cancel then aborts the transaction.
+- A session that's idle in an aborted transaction is listed under `(failed query)`. Any other idle
+  transaction is listed under its last query, though an earlier one may have taken the lock.
 - Queries are grouped regardless of their values, comments, spacing, case and the length of their
   lists, where a list is items of one form between commas. So a chain of `or` or `when` gets a row
   of the digest for each length. Postgres keeps only the first 1,024 bytes by default

@@ -43,6 +43,12 @@ pg_dumpall, pg_restore and pg_basebackup, but only under those application names
 or its address gives your backup another name, pass that to `--protect-app`.** A protected session's
 jams are still reported. NOTES.md has the finer rules.
 
+Queries are shown without their values. But in a mistyped one a value can look like a name, as in
+`title = "ann@example.org"`. So if Postgres shows a session as idle in an aborted transaction, its
+query is shown as `(failed query)`, whatever it was. **Any other session's mistyped query can still
+show a value,** as when it's waiting for a lock and hasn't failed yet, or when it failed outside a
+transaction in a session that holds an advisory lock.
+
 ## What's proved
 These hold for any lists of sessions that the database returns, whichever calls to it fail.
 - **The options.** Only `watch` asks for a signal, never in a dry run, and never for a user or an
@@ -67,7 +73,7 @@ These hold for any lists of sessions that the database returns, whichever calls 
 
 The compiler also checks that once a query has been read from the database, only its shape can be
 logged, saved or printed. Whether the shape is free of values is only tested, and a mistyped query's
-may not be (see NOTES.md).
+may not be (see above).
 
 ## Where the proofs stop
 - They start from the parsed command line and the list of sessions, and end at asking for a signal.
@@ -80,6 +86,7 @@ may not be (see NOTES.md).
 - The SQL that lists and signals sessions. It runs on a real Postgres with real locks, also with
   every connection taken. Other roles, other databases, autovacuum, parallel workers, prepared
   transactions and a reused number are tested with stand-ins for Postgres's views.
+- That an aborted transaction's query is never read, and that a reported jam keeps its query.
 - That the site's functions aren't run in place of Postgres's own.
 - That jams do get cleared, the default times, the pause between polls and before a retry, and that
   each jam and its end are reported once in a run, the end with its worst harm.

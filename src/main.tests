@@ -74,7 +74,7 @@ const three_jams: Sql = """
       pid, null::int as leader_pid, 'user' || pid as usename, 'app' || pid as application_name,
       current_user::regrole::oid as usesysid, current_database() as datname,
       'client backend' as backend_type, to_timestamp(0) as backend_start,
-      to_timestamp(0) as xact_start, to_timestamp(0) as query_start,
+      to_timestamp(0) as xact_start, to_timestamp(0) as query_start, 'active' as state,
       'delete from users where email = ''ann@example.org''' as query
     from unnest(array[1, 2, 3, 11, 12, 13]) pid;
   create view public.pg_locks as

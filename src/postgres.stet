@@ -63,6 +63,9 @@ data SessionRow is sql.Row {
 //
 // The workers of a parallel query are folded into their leader, as pg_blocking_pids does. That
 // function locks all of the server's lock tables, so it's called only for sessions that wait.
+//
+// A query that failed may be mistyped, so that a value in it looks like a name. So an aborted
+// transaction's is never read. The label that takes its place is its own shape.
 fn read_snapshot() -> Snapshot {
   taken_at =
     db.one<Moment>(db.unchecked("select clock_timestamp()")) else panic("it selects one row")
@@ -97,6 +100,7 @@ fn read_snapshot() -> Snapshot {
       coalesce(activity.application_name, '') as application,
       coalesce(
         case
+          when activity.state = 'idle in transaction (aborted)' then '(failed query)'
           when activity.datname = current_database() and activity.backend_start is not null
           then activity.query
         end,

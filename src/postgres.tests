@@ -91,7 +91,7 @@ fn query_read(state: Str, text: Str) -> Query {
 
 test "a mistyped query's value isn't shown" {
   mistyped = `select 1 from works where title = "ann@example.org"`
-  expect query_read(aborted, mistyped).shape() == "(failed query)"
+  expect query_read(aborted, each(mistyped, "")).shape() == "(failed query)"
 }
 
 test "nothing is read of an aborted transaction's query, and all of any other" (drawn: Text) {
