@@ -216,7 +216,7 @@ test "a jam survives a power cut and reaches the digest, and its values don't" w
     expect run_command("digest --journal journal") == CommandResult {
       stdout: """
         JAMS  CANCELS  DISCONNECTS  WORST DELAY  LAST SEEN   QUERY
-           2        2            2          30s  2027-03-01  {shape}
+           1        2            2          30s  2027-03-01  {shape}
 
         """,
     }
@@ -242,4 +242,97 @@ test "digest reports a missing journal, and carries on past a damaged line" with
       stderr: "pileup: damaged lines were left out: 1\n",
     }
   })
+}
+
+const session_start = `,"session_start":"2027-01-07T01:00:00Z"`
+const work_start = `,"work_start":"2027-01-07T02:00:00Z"`
+const both_starts = session_start + work_start
+
+// A line of the journal. The nth is written n seconds after 03:00 on its day of January 2027.
+data Line {
+  event: Text = "jam",
+  session: Int = 7,
+  delay_ms: Int = 30_000,
+  shape: Text = "lock works",
+  starts: Text = both_starts,
+  day: Int = 7,
+}
+
+fn expect_digest(options: Str, lines: [Line], stdout: Str) {
+  var journal = ""
+  for index, line in lines {
+    at = "2027-01-{line.day.zero_pad(2)}T03:00:{(index + 1).zero_pad(2)}Z"
+    journal += "\{\"at\":\"{at}\",\"event\":\"{line.event}\",\"session\":{line.session},"
+      + `"user":"app","application":"web","waiters":2,`
+      + "\"delay_ms\":{line.delay_ms},\"shape\":\"{line.shape}\"{line.starts}}\n"
+  }
+
+  with_database(() => {
+    write_file("journal", journal)
+    expect run_command("digest --journal journal {options}") == CommandResult { stdout }
+  })
+}
+
+test "a jam that's reported twice isn't a repeat offender" with scenarios {
+  expect_digest("", [Line {}, Line { delay_ms: 46_000 }], "No query has caused 2 or more jams.\n")
+}
+
+test "it counts once whatever lies between, and the other columns take it all in" with scenarios {
+  lines = [
+    Line {},
+    Line { event: "canceled" },
+    Line { event: "let_go", delay_ms: 90_000 },
+    Line { session: 8, shape: "lock tags" },
+    Line { day: 8, delay_ms: 40_000 },
+    Line { day: 8, event: "canceled", delay_ms: 40_000 },
+    Line { day: 8, event: "disconnected", delay_ms: 50_000 },
+  ]
+  expect_digest("--min-jams 1", lines, """
+    JAMS  CANCELS  DISCONNECTS  WORST DELAY  LAST SEEN   QUERY
+       1        2            1          90s  2027-01-08  lock works
+       1        0            0          30s  2027-01-07  lock tags
+
+    """)
+}
+
+test "another number, or a microsecond's difference in a time, is another jam" with scenarios {
+  lines = [
+    Line {},
+    Line { session: 8 },
+    Line { starts: session_start.replace("Z", ".000001Z") + work_start },
+    Line { starts: session_start + work_start.replace("Z", ".000001Z") },
+    Line {},
+  ]
+  expect_digest("", lines, """
+    JAMS  CANCELS  DISCONNECTS  WORST DELAY  LAST SEEN   QUERY
+       4        0            0          30s  2027-01-07  lock works
+
+    """)
+}
+
+test "an entry that lacks either time counts by itself" with scenarios {
+  kinds: List<Text> = ["", session_start + `,"work_start":null`, work_start, both_starts]
+  expect_digest("", kinds.flat_map(starts => List.filled(2, Line { starts })), """
+    JAMS  CANCELS  DISCONNECTS  WORST DELAY  LAST SEEN   QUERY
+       7        0            0          30s  2027-01-07  lock works
+
+    """)
+}
+
+test "a transaction counts once in each of its rows, and they're ranked by that" with scenarios {
+  lines = [
+    Line {},
+    Line {},
+    Line { delay_ms: 70_000 },
+    Line { delay_ms: 80_000, shape: "(failed query)" },
+    Line { session: 8, shape: "lock tags" },
+    Line { session: 9, shape: "lock tags" },
+  ]
+  expect_digest("--min-jams 1", lines, """
+    JAMS  CANCELS  DISCONNECTS  WORST DELAY  LAST SEEN   QUERY
+       2        0            0          30s  2027-01-07  lock tags
+       1        0            0          80s  2027-01-07  (failed query)
+       1        0            0          70s  2027-01-07  lock works
+
+    """)
 }

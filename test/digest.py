@@ -1,10 +1,11 @@
 #!/usr/bin/env python3
-"""Has one query jam the database twice with different values, and then reads a huge journal."""
+"""Checks the digest of real jams, one of which outlasts a restart, and then of a huge journal."""
 import json
 import time
 
 from harness import Session, Watcher, cells, create_works, pileup
 
+# One query jams the database twice, with different values.
 create_works("works")
 watcher = Watcher()
 for ids in ["1", "2, 3"]:
@@ -15,6 +16,17 @@ watcher.stop()
 
 [row] = cells(pileup("digest", "--journal", "journal"))
 assert row[:3] == ["2", "2", "2"] and row[5] == "update works set title = ? where id in (?)", row
+
+# A dry run reports a jam, and the next run reports it again and breaks it.
+blocker = Session().hold("begin; lock works;")
+Session().get_stuck("select count(*) from works;")
+for options, last_event in [(["--dry-run"], "jam"), ([], "let go")]:
+    watcher = Watcher(*options)
+    watcher.wait_for(f"session {blocker.number}: {last_event}")
+    watcher.stop()
+
+[_, row] = cells(pileup("digest", "--journal", "journal", "--min-jams", "1"))
+assert row[:3] == ["1", "1", "1"] and row[5] == "lock works", row
 
 # This is a jam every minute for a year.
 with open("journal") as journal:

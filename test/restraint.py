@@ -2,7 +2,7 @@
 """Checks that a dry run, and a run that protects the user, leave a real jam as it is."""
 import time
 
-from harness import Session, Watcher, create_works
+from harness import Session, Watcher, cells, create_works, pileup
 
 create_works("works")
 blocker = Session().hold("begin; lock works;")
@@ -24,3 +24,7 @@ assert blocker.state() == "active" and reader.is_blocked()
 watcher = Watcher()
 assert reader.result() == "3"
 watcher.stop()
+
+# All three runs put it in one journal, where it counts once.
+[row] = cells(pileup("digest", "--journal", "journal", "--min-jams", "1"))
+assert row[:3] == ["1", "1", "0"], row
