@@ -1,5 +1,13 @@
-import ./breaker { Event }
-import ./samples { moment }
+import system { FakeDisk }
+import tasks
+import ./blockers { Blocker }
+import ./breaker { Event, Notice }
+import ./chains { Harm }
+import ./queries { Query }
+import ./samples { holder, moment }
+import ./sessions { Session, SessionId }
+
+with Fs, Disk, FileInfo, FileControl = FakeDisk.new()
 
 fn entry(shape: Str, event: Event, delay: Duration = 30s, day: Int = 0) -> Entry {
   Entry {
@@ -49,4 +57,44 @@ test "offenders are ranked by their jams, and then by their worst delay" {
        2        1            0          30s  2027-01-17  mild
 
     """
+}
+
+// There are few values of each part, so that sightings often match. A time is in microseconds.
+type Choice = Int where 0 <= it <= 1
+data Sighting { number: Choice, session_start: Choice?, work_start: Choice?, query: Choice }
+
+fn Sighting.notice(self, event: Event) -> Notice {
+  session = Session {
+    ..holder(@number),
+    id: SessionId { number: @number, started_at: @session_start.map(start => moment(1us * start)) },
+    work_started_at: @work_start.map(start => moment(1us * start)),
+  }
+
+  harm = Harm { waiters: 1, delay: 30s }
+  blocker = Blocker { session, is_at_front: true, harm, oldest_wait: none }
+  Notice { event, blocker, query: Query("lock t{@query}") }
+}
+
+test "however many runs report a transaction, it counts once in a row" (sightings: List<Sighting>) {
+  for _ in 0..2 {
+    expect journal.keep(
+      "journal",
+      record => for sighting in sightings {
+        for event in Event.all { record(sighting.notice(event)) }
+        _ = tasks.sleep(1s)
+      },
+    )
+  }
+
+  var digest = Digest.new()
+  expect journal.each_entry("journal", saved => digest.add(saved)) == 0
+
+  rows = digest.report(1).lines()[1..].map(line => line.words().list())
+  for query in 0..2 {
+    seen = sightings.filter(sighting => sighting.query == query)
+    timed = seen.filter(one => one.session_start is not none and one.work_start is not none)
+    expected = Set.of(timed).size + 2 * (seen.size - timed.size)
+    row = rows.first_where(words => words.last() == "t{query}")
+    expect row?.first()?.to_int() == if expected > 0 { expected } else { none }
+  }
 }
