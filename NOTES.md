@@ -1,9 +1,9 @@
 # Notes
 ## Open questions about the spec
-- **Is a jam that outlasts a restart one jam or two?** It's reported again, so by itself it can make
-  a repeat offender, and the peak that it had before the restart is lost. Two watchers that share a
-  journal count it twice too. The alternative is to save in each entry when its session and its
-  transaction began, and count by those.
+- **Should an aborted transaction with no savepoint be known by its last query?** Postgres forgets
+  when it began, so its `work_start` is that query's time. If it blocks others with an advisory lock,
+  and sends another query between two reports, it counts twice under `(failed query)`. The
+  alternative is to count that row by session alone, which would merge separate transactions.
 
 ## Rules that must always hold
 1. A protected session is never canceled or disconnected.
@@ -17,6 +17,8 @@
 8. A waiting session is never signaled while somebody ahead of it is eligible. "Ahead of it" means
    those that it waits for, directly or through others.
 9. What a session shows while idle in an aborted transaction is never printed or saved as its query.
+10. One transaction never counts twice in one row of the digest, if it's known when its session
+    began and when it began.
 
 ## Other rules
 - It's for PostgreSQL 14 or later.
@@ -51,6 +53,12 @@
   and exits with 1 if it's stopped with some unsaved. A kill loses those. Otherwise SIGINT, SIGTERM
   and SIGHUP end it with 0.
 - The journal only grows. It may be moved away at any time, to start a new digest.
+- Each new entry has `session_start`, when the session began, and `work_start`, when its transaction
+  began, or else its last query. They're written like `at`, and left out if Postgres doesn't say.
+- Within one row of the digest, `jam` entries with the same session number and the same two times
+  count as one jam, wherever they are in the journal, even with a `let_go` between them. An entry
+  that lacks either time, or has null for it, counts by itself. `--min-jams` and the order use that
+  count, and the other columns take in every entry.
 - The digest counts a line that's repeated exactly just once. It leaves out damaged lines, says how
   many there were, and exits with 1.
 - A jam and its signals are put down to the query that the session was running, or had last run,

@@ -71,13 +71,17 @@ These hold for any lists of sessions that the database returns, whichever calls 
   session and hasn't let go, as NOTES.md defines that. Any other, such as a newcomer with a reused
   number, starts again with the whole `--patience` and a cancel.
 
+The digest's count is proved for any entries. Each `jam` entry adds one to its query's count, unless
+an earlier one had the same query, session number, `session_start` and `work_start`, with neither
+time missing. Saving and reading those times, and printing the count, are only tested.
+
 The compiler also checks that once a query has been read from the database, only its shape can be
 logged, saved or printed. Whether the shape is free of values is only tested, and a mistyped query's
 may not be (see above).
 
 ## Where the proofs stop
-- They start from the parsed command line and the list of sessions, and end at asking for a signal.
-  They say nothing of what the SQL does, or of what happens between two polls.
+- The watcher's start from the parsed command line and the list of sessions, and end at asking for a
+  signal. They say nothing of what the SQL does, or of what happens between two polls.
 - The ranking is proved for a list that has each session once, and harm is counted per entry in the
   list. That the SQL lists each session once is only tested.
 - They don't say that the watcher keeps polling, or that it never panics or runs out of memory.

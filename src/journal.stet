@@ -16,6 +16,9 @@ pub data Entry {
   waiters: Size,
   delay: time.Milliseconds,
   shape: Text,
+  // These two are missing in an old journal, or if Postgres didn't say.
+  session_start: Moment? = none,
+  work_start: Moment? = none,  // when its transaction began, or else its last query
 }
 
 pub Entry is Json {
@@ -34,6 +37,8 @@ fn Entry.new(notice: Notice, at: Moment) -> Entry {
     waiters: notice.blocker.harm.waiters,
     delay: notice.blocker.harm.delay,
     shape: notice.query.shape(),
+    session_start: session.id.started_at,
+    work_start: session.work_started_at,
   }
 }
 

@@ -23,7 +23,15 @@ test "an entry has the query's shape, and none of its values" {
   expect json.encode(Entry.new(jam(7), moment(0s)))
     == `{"at":"2027-01-15T08:00:00.000Z","event":"jam","session":7,"user":"site",`
       + `"application":"web","waiters":3,"delay_ms":45000,`
-      + `"shape":"delete from users where email = ?"}`
+      + `"shape":"delete from users where email = ?",`
+      + `"session_start":"2027-01-15T07:00:00.000Z","work_start":"2027-01-15T07:50:00.000Z"}`
+}
+
+test "it leaves out a time that Postgres didn't give" {
+  var notice = jam(7)
+  notice.blocker.session.id.started_at = none
+  notice.blocker.session.work_started_at = none
+  expect not json.encode(Entry.new(notice, moment(0s))).contains("_start")
 }
 
 test "what's reported during a shutdown is saved too" {

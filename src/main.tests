@@ -213,7 +213,7 @@ test "a jam survives a power cut and reaches the digest, and its values don't" w
       expect shown.contains(shape) and not shown.contains("ann@")
     }
 
-    expect run_command("digest --journal journal") == CommandResult {
+    expect run_command("digest --journal journal --min-jams 1") == CommandResult {
       stdout: """
         JAMS  CANCELS  DISCONNECTS  WORST DELAY  LAST SEEN   QUERY
            1        2            2          30s  2027-03-01  {shape}
