@@ -17,8 +17,8 @@
 8. A waiting session is never signaled while somebody ahead of it is eligible. "Ahead of it" means
    those that it waits for, directly or through others.
 9. What a session shows while idle in an aborted transaction is never printed or saved as its query.
-10. One transaction never counts twice in one row of the digest, if it's known when its session
-    began and when it began.
+10. One transaction never counts twice in one row of the digest, if its `session_start` and its
+    `work_start` are both known.
 
 ## Other rules
 - It's for PostgreSQL 14 or later.

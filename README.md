@@ -56,6 +56,9 @@ These hold for any lists of sessions that the database returns, whichever calls 
 - **Who is left alone.** A signal is only asked for if the latest poll showed another session
   waiting for that one, and showed that it isn't protected. It's also at the root of its chain, or
   in a protected root's place as NOTES.md describes, and its harm has reached `--min-delay`.
+- **Who is eligible.** A blocker is eligible exactly when it isn't protected, and is a root or in a
+  protected root's place, at any depth. A signal is never asked for if the latest poll showed
+  somebody eligible whom that session waits for, directly or through others.
 - **Who is blamed.** A jam is only reported against such a root or a session in its place, and never
   against one that's further back, protected or not.
 - **Harm.** A blocker's harm counts everyone in the list who is behind it exactly once, and nobody
@@ -73,17 +76,18 @@ These hold for any lists of sessions that the database returns, whichever calls 
 
 The digest's count is proved for any entries. Each `jam` entry adds one to its query's count, unless
 an earlier one had the same query, session number, `session_start` and `work_start`, with neither
-time missing. Saving and reading those times, and printing the count, are only tested.
+time missing. Saving and reading the entries, and printing the count, are only tested.
 
 The compiler also checks that once a query has been read from the database, only its shape can be
 logged, saved or printed. Whether the shape is free of values is only tested, and a mistyped query's
 may not be (see above).
 
 ## Where the proofs stop
-- The watcher's start from the parsed command line and the list of sessions, and end at asking for a
-  signal. They say nothing of what the SQL does, or of what happens between two polls.
+- Those about `watch` start from the parsed command line and the list of sessions, and end at asking
+  for a signal. They say nothing of what the SQL does, or of what happens between two polls.
 - The ranking is proved for a list that has each session once, and harm is counted per entry in the
-  list. That the SQL lists each session once is only tested.
+  list. That nobody eligible is ahead is proved for a list that has each number once. That the SQL
+  gives such a list is only tested.
 - They don't say that the watcher keeps polling, or that it never panics or runs out of memory.
 
 ## What's only tested
@@ -94,9 +98,11 @@ may not be (see above).
 - That the site's functions aren't run in place of Postgres's own.
 - That jams do get cleared, the default times, the pause between polls and before a retry, and that
   each jam and its end are reported once in a run, the end with its worst harm.
-- Removing the values from a query, the journal, the digest and the table that `status` prints.
-- Size: `status` is right about a line of 2,000 sessions, and `digest` about half a million jams.
-  The scripts print how long those take, but don't fail if they're slow.
+- Removing the values from a query, the journal, the rest of the digest and the table that `status`
+  prints.
+- Size: `status` is right about a line of 2,000 sessions, whether or not its root is protected, and
+  `digest` about half a million jams. The scripts print how long those take, but don't fail if
+  they're slow.
 
 ## What's checked at run time
 The statement that sends a signal first checks the session's start time and application, and that
