@@ -1,9 +1,10 @@
 # Notes
 ## Open questions about the spec
-- **Should an aborted transaction with no savepoint be known by its last query?** Postgres forgets
-  when it began, so its `work_start` is that query's time. If it blocks others with an advisory lock,
-  and sends another query between two reports, it counts twice under `(failed query)`. The
-  alternative is to count that row by session alone, which would merge separate transactions.
+- **Should a jam that spans several transactions count once in HELD UP?** A session that holds an
+  advisory lock can go on to other transactions during one jam. Each entry has the `work_start` of
+  its own poll, so the digest takes them for separate transactions, and adds up their `held_up`,
+  though each includes the ones before. The alternative is to give every entry of a jam the
+  `work_start` that it was reported with.
 
 ## Rules that must always hold
 1. A protected session is never canceled or disconnected.
@@ -19,6 +20,9 @@
 9. What a session shows while idle in an aborted transaction is never printed or saved as its query.
 10. One transaction never counts twice in one row of the digest, if its `session_start` and its
     `work_start` are both known.
+11. No moment of one session's waiting counts twice toward a blocker's harm.
+12. Remembered harm never passes to another session, or survives a fresh start.
+13. A session is only signaled if the latest poll shows it blocking somebody.
 
 ## Other rules
 - It's for PostgreSQL 14 or later.
@@ -27,8 +31,15 @@
   any over 63 bytes, and an application's that isn't printable ASCII. Give it as `status` shows it.
 - Each poll sends at most one signal. Separate jams go through their waiting periods side by side.
 - Harm is ranked by total delay, and then by the number of waiters. Only waits in the watched
-  database count, and only while they last. So if the site's own timeouts end them quickly, its
-  jams may never reach `--min-delay`.
+  database count.
+- In `watch`, a blocker's harm takes in all that the polls have shown behind it, directly or through
+  others, since it last started afresh. That goes for a protected blocker too. `status` is one look.
+  - `waiters` counts different sessions.
+  - The delay adds up their waits, ended or not, each at the longest that a poll showed it behind
+    this blocker. A wait is known by its session and when it began. Where two waits of one session
+    overlap, that time counts once.
+  - `held_up` counts different queries. A query is known by its session and when it began, or when
+    its wait began if Postgres doesn't say. A waiter that has never shown either time counts as one.
 - A waiting session is in a protected root's place, at any depth, if all of these hold. It's then
   reported like a root, and is eligible unless it's protected.
   - Every chain ahead of it ends at a protected root. None reaches a deadlock or an unlisted session.
@@ -37,15 +48,27 @@
     for another protected session. So a plain line for one row or one lock is left alone.
 - A jam is put down to the front of its chain: the root, or a session in a protected root's place.
   Those further back aren't reported, even if they're protected.
-- A blocker that was waiting itself gets the whole `--patience` once it reaches the front. But a
-  reported blocker that waits and returns to the front keeps its stage and its deadline, so it may
-  be signaled at once.
-- A session hasn't let go if it still blocks somebody, and either it's in the same transaction or
-  a wait from before the previous poll is still stuck on it. Otherwise it starts afresh. If Postgres
-  doesn't say when its transaction began (`track_activities` is off), a disconnect needs that wait.
+- A blocker that was waiting itself starts afresh once it reaches the front, with the whole
+  `--patience` and only its present waiters. But a reported blocker that waits and returns to the
+  front keeps its harm, its stage and its deadline, so it may be signaled at once.
+- A session that blocks somebody at two polls in a row hasn't let go if it's in the same transaction,
+  or a wait from before the previous poll is still stuck on it. Otherwise it starts afresh. If
+  Postgres doesn't say when its transaction began (`track_activities` is off), a disconnect needs
+  that wait.
+- A blocker that was at the front, or was reported, is quiet when a poll shows it blocking nobody
+  but still in the same open transaction, even if it's waiting itself. It keeps its harm, stage,
+  deadline and reported query, and its patience or grace runs on. Nothing is logged, saved or
+  signaled for it. If it blocks again in that transaction, the same jam goes on.
+- A blocker also lets go, and would start afresh, at the first poll that shows any of these:
+  - It's gone. Or it blocks nobody, or was quiet at the previous poll, and Postgres doesn't show it
+    in that transaction.
+  - It's quiet, and no poll has shown it blocking for `--forget-after`.
+  - It was canceled, is quiet now or was at the previous poll, and has begun another query since
+    the cancel. That's any but the one which the last poll before the cancel showed.
+- A failed poll changes nothing, though the time until the next one counts toward every deadline.
 - A cancel always comes first, even for an idle transaction, where it has no effect.
-- A disconnect also needs the blocker to be eligible still, and its harm to be at `--min-delay`.
-  It's sent once. If the session outlasts that too, the log says that it needs a person.
+- A disconnect also needs the blocker to be eligible still. It's sent once. If the session outlasts
+  that too, the log says that it needs a person.
 - A signal that isn't confirmed is tried again after three intervals, and isn't in the journal.
 - A deadlock has no root, and is left for Postgres to break.
 - Penalties are kept only in memory, so a restart begins again with patience and a cancel.
@@ -55,10 +78,15 @@
 - The journal only grows. It may be moved away at any time, to start a new digest.
 - Each new entry has `session_start`, when the session began, and `work_start`, when its transaction
   began, or else its last query. They're written like `at`, and left out if Postgres doesn't say.
+  So an aborted transaction with no savepoint is known by its last query.
 - Within one row of the digest, `jam` entries with the same session number and the same two times
   count as one jam, wherever they are in the journal, even with a `let_go` between them. An entry
   that lacks either time, or has null for it, counts by itself. `--min-jams` and the order use that
   count, and the other columns take in every entry.
+- Each new entry has `held_up`. In a row's HELD UP, each transaction, known as it is for JAMS, adds
+  the greatest `held_up` among its entries of any event. An entry that lacks either time adds its
+  own, but only if it's a `let_go`. Where `held_up` is missing or null, `waiters` is used. If it's
+  anything else but a whole number from 0 up, the line is damaged.
 - The digest counts a line that's repeated exactly just once. It leaves out damaged lines, says how
   many there were, and exits with 1.
 - A jam and its signals are put down to the query that the session was running, or had last run,
