@@ -14,11 +14,15 @@ fn work_of(entry: Entry) -> Work? {
   }
 }
 
+// What one transaction has added to its row.
+data Counted { has_jam: Bool = false, held_up: u64 = 0 }
+
 data Offender {
   jams: Int = 0,
-  counted: Set<Work> = Set(),  // A restart or a second watcher reports the same jam again.
+  counted: Map<Work, Counted> = Map(),  // A restart or a second watcher reports the same jam again.
   cancels: Int = 0,
   disconnects: Int = 0,
+  held_up: i128 = 0,
   worst_delay: Duration = 0s,
   last_seen: Moment,
 }
@@ -36,15 +40,25 @@ spec fn is_same_jam(one: Entry, other: Entry) -> Bool {
 
 spec fn Digest.jams(self, shape: Text) -> Int { @by_shape.get(shape)?.jams else 0 }
 
-spec fn Digest.has_counted(self, entry: Entry) -> Bool {
-  @by_shape.get(entry.shape) is some(offender)
-    and work_of(entry) is some(work)
-    and offender.counted.has(work)
+spec fn Digest.held_up(self, shape: Text) -> Int { @by_shape.get(shape)?.held_up else 0 }
+
+spec fn Digest.counted(self, entry: Entry) -> Counted {
+  if @by_shape.get(entry.shape) is some(offender) and work_of(entry) is some(work) {
+    offender.counted.get(work) else Counted {}
+  } else {
+    Counted {}
+  }
 }
+
+spec fn Digest.has_counted(self, entry: Entry) -> Bool { @counted(entry).has_jam }
 
 pub fn Digest.new() -> Digest {
   claim every entry: Entry {
     result.jams(entry.shape) == 0 and not result.has_counted(entry)
+  }
+
+  claim every entry: Entry {
+    result.held_up(entry.shape) == 0 and result.counted(entry).held_up == 0
   }
 
   Digest { by_shape: Map() }
@@ -63,17 +77,48 @@ pub fn Digest.add(edit self, entry: Entry) {
       == ((old self).has_counted(later) or (entry.event is :jam and is_same_jam(entry, later)))
   }
 
+  // A transaction adds its greatest count to its own row. An entry that lacks either time adds its
+  // own, but only at the jam's end.
+  spec queries = if entry.held_up is some(count) { count } else { u64(entry.waiters) }
+  spec is_timed = entry.session_start is not none and entry.work_start is not none
+  spec added = if is_timed or entry.event is :let_go {
+    max(queries - (old self).counted(entry).held_up, 0)
+  } else {
+    0
+  }
+
+  claim every shape: Text {
+    @held_up(shape) == (old self).held_up(shape) + if shape == entry.shape { added } else { 0 }
+  }
+
+  claim every later: Entry {
+    greatest = (old self).counted(later).held_up
+    @counted(later).held_up
+      == if is_same_jam(entry, later) { max(greatest, queries) } else { greatest }
+  }
+
   edit offender = @by_shape.get_or_insert(entry.shape, Offender { last_seen: entry.at })
   offender.worst_delay = max(offender.worst_delay, entry.delay)
   offender.last_seen = max(offender.last_seen, entry.at)
-  match entry.event {
-    :jam => {
-      is_repeat = work_of(entry) is some(work) and not offender.counted.add(work)
-      if not is_repeat { offender.jams += 1 }
-    }
-    :canceled => offender.cancels += 1
-    :disconnected => offender.disconnects += 1
-    :let_go | :lingering => {}
+  if entry.event is :canceled { offender.cancels += 1 }
+  if entry.event is :disconnected { offender.disconnects += 1 }
+
+  held_up = entry.held_up else u64(entry.waiters)
+  work = work_of(entry) else {
+    if entry.event is :jam { offender.jams += 1 }
+    if entry.event is :let_go { offender.held_up += held_up }
+    return
+  }
+
+  edit counted = offender.counted.get_or_insert(work, Counted {})
+  if entry.event is :jam and not counted.has_jam {
+    offender.jams += 1
+    counted.has_jam = true
+  }
+
+  if held_up > counted.held_up {
+    offender.held_up += held_up - counted.held_up
+    counted.held_up = held_up
   }
 }
 
@@ -84,7 +129,7 @@ pub fn Digest.report(self, min_jams: Int) -> Text {
   listed.sort_by(entry => (-entry.value.jams, -entry.value.worst_delay))
 
   var rows: List<List<Text>> = [
-    ["JAMS", "CANCELS", "DISCONNECTS", "WORST DELAY", "LAST SEEN", "QUERY"],
+    ["JAMS", "CANCELS", "DISCONNECTS", "HELD UP", "WORST DELAY", "LAST SEEN", "QUERY"],
   ]
   for entry in listed {
     offender = entry.value
@@ -92,11 +137,12 @@ pub fn Digest.report(self, min_jams: Int) -> Text {
       "{offender.jams}",
       "{offender.cancels}",
       "{offender.disconnects}",
+      "{offender.held_up}",
       "{offender.worst_delay.seconds()}s",
       "{time.date(offender.last_seen)}",
       if entry.key.is_empty() { "(not visible)" } else { entry.key },
     ])
   }
 
-  unicode.format_table(rows, [:right, :right, :right, :right])
+  unicode.format_table(rows, [:right, :right, :right, :right, :right])
 }

@@ -51,10 +51,10 @@ test "offenders are ranked by their jams, and then by their worst delay" {
   ]
 
   expect report(entries, 2) == """
-    JAMS  CANCELS  DISCONNECTS  WORST DELAY  LAST SEEN   QUERY
-       3        0            0          30s  2027-01-15  (not visible)
-       2        2            1         300s  2027-01-15  stubborn
-       2        1            0          30s  2027-01-17  mild
+    JAMS  CANCELS  DISCONNECTS  HELD UP  WORST DELAY  LAST SEEN   QUERY
+       3        0            0        0          30s  2027-01-15  (not visible)
+       2        2            1        1         300s  2027-01-15  stubborn
+       2        1            0        0          30s  2027-01-17  mild
 
     """
 }

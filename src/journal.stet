@@ -19,6 +19,7 @@ pub data Entry {
   // These two are missing in an old journal, or if Postgres didn't say.
   session_start: Moment? = none,
   work_start: Moment? = none,  // when its transaction began, or else its last query
+  held_up: u64? = none,        // missing in an old journal
 }
 
 pub Entry is Json {

@@ -215,8 +215,8 @@ test "a jam survives a power cut and reaches the digest, and its values don't" w
 
     expect run_command("digest --journal journal --min-jams 1") == CommandResult {
       stdout: """
-        JAMS  CANCELS  DISCONNECTS  WORST DELAY  LAST SEEN   QUERY
-           1        2            2          30s  2027-03-01  {shape}
+        JAMS  CANCELS  DISCONNECTS  HELD UP  WORST DELAY  LAST SEEN   QUERY
+           1        2            2        1          30s  2027-03-01  {shape}
 
         """,
     }
@@ -235,8 +235,8 @@ test "digest reports a missing journal, and carries on past a damaged line" with
     expect run_command("digest --journal journal") == CommandResult {
       exit_code: 1,
       stdout: """
-        JAMS  CANCELS  DISCONNECTS  WORST DELAY  LAST SEEN   QUERY
-           2        0            0          45s  2027-01-15  lock works
+        JAMS  CANCELS  DISCONNECTS  HELD UP  WORST DELAY  LAST SEEN   QUERY
+           2        0            0        0          45s  2027-01-15  lock works
 
         """,
       stderr: "pileup: damaged lines were left out: 1\n",
@@ -252,23 +252,30 @@ const both_starts = session_start + work_start
 data Line {
   event: Text = "jam",
   session: Int = 7,
+  waiters: Int = 2,
+  held_up: Text? = none,  // as it's written in JSON
   delay_ms: Int = 30_000,
   shape: Text = "lock works",
   starts: Text = both_starts,
   day: Int = 7,
 }
 
-fn expect_digest(options: Str, lines: [Line], stdout: Str) {
+fn journal_of(lines: [Line]) -> Text {
   var journal = ""
   for index, line in lines {
     at = "2027-01-{line.day.zero_pad(2)}T03:00:{(index + 1).zero_pad(2)}Z"
+    held_up = line.held_up.map(count => ",\"held_up\":{count}") else ""
     journal += "\{\"at\":\"{at}\",\"event\":\"{line.event}\",\"session\":{line.session},"
-      + `"user":"app","application":"web","waiters":2,`
-      + "\"delay_ms\":{line.delay_ms},\"shape\":\"{line.shape}\"{line.starts}}\n"
+      + "\"user\":\"app\",\"application\":\"web\",\"waiters\":{line.waiters},"
+      + "\"delay_ms\":{line.delay_ms},\"shape\":\"{line.shape}\"{held_up}{line.starts}}\n"
   }
 
+  journal
+}
+
+fn expect_digest(options: Str, lines: [Line], stdout: Str) {
   with_database(() => {
-    write_file("journal", journal)
+    write_file("journal", journal_of(lines))
     expect run_command("digest --journal journal {options}") == CommandResult { stdout }
   })
 }
@@ -288,9 +295,9 @@ test "it counts once whatever lies between, and the other columns take it all in
     Line { day: 8, event: "disconnected", delay_ms: 50_000 },
   ]
   expect_digest("--min-jams 1", lines, """
-    JAMS  CANCELS  DISCONNECTS  WORST DELAY  LAST SEEN   QUERY
-       1        2            1          90s  2027-01-08  lock works
-       1        0            0          30s  2027-01-07  lock tags
+    JAMS  CANCELS  DISCONNECTS  HELD UP  WORST DELAY  LAST SEEN   QUERY
+       1        2            1        2          90s  2027-01-08  lock works
+       1        0            0        2          30s  2027-01-07  lock tags
 
     """)
 }
@@ -304,8 +311,8 @@ test "another number, or a microsecond's difference in a time, is another jam" w
     Line {},
   ]
   expect_digest("", lines, """
-    JAMS  CANCELS  DISCONNECTS  WORST DELAY  LAST SEEN   QUERY
-       4        0            0          30s  2027-01-07  lock works
+    JAMS  CANCELS  DISCONNECTS  HELD UP  WORST DELAY  LAST SEEN   QUERY
+       4        0            0        8          30s  2027-01-07  lock works
 
     """)
 }
@@ -313,8 +320,8 @@ test "another number, or a microsecond's difference in a time, is another jam" w
 test "an entry that lacks either time counts by itself" with scenarios {
   kinds: List<Text> = ["", session_start + `,"work_start":null`, work_start, both_starts]
   expect_digest("", kinds.flat_map(starts => List.filled(2, Line { starts })), """
-    JAMS  CANCELS  DISCONNECTS  WORST DELAY  LAST SEEN   QUERY
-       7        0            0          30s  2027-01-07  lock works
+    JAMS  CANCELS  DISCONNECTS  HELD UP  WORST DELAY  LAST SEEN   QUERY
+       7        0            0        2          30s  2027-01-07  lock works
 
     """)
 }
@@ -329,10 +336,111 @@ test "a transaction counts once in each of its rows, and they're ranked by that"
     Line { session: 9, shape: "lock tags" },
   ]
   expect_digest("--min-jams 1", lines, """
-    JAMS  CANCELS  DISCONNECTS  WORST DELAY  LAST SEEN   QUERY
-       2        0            0          30s  2027-01-07  lock tags
-       1        0            0          80s  2027-01-07  (failed query)
-       1        0            0          70s  2027-01-07  lock works
+    JAMS  CANCELS  DISCONNECTS  HELD UP  WORST DELAY  LAST SEEN   QUERY
+       2        0            0        4          30s  2027-01-07  lock tags
+       1        0            0        2          80s  2027-01-07  (failed query)
+       1        0            0        2          70s  2027-01-07  lock works
+
+    """)
+}
+
+test "each transaction adds the most queries that it held up" with scenarios {
+  next = session_start + work_start.replace("02:00", "02:30")
+  lines = [
+    Line { held_up: "24" },
+    Line { event: "canceled", held_up: "24" },
+    Line { event: "disconnected", held_up: "44", delay_ms: 62_000 },
+    Line { event: "let_go", held_up: "44", delay_ms: 62_000 },
+    Line { held_up: "9", starts: next },
+    Line { event: "let_go", held_up: "11", delay_ms: 35_000, starts: next },
+  ]
+  expect_digest("", lines, """
+    JAMS  CANCELS  DISCONNECTS  HELD UP  WORST DELAY  LAST SEEN   QUERY
+       2        1            1       55          62s  2027-01-07  lock works
+
+    """)
+}
+
+test "that's among all its entries in the row, and doesn't change the order" with scenarios {
+  lines = [
+    Line { held_up: "40", delay_ms: 50_000 },
+    Line { held_up: "12" },
+    Line { event: "canceled", held_up: "12" },
+    Line { event: "let_go", held_up: "15", delay_ms: 33_000 },
+    Line { held_up: "10", shape: "lock tags" },
+    Line { event: "lingering", held_up: "900", delay_ms: 45_000, shape: "lock tags" },
+  ]
+  expect_digest("--min-jams 1", lines, """
+    JAMS  CANCELS  DISCONNECTS  HELD UP  WORST DELAY  LAST SEEN   QUERY
+       1        1            0       40          50s  2027-01-07  lock works
+       1        0            0      900          45s  2027-01-07  lock tags
+
+    """)
+}
+
+test "an entry that lacks either time adds its queries only if it's a let_go" with scenarios {
+  null_work = session_start + `,"work_start":null`
+  lines = [
+    Line { held_up: "10", starts: session_start },
+    Line { event: "let_go", held_up: "12", starts: session_start },
+    Line { held_up: "8", starts: null_work },
+    Line { event: "let_go", held_up: "9", starts: null_work },
+    Line { session: 8, held_up: "99", starts: work_start },
+    Line { event: "canceled", session: 8, held_up: "99", starts: work_start },
+    Line { held_up: "20" },
+  ]
+  expect_digest("", lines, """
+    JAMS  CANCELS  DISCONNECTS  HELD UP  WORST DELAY  LAST SEEN   QUERY
+       4        1            0       41          30s  2027-01-07  lock works
+
+    """)
+}
+
+test "waiters stands in for a held_up that's missing or null, but not for 0" with scenarios {
+  lines = [
+    Line { waiters: 3 },
+    Line { event: "let_go", waiters: 5 },
+    Line { session: 8, waiters: 4, held_up: "null" },
+    Line { session: 9, waiters: 6, held_up: "0" },
+    Line { session: 10, starts: "" },
+    Line { event: "let_go", session: 10, waiters: 7, starts: "" },
+    Line { session: 11, waiters: 8, shape: "lock tags", starts: "" },
+  ]
+  expect_digest("--min-jams 1", lines, """
+    JAMS  CANCELS  DISCONNECTS  HELD UP  WORST DELAY  LAST SEEN   QUERY
+       4        0            0       16          30s  2027-01-07  lock works
+       1        0            0        0          30s  2027-01-07  lock tags
+
+    """)
+}
+
+test "a held_up that isn't a whole number from 0 up damages its line" with scenarios {
+  lines = [
+    Line { held_up: "24" },
+    Line { session: 8, held_up: "-1", delay_ms: 90_000 },
+    Line { session: 9, held_up: `"many"` },
+    Line { session: 10, held_up: "2.5" },
+    Line { session: 11, held_up: "12345678" },
+  ]
+  with_database(() => {
+    write_file("journal", journal_of(lines))
+    expect run_command("digest --journal journal") == CommandResult {
+      exit_code: 1,
+      stdout: """
+        JAMS  CANCELS  DISCONNECTS   HELD UP  WORST DELAY  LAST SEEN   QUERY
+           2        0            0  12345702          30s  2027-01-07  lock works
+
+        """,
+      stderr: "pileup: damaged lines were left out: 3\n",
+    }
+  })
+}
+
+test "huge counts add up exactly" with scenarios {
+  held_up = "{u64.max_value()}"
+  expect_digest("", [Line { held_up }, Line { session: 8, held_up }], """
+    JAMS  CANCELS  DISCONNECTS               HELD UP  WORST DELAY  LAST SEEN   QUERY
+       2        0            0  36893488147419103230          30s  2027-01-07  lock works
 
     """)
 }

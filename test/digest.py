@@ -15,7 +15,7 @@ for ids in ["1", "2, 3"]:
 watcher.stop()
 
 [row] = cells(pileup("digest", "--journal", "journal"))
-assert row[:3] == ["2", "2", "2"] and row[5] == "update works set title = ? where id in (?)", row
+assert row[:3] == ["2", "2", "2"] and row[6] == "update works set title = ? where id in (?)", row
 
 # A dry run reports a jam, and the next run reports it again and breaks it.
 blocker = Session().hold("begin; lock works;")
@@ -26,7 +26,7 @@ for options, last_event in [(["--dry-run"], "jam"), ([], "let go")]:
     watcher.stop()
 
 [_, row] = cells(pileup("digest", "--journal", "journal", "--min-jams", "1"))
-assert row[:3] == ["1", "1", "1"] and row[5] == "lock works", row
+assert row[:3] == ["1", "1", "1"] and row[6] == "lock works", row
 
 # This is a jam every minute for a year.
 with open("journal") as journal:

@@ -40,5 +40,5 @@ for shown in [watcher.logged(), pathlib.Path("journal").read_text(), digest]:
     assert "(failed query)" in shown and "ann@" not in shown, shown
 
 # Each has its jam, its cancel and its disconnect under the query that it was reported with.
-counts = {row[5]: row[:3] for row in cells(digest)}
+counts = {row[6]: row[:3] for row in cells(digest)}
 assert counts == {query: ["1", "1", "1"] for query in expected.values()}, digest
