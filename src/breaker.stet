@@ -67,8 +67,8 @@ spec fn Breaker.ongoing_case(self, later: Blocker) -> Case? {
   was = earlier.blocker.session
   is_same_session =
     was.id.number == later.session.id.number and was.id.started_at == later.session.id.started_at
-  is_same_work = was.work_started_at == later.session.work_started_at
-    and (was.work_started_at is not none or earlier.stage is not :canceled)
+  is_same_work = was.work_started_at() == later.session.work_started_at()
+    and (was.work_started_at() is not none or earlier.stage is not :canceled)
   has_lasting_wait = later.oldest_wait is some(since) and since < earlier.seen_at
   was_in_line = not earlier.blocker.is_at_front and earlier.report is none
   if is_same_session and (is_same_work or has_lasting_wait) and not was_in_line {
@@ -166,9 +166,9 @@ fn Case.is_continued_by(self, later: Blocker) -> Bool {
   if later.oldest_wait is some(since) and since < @seen_at { return true }
 
   // With track_activities off, all transactions look alike, which is no ground for a disconnect.
-  if @stage is :canceled and later.session.work_started_at is none { return false }
+  if @stage is :canceled and later.session.work_started_at() is none { return false }
 
-  later.session.work_started_at == @blocker.session.work_started_at
+  later.session.work_started_at() == @blocker.session.work_started_at()
 }
 
 // Takes in the latest sighting, and returns what there is to report of this case, once.

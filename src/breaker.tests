@@ -1,5 +1,5 @@
 import ./chains { Harm }
-import ./samples { backup, holder, importer, moment, snapshot, waiter }
+import ./samples { backup, holder, importer, moment, snapshot, untracked, waiter }
 import ./sessions { Session }
 
 const policy = Policy {
@@ -70,7 +70,7 @@ test "a newcomer with the same number starts afresh" {
   expect run.poll(4, [newcomer, waiter(2, [1])]) == ["5 let_go 1", "7 jam 1", "7 canceled 1"]
 }
 
-const next_transaction = Session { ..holder(1), work_started_at: moment(4.5s) }
+const next_transaction = Session { ..holder(1), transaction_started_at: moment(4.5s) }
 
 test "so does the same connection's next transaction" {
   var run = run_after_cancel()
@@ -90,12 +90,12 @@ test "nor are new waiters, if it's the same transaction" {
 }
 
 test "if Postgres doesn't track its transactions, only a lasting wait shows that it held on" {
-  untracked = Session { ..holder(1), work_started_at: none }
+  blocker = untracked(holder(1))
   (waited, expected) = each((1m, "5 disconnected 1"), (-4.6s, "5 let_go 1"))
 
   var run = Run.new()
-  expect run.poll(5, [untracked, waiter(2, [1])]) == ["2 jam 1", "2 canceled 1"]
-  expect run.poll(1, [untracked] + List.filled_by(100, at => waiter(at + 2, [1], waited)))
+  expect run.poll(5, [blocker, waiter(2, [1])]) == ["2 jam 1", "2 canceled 1"]
+  expect run.poll(1, [blocker] + List.filled_by(100, at => waiter(at + 2, [1], waited)))
     == [expected]
 }
 
@@ -247,7 +247,7 @@ fn Site.take_step(edit self, step: Step) {
     :releases(number) => {
       for edit session in @sessions { session.blocked_by.retain(blocker => blocker != number) }
     }
-    :begins_transaction(number) => @sessions[number - 1].work_started_at = now
+    :begins_transaction(number) => @sessions[number - 1].transaction_started_at = now
     :is_replaced(number) => {
       @sessions[number - 1] = Session {
         ..holder(number),

@@ -67,7 +67,8 @@ fn Sighting.notice(self, event: Event) -> Notice {
   session = Session {
     ..holder(@number),
     id: SessionId { number: @number, started_at: @session_start.map(start => moment(1us * start)) },
-    work_started_at: @work_start.map(start => moment(1us * start)),
+    query_started_at: none,
+    transaction_started_at: @work_start.map(start => moment(1us * start)),
   }
 
   harm = Harm { waiters: 1, delay: 30s }

@@ -39,7 +39,7 @@ fn Entry.new(notice: Notice, at: Moment) -> Entry {
     delay: notice.blocker.harm.delay,
     shape: notice.query.shape(),
     session_start: session.id.started_at,
-    work_start: session.work_started_at,
+    work_start: session.work_started_at(),
   }
 }
 

@@ -2,7 +2,7 @@ import system { FakeDisk, FakeLog }
 import ./blockers { Blocker }
 import ./chains { Harm }
 import ./queries { Query }
-import ./samples { holder, moment }
+import ./samples { holder, moment, untracked }
 
 with Fs, Disk, FileInfo, FileControl = FakeDisk.new(), Log = FakeLog.new()
 
@@ -30,7 +30,7 @@ test "an entry has the query's shape, and none of its values" {
 test "it leaves out a time that Postgres didn't give" {
   var notice = jam(7)
   notice.blocker.session.id.started_at = none
-  notice.blocker.session.work_started_at = none
+  notice.blocker.session = untracked(notice.blocker.session)
   expect not json.encode(Entry.new(notice, moment(0s))).contains("_start")
 }
 

@@ -53,7 +53,8 @@ data SessionRow is sql.Row {
   user_name: Text,
   application: Text,
   query: Text,
-  work_started_at: Moment?,
+  query_started_at: Moment?,
+  transaction_started_at: Moment?,
   blocked_by: List<Int>,
   waiting_since: Moment?,
   is_in_line_for_row: Bool,
@@ -106,7 +107,8 @@ fn read_snapshot() -> Snapshot {
         end,
         ''
       ) as query,
-      coalesce(activity.xact_start, activity.query_start) as work_started_at,
+      activity.query_start as query_started_at,
+      activity.xact_start as transaction_started_at,
       coalesce(wait.blocked_by, '\{}') as blocked_by,
       wait.since as waiting_since,
       coalesce(wait.is_in_line_for_row, false) as is_in_line_for_row
@@ -128,7 +130,8 @@ fn SessionRow.session(self) -> Session {
     user: @user_name,
     application: @application,
     query: Query(@query),
-    work_started_at: @work_started_at,
+    query_started_at: @query_started_at,
+    transaction_started_at: @transaction_started_at,
     blocked_by: @blocked_by,
     waiting_since: @waiting_since,
     is_in_line_for_row: @is_in_line_for_row,

@@ -68,8 +68,10 @@ test "a snapshot lists each session in a jam once, with the times that tell its 
     read_snapshot() catch e { panic("the statement failed: {e}") }
   })
 
-  between_transactions = Session { ..holder(5), work_started_at: moment(-2m) }
+  between_transactions = Session { ..holder(5), transaction_started_at: none }
   expect listed == snapshot([holder(1), waiter(2, [1, 5]), between_transactions])
+  expect listed.sessions.map(session => session.work_started_at())
+    == [moment(-10m), moment(-10m), moment(-2m)]
 }
 
 const aborted = "idle in transaction (aborted)"

@@ -12,13 +12,19 @@ pub fn holder(number: Int) -> Session {
     user: "site",
     application: "web",
     query: Query("UPDATE works SET hits = {number}"),
-    work_started_at: moment(-10m),
+    query_started_at: moment(-2m),
+    transaction_started_at: moment(-10m),
   }
 }
 
 // A session that had been waiting for this long when the test began.
 pub fn waiter(number: Int, blocked_by: [Int], waited: Duration = 1m) -> Session {
   Session { ..holder(number), blocked_by: copy blocked_by, waiting_since: moment(-waited) }
+}
+
+// As Postgres shows a session when `track_activities` is off.
+pub fn untracked(session: Session) -> Session {
+  Session { ..session, query_started_at: none, transaction_started_at: none }
 }
 
 pub fn backup(number: Int) -> Session { Session { ..holder(number), application: "pg_dump" } }

@@ -20,8 +20,9 @@ pub data Session {
   kind: Kind = :client,
   user: Text,
   application: Text,
-  query: Query,              // the running query, or else the last one
-  work_started_at: Moment?,  // when its transaction began, or else its last query
+  query: Query,  // the running query, or else the last one
+  query_started_at: Moment?,
+  transaction_started_at: Moment?,  // none if it has no open transaction, or Postgres doesn't say
   blocked_by: List<Int> = [],
   waiting_since: Moment? = none,
   // It's behind another session that's waiting for the same row.
@@ -58,6 +59,8 @@ pub spec fn Snapshot.lists_each_once(self) -> Bool { @sessions.all_distinct(sess
 pub spec fn Snapshot.uses_each_number_once(self) -> Bool {
   @sessions.all_distinct(session => session.id.number)
 }
+
+pub fn Session.work_started_at(self) -> Moment? { @transaction_started_at else @query_started_at }
 
 pub fn Session.is_root(self) -> Bool {
   claim result == (@blocked_by.size == 0)
