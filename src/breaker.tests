@@ -216,7 +216,7 @@ test "a jam's end is reported with its worst harm, even if most waiters have giv
 
   ended = run.poll_once([], _ => false)
   expect ended.map(notice => (notice.event, notice.blocker.harm))
-    == [(:let_go, Harm { waiters: 10, delay: 630s })]
+    == [(:let_go, Harm { waiters: 10, delay: 630s, held_up: 10 })]
 }
 
 type Number = Int where 1 <= it <= 4

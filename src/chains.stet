@@ -1,7 +1,8 @@
 // Follows the chains of waiting sessions, and totals the delay behind each blocker.
 import ./sessions { Session, Snapshot }
 
-pub data Harm { waiters: Size, delay: Duration }
+// `waiters` counts sessions, and `held_up` their queries. In one snapshot, each has just one.
+pub data Harm { waiters: Size, delay: Duration, held_up: Size }
 
 pub spec fn Harm.exceeds(self, other: Harm) -> Bool {
   @delay > other.delay or (@delay == other.delay and @waiters > other.waiters)
@@ -90,7 +91,7 @@ pub fn Chains.harm(self, blocker: Size) -> Harm {
   require blocker < @snapshot.sessions.size
   spec sessions = @snapshot.sessions
   spec behind = @pileup(blocker)[1..]
-  claim result.waiters == behind.size
+  claim result.waiters == behind.size and result.held_up == behind.size
 
   // A Duration stops at 2^60 microseconds, which is some 36,000 years.
   claim result.delay.micros()
@@ -104,5 +105,5 @@ pub fn Chains.harm(self, blocker: Size) -> Harm {
     delay += @snapshot.sessions[waiter].delay(@snapshot.taken_at)
   }
 
-  Harm { waiters: waiters.size, delay }
+  Harm { waiters: waiters.size, delay, held_up: waiters.size }
 }

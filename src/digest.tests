@@ -71,7 +71,7 @@ fn Sighting.notice(self, event: Event) -> Notice {
     transaction_started_at: @work_start.map(start => moment(1us * start)),
   }
 
-  harm = Harm { waiters: 1, delay: 30s }
+  harm = Harm { waiters: 1, delay: 30s, held_up: 1 }
   blocker = Blocker { session, is_at_front: true, harm, oldest_wait: none }
   Notice { event, blocker, query: Query("lock t{@query}") }
 }

@@ -7,7 +7,7 @@ import ./samples { holder, moment, untracked }
 with Fs, Disk, FileInfo, FileControl = FakeDisk.new(), Log = FakeLog.new()
 
 fn jam(number: Int) -> Notice {
-  harm = Harm { waiters: 3, delay: 45s }
+  harm = Harm { waiters: 3, delay: 45s, held_up: 3 }
   blocker = Blocker { session: holder(number), is_at_front: true, harm, oldest_wait: none }
   query = Query("DELETE FROM users WHERE email = 'ann@example.org'")
   Notice { event: :jam, blocker, query }

@@ -36,7 +36,7 @@ with fake_net.Network = test_db.network(),
   test_db.TestDb = test_db.new([], existing: [stand_ins])
 
 fn is_sent(session: Session, seen_at: Moment = moment(0s)) -> Bool {
-  harm = Harm { waiters: 1, delay: 1m }
+  harm = Harm { waiters: 1, delay: 1m, held_up: 1 }
   blocker = Blocker { session, is_at_front: true, harm, oldest_wait: moment(-1m) }
   order = Order { signal: each(Signal.all), blocker, seen_at }
   test_db.connect(connection => with db.Pool = db.new_pool(), db.Db = connection {
