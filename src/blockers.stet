@@ -19,6 +19,7 @@ pub fn Standing.description(self) -> Str {
 
 pub data Blocker {
   session: Session,
+  position: Size,  // in the snapshot's list
   protection: Reason? = none,
   is_at_front: Bool,  // Otherwise it's only stuck in somebody else's jam.
   harm: Harm,
@@ -57,9 +58,9 @@ pub fn find(snapshot: Snapshot, protected: Protected) -> List<Blocker> {
   }
 
   claim every blocker in result {
-    any at in 0..sessions.size {
-      blocker.session == sessions[at] and blocker.harm == Chains.new(snapshot).harm(at)
-    }
+    blocker.position < sessions.size
+      and blocker.session == sessions[blocker.position]
+      and blocker.harm == Chains.new(snapshot).harm(blocker.position)
   }
 
   claim every blocker in result { snapshot.shows_blocking(blocker.session) }
@@ -133,6 +134,7 @@ pub fn find(snapshot: Snapshot, protected: Protected) -> List<Blocker> {
 
     blockers.push(Blocker {
       session,
+      position: at,
       protection: protected.reason(session),
       is_at_front: is_at_front[at],
       harm,

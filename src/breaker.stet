@@ -1,10 +1,11 @@
 // Follows each blocker from one poll to the next, and decides whom to cancel or disconnect.
 import ./blockers { Blocker }
-import ./chains { Harm }
+import ./chains { Chains, Harm }
 import ./fronts
 import ./protection { Protected }
 import ./queries { Query }
 import ./sessions { SessionId, Snapshot }
+import ./tallies { Tally }
 
 pub data Policy {
   protected: Protected,
@@ -16,31 +17,31 @@ pub data Policy {
 
 pub type Signal = cancel | disconnect
 
-// `seen_at` is the time of the snapshot that the order rests on.
-pub data Order { signal: Signal, blocker: Blocker, seen_at: Moment }
+// `blocker` is from the snapshot that the order rests on, which was taken at `seen_at`. `harm` is
+// what all the polls have shown.
+pub data Order { signal: Signal, blocker: Blocker, harm: Harm, seen_at: Moment }
 
 pub type Event =
   | jam  // A blocker has done enough harm for long enough.
   | canceled
   | disconnected
-  | let_go     // The jam is over. Its harm is the worst that was seen.
+  | let_go     // The jam is over.
   | lingering  // It's still there after a disconnect, so there's nothing left to try.
 
 // `query` is what the blocker ran when its jam was reported, though it may since have run another.
-pub data Notice { event: Event, blocker: Blocker, query: Query }
+// `harm` is what all the polls have shown.
+pub data Notice { event: Event, blocker: Blocker, harm: Harm, query: Query }
 
 type Stage = watched | canceled | disconnected | lingering
 
-// What's kept of a jam from when it's reported. Waiters give up, so its harm can fall.
-data Report { query: Query, worst_harm: Harm }
-
-// One unbroken spell of blocking by one session.
+// One spell of blocking by one session, from when it's at the front of its chain.
 data Case {
   blocker: Blocker,  // as it was in the latest snapshot
   seen_at: Moment,
+  tally: Tally,
   stage: Stage = :watched,
   due_at: MonotonicTime,  // when it may go on to the next stage
-  report: Report? = none,
+  reported_query: Query? = none,
 }
 
 pub type Breaker { pub readonly policy: Policy, cases: Map<SessionId, Case> }
@@ -70,8 +71,8 @@ spec fn Breaker.ongoing_case(self, later: Blocker) -> Case? {
   is_same_work = was.work_started_at() == later.session.work_started_at()
     and (was.work_started_at() is not none or earlier.stage is not :canceled)
   has_lasting_wait = later.oldest_wait is some(since) and since < earlier.seen_at
-  was_in_line = not earlier.blocker.is_at_front and earlier.report is none
-  if is_same_session and (is_same_work or has_lasting_wait) and not was_in_line {
+  is_back_in_line = not later.is_at_front and earlier.reported_query is none
+  if is_same_session and (is_same_work or has_lasting_wait) and not is_back_in_line {
     earlier
   } else {
     none
@@ -98,11 +99,14 @@ pub fn Breaker.new(take policy: Policy) -> Breaker {
 pub fn Breaker.observe(edit self, snapshot: Snapshot, now: MonotonicTime) -> List<Notice> {
   claim @policy == old @policy and @reflects(snapshot)
 
-  // Every blocker gets a case, with this snapshot's harm and standing, and there are no others.
+  // Every blocker at the front has a case, with this snapshot's standing, and so has every jam that
+  // goes on. There are no others.
   spec found = blockers.find(snapshot, (old @policy).protected)
   claim every blocker in found {
-    @cases.get(blocker.session.id) is some(case)
-      and (case.blocker == blocker or not snapshot.lists_each_once())
+    if snapshot.lists_each_once()
+        and (blocker.is_at_front or (old self).ongoing_case(blocker) is not none) {
+      @cases.get(blocker.session.id) is some(case) and case.blocker == blocker
+    }
   }
 
   claim every _, case in @cases {
@@ -134,33 +138,46 @@ pub fn Breaker.observe(edit self, snapshot: Snapshot, now: MonotonicTime) -> Lis
     }
   }
 
-  var cases = Map<SessionId, Case>(), notices = List<Notice>()
-  for blocker in blockers.find(snapshot, @policy.protected) {
-    id = blocker.session.id
-    var case = if @cases.get(id) is some(earlier) and earlier.is_continued_by(blocker) {
-      Case { ..earlier, blocker, seen_at: snapshot.taken_at }
-    } else {
-      Case { blocker, seen_at: snapshot.taken_at, due_at: now + @policy.patience }
-    }
+  blocking =
+    Map.of(blockers.find(snapshot, @policy.protected), blocker => (blocker.session.id, blocker))
+  endings = @close_cases(blocking)
 
+  chains = Chains.new(snapshot)
+  var notices = List<Notice>()
+  for id, blocker in blocking {
+    if not blocker.is_at_front and not @cases.has(id) { continue }
+
+    due_at = now + @policy.patience
+    edit case = @cases.get_or_insert_by(id, () => {
+      Case { blocker, seen_at: snapshot.taken_at, tally: Tally.new(), due_at }
+    })
+
+    case.blocker = blocker
+    case.seen_at = snapshot.taken_at
+    case.tally.add_pileup(chains, blocker.position)
     if case.review(@policy, now) is some(event) { notices.push(case.notice(event)) }
-    cases[id] = case
   }
 
-  for id, earlier in @cases {
-    holds_on = cases.get(id) is some(case) and earlier.is_continued_by(case.blocker)
-    if earlier.is_reported() and not holds_on { notices.push(earlier.notice(:let_go)) }
-  }
+  notices + endings
+}
 
-  @cases = cases
-  notices
+// Forgets those who have let go, and returns the ends of the jams that were reported.
+fn Breaker.close_cases(edit self, blocking: Map<SessionId, Blocker>) -> List<Notice> {
+  var endings = List<Notice>()
+  @cases.retain((id, case) => {
+    holds_on = blocking.get(id) is some(blocker) and case.is_continued_by(blocker)
+    if case.is_reported() and not holds_on { endings.push(case.notice(:let_go)) }
+    holds_on
+  })
+
+  endings
 }
 
 // Whether this later sighting of the same session shows that it never let go. A pooled connection
 // may have gone on to another request's work, which deserves a fresh start.
 fn Case.is_continued_by(self, later: Blocker) -> Bool {
-  // One that has just reached the front of the line hasn't had a chance to finish yet.
-  if not @is_reported() and not @blocker.is_at_front { return false }
+  // One that's back in line will need a chance to finish when it reaches the front again.
+  if not @is_reported() and not later.is_at_front { return false }
 
   // An advisory lock can outlast a transaction, so a wait that has lasted is evidence too.
   if later.oldest_wait is some(since) and since < @seen_at { return true }
@@ -171,15 +188,11 @@ fn Case.is_continued_by(self, later: Blocker) -> Bool {
   later.session.work_started_at() == @blocker.session.work_started_at()
 }
 
-// Takes in the latest sighting, and returns what there is to report of this case, once.
+// Returns what there is to report of this case, once.
 fn Case.review(edit self, policy: Policy, now: MonotonicTime) -> Event? {
-  if not @is_reported() and @blocker.is_at_front and @is_due(policy, now) {
-    @report = Report { query: @blocker.session.query, worst_harm: @blocker.harm }
+  if not @is_reported() and @is_due(policy, now) {
+    @reported_query = @blocker.session.query
     return :jam
-  }
-
-  if edit @report is some(report) and @blocker.harm.delay > report.worst_harm.delay {
-    report.worst_harm = @blocker.harm
   }
 
   if @stage is :disconnected and now >= @due_at {
@@ -190,16 +203,15 @@ fn Case.review(edit self, policy: Policy, now: MonotonicTime) -> Event? {
   none
 }
 
-fn Case.is_reported(self) -> Bool { @report is not none }
+fn Case.is_reported(self) -> Bool { @reported_query is not none }
 
 fn Case.is_due(self, policy: Policy, now: MonotonicTime) -> Bool {
-  now >= @due_at and @blocker.harm.delay >= policy.min_delay
+  now >= @due_at and @tally.harm.delay >= policy.min_delay
 }
 
 fn Case.notice(self, event: Event) -> Notice {
-  report = @report else panic("a jam is reported before anything else happens to it")
-  harm = if event is :let_go { report.worst_harm } else { @blocker.harm }
-  Notice { event, blocker: Blocker { ..@blocker, harm }, query: report.query }
+  query = @reported_query else panic("a jam is reported before anything else happens to it")
+  Notice { event, blocker: @blocker, harm: @tally.harm, query }
 }
 
 fn Case.next_signal(self, policy: Policy, now: MonotonicTime) -> Signal? {
@@ -215,7 +227,7 @@ spec fn Case.is_ready(self, policy: Policy, now: MonotonicTime) -> Bool {
   @blocker.standing() is :eligible
     and @stage is :watched | :canceled
     and @due_at <= now
-    and policy.min_delay <= @blocker.harm.delay
+    and policy.min_delay <= @tally.harm.delay
 }
 
 // Chooses the most harmful blocker that's due a signal. Pass the time when the latest snapshot was
@@ -224,6 +236,7 @@ pub fn Breaker.next_order(self, asked_at: MonotonicTime) -> Order? {
   claim if result is some(order) {
     @cases.get(order.blocker.session.id) is some(case)
       and order.blocker == case.blocker
+      and order.harm == case.tally.harm
       and case.is_ready(@policy, asked_at)
       and (order.signal is :disconnect) == (case.stage is :canceled)
   }
@@ -231,16 +244,16 @@ pub fn Breaker.next_order(self, asked_at: MonotonicTime) -> Order? {
   // No blocker that's ready is passed over, except for one that has done at least as much harm.
   claim every _, case in @cases {
     if case.is_ready(@policy, asked_at) {
-      result is some(order) and not case.blocker.harm.exceeds(order.blocker.harm)
+      result is some(order) and not case.tally.harm.exceeds(order.harm)
     }
   }
 
   orders = @cases.filter_map((_, case) => {
     signal = try case.next_signal(@policy, asked_at)
-    Order { signal, blocker: case.blocker, seen_at: case.seen_at }
+    Order { signal, blocker: case.blocker, harm: case.tally.harm, seen_at: case.seen_at }
   })
 
-  orders.max_by(order => (order.blocker.harm.delay, order.blocker.harm.waiters))
+  orders.max_by(order => (order.harm.delay, order.harm.waiters))
 }
 
 spec fn Breaker.changes_only(self, id: SessionId, before: Breaker) -> Bool {

@@ -99,14 +99,54 @@ test "if Postgres doesn't track its transactions, only a lasting wait shows that
     == [expected]
 }
 
-test "a blocker isn't disconnected once it's protected, waiting itself or doing little harm" {
+test "a blocker isn't disconnected once it's protected or waiting itself" {
   var run = run_after_cancel()
   sessions: List<Session> = each(
     [Session { ..holder(1), application: "importer" }, waiter(2, [1])],
     [waiter(1, [9]), waiter(2, [1])],
-    [holder(1), waiter(3, [1], 0s)],
   )
   expect run.poll(20, sessions) == []
+}
+
+test "but it is if those who waited long have given up, and another has only just come" {
+  var run = run_after_cancel()
+  expect run.poll(1, [holder(1), waiter(3, [1], -4.9s)]) == ["5 disconnected 1"]
+}
+
+// Eight workers whose queries began at this second, one directly behind the root and the rest in
+// line behind that one.
+fn workers(second: Int) -> List<Session> {
+  List.filled_by(8, at => Session {
+    ..waiter(at + 2, [if at == 0 { 1 } else { 2 }], -1s * second),
+    query_started_at: moment(1s * second),
+  })
+}
+
+test "waits that give up after two seconds add up to a jam, even behind a protected blocker" {
+  (blocker, events): (Session, List<Event>) =
+    each((holder(1), [:jam, :canceled]), (backup(1), [:jam]))
+  var run = Run.new()
+  for second in 0..7 {
+    expect run.poll(1, [blocker] + workers(second - second % 2)) == []
+  }
+
+  notices = run.poll_once([blocker] + workers(6), _ => false)
+  expect notices.map(notice => notice.event) == events
+  expect notices.all(notice => notice.harm == Harm { waiters: 8, delay: 32s, held_up: 32 })
+}
+
+test "a fresh start leaves the earlier harm behind" {
+  var run = run_after_cancel()
+  newcomer = Session { ..holder(1), id: SessionId { number: 1, started_at: moment(4.5s) } }
+  expect run.poll(31, [each(newcomer, next_transaction), waiter(3, [1], -5s)])
+    == ["5 let_go 1", "35 jam 1", "35 canceled 1"]
+}
+
+test "one that reaches the front unreported has only its present waiters" {
+  var run = Run.new()
+  expect run.poll(each(0, 1), [holder(1), waiter(2, [1])]) == []
+  expect run.poll(1, [waiter(1, [9]), waiter(2, [1])]) == []
+  expect run.poll(20, [holder(1), waiter(3, [1], 0s)]) == []
 }
 
 test "a snapshot that was asked for during the grace period can't lead to a disconnect" {
@@ -184,7 +224,13 @@ test "a huge jam goes first, even if it's listed behind many small ones" {
   expect run.poll(3, small + huge).last() == "2 canceled 1"
 }
 
-test "blockers are ranked by the latest poll, and then by their waiters" {
+test "blockers are ranked by all that they've held up, and not just by who is waiting now" {
+  var run = Run.new()
+  expect run.poll(2, two_jams + [waiter(5, [1], 5m)]) == []
+  expect run.poll(1, two_jams).last() == "2 canceled 1"
+}
+
+test "blockers are ranked up to the latest poll, and then by their waiters" {
   var run = Run.new()
   expect run.poll(2, two_jams) == []
   expect run.poll(1, two_jams + [waiter(5, [1], 58s)]) == ["2 jam 1", "2 jam 3", "2 canceled 1"]
@@ -207,7 +253,7 @@ test "a signal is put down to the query that was reported" {
   expect run.breaker.record_sent(order, now).query == holder(1).query
 }
 
-test "a jam's end is reported with its worst harm, even if most waiters have given up by then" {
+test "a jam's end is reported with all its harm, even if most waiters have given up by then" {
   var run = Run.new()
   one_stuck = [backup(1), waiter(2, [1])]
   expect run.poll(3, one_stuck) == ["2 jam 1"]
@@ -215,8 +261,8 @@ test "a jam's end is reported with its worst harm, even if most waiters have giv
   expect run.poll(2, one_stuck) == []
 
   ended = run.poll_once([], _ => false)
-  expect ended.map(notice => (notice.event, notice.blocker.harm))
-    == [(:let_go, Harm { waiters: 10, delay: 630s, held_up: 10 })]
+  expect ended.map(notice => (notice.event, notice.harm))
+    == [(:let_go, Harm { waiters: 10, delay: 632s, held_up: 10 })]
 }
 
 type Number = Int where 1 <= it <= 4
@@ -274,7 +320,7 @@ fn Site.poll(edit self, is_lost: Bool) {
     expect expected_before.has(@reported.swap_remove(id))
     if notice.event is not :let_go { @reported[id] = notice.event }
     if notice.event is :let_go {
-      expect notice.blocker.harm.delay == @delays.swap_remove(id)?.max()
+      expect @delays.swap_remove(id)?.max() is some(peak) and notice.harm.delay >= peak
     }
 
     if notice.event is :canceled | :disconnected {
@@ -289,7 +335,9 @@ fn Site.poll(edit self, is_lost: Bool) {
   }
 }
 
-test "any jam is reported once, escalates in order and ends with its peak" (steps: List<Step>) {
+test "any jam is reported once, escalates in order and ends with at least its peak" (
+  steps: List<Step>,
+) {
   var site = Site { run: Run.new(), sessions: two_jams }
   for step in steps { site.take_step(step) }
 

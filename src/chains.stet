@@ -51,7 +51,7 @@ pub fn Chains.direct_waiters(self, blocker: Size) -> [Size] {
 }
 
 // Returns the blocker, and then everyone who waits for it, directly or through others.
-fn Chains.pileup(self, blocker: Size) -> List<Size> {
+pub fn Chains.pileup(self, blocker: Size) -> List<Size> {
   require blocker < @snapshot.sessions.size
   spec sessions = @snapshot.sessions
   claim result.first() == blocker and every at in result { at < sessions.size }

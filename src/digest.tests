@@ -1,10 +1,8 @@
 import system { FakeDisk }
 import tasks
-import ./blockers { Blocker }
 import ./breaker { Event, Notice }
-import ./chains { Harm }
 import ./queries { Query }
-import ./samples { holder, moment }
+import ./samples { holder, moment, root }
 import ./sessions { Session, SessionId }
 
 with Fs, Disk, FileInfo, FileControl = FakeDisk.new()
@@ -71,9 +69,8 @@ fn Sighting.notice(self, event: Event) -> Notice {
     transaction_started_at: @work_start.map(start => moment(1us * start)),
   }
 
-  harm = Harm { waiters: 1, delay: 30s, held_up: 1 }
-  blocker = Blocker { session, is_at_front: true, harm, oldest_wait: none }
-  Notice { event, blocker, query: Query("lock t{@query}") }
+  blocker = root(session)
+  Notice { event, blocker, harm: blocker.harm, query: Query("lock t{@query}") }
 }
 
 test "however many runs report a transaction, it counts once in a row" (sightings: List<Sighting>) {

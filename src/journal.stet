@@ -35,11 +35,12 @@ fn Entry.new(notice: Notice, at: Moment) -> Entry {
     session: session.id.number,
     user: session.user,
     application: session.application,
-    waiters: notice.blocker.harm.waiters,
-    delay: notice.blocker.harm.delay,
+    waiters: notice.harm.waiters,
+    delay: notice.harm.delay,
     shape: notice.query.shape(),
     session_start: session.id.started_at,
     work_start: session.work_started_at(),
+    held_up: u64(notice.harm.held_up),
   }
 }
 

@@ -1,16 +1,14 @@
 import system { FakeDisk, FakeLog }
-import ./blockers { Blocker }
 import ./chains { Harm }
 import ./queries { Query }
-import ./samples { holder, moment, untracked }
+import ./samples { holder, moment, root, untracked }
 
 with Fs, Disk, FileInfo, FileControl = FakeDisk.new(), Log = FakeLog.new()
 
 fn jam(number: Int) -> Notice {
-  harm = Harm { waiters: 3, delay: 45s, held_up: 3 }
-  blocker = Blocker { session: holder(number), is_at_front: true, harm, oldest_wait: none }
+  harm = Harm { waiters: 3, delay: 45s, held_up: 8 }
   query = Query("DELETE FROM users WHERE email = 'ann@example.org'")
-  Notice { event: :jam, blocker, query }
+  Notice { event: :jam, blocker: root(holder(number)), harm, query }
 }
 
 fn saved_sessions(path: Path) -> List<Int> {
@@ -24,7 +22,8 @@ test "an entry has the query's shape, and none of its values" {
     == `{"at":"2027-01-15T08:00:00.000Z","event":"jam","session":7,"user":"site",`
       + `"application":"web","waiters":3,"delay_ms":45000,`
       + `"shape":"delete from users where email = ?",`
-      + `"session_start":"2027-01-15T07:00:00.000Z","work_start":"2027-01-15T07:50:00.000Z"}`
+      + `"session_start":"2027-01-15T07:00:00.000Z","work_start":"2027-01-15T07:50:00.000Z",`
+      + `"held_up":8}`
 }
 
 test "it leaves out a time that Postgres didn't give" {

@@ -2,10 +2,8 @@
 // test can't make it reuse a session number between a poll and a signal.
 import fake_net
 import server/test_db
-import ./blockers { Blocker }
 import ./breaker { Signal }
-import ./chains { Harm }
-import ./samples { holder, moment, snapshot, waiter }
+import ./samples { holder, moment, root, snapshot, waiter }
 
 // Sessions 1 and 5 block session 2, and session 3 blocks nobody. Session 5 has no transaction, and
 // ends just as it's signaled. The times match those in samples.
@@ -36,9 +34,8 @@ with fake_net.Network = test_db.network(),
   test_db.TestDb = test_db.new([], existing: [stand_ins])
 
 fn is_sent(session: Session, seen_at: Moment = moment(0s)) -> Bool {
-  harm = Harm { waiters: 1, delay: 1m, held_up: 1 }
-  blocker = Blocker { session, is_at_front: true, harm, oldest_wait: moment(-1m) }
-  order = Order { signal: each(Signal.all), blocker, seen_at }
+  blocker = root(session)
+  order = Order { signal: each(Signal.all), blocker, harm: blocker.harm, seen_at }
   test_db.connect(connection => with db.Pool = db.new_pool(), db.Db = connection {
     signal(order) catch e { panic("the statement failed: {e}") }
   })

@@ -1,4 +1,6 @@
 // Sessions and snapshots for the tests.
+import ./blockers { Blocker }
+import ./chains { Harm }
 import ./queries { Query }
 import ./sessions { Session, SessionId, Snapshot }
 
@@ -30,6 +32,12 @@ pub fn untracked(session: Session) -> Session {
 pub fn backup(number: Int) -> Session { Session { ..holder(number), application: "pg_dump" } }
 
 pub fn importer(session: Session) -> Session { Session { ..session, application: "importer" } }
+
+// A blocker with one waiter, who had been waiting for a minute when the test began.
+pub fn root(session: Session) -> Blocker {
+  harm = Harm { waiters: 1, delay: 1m, held_up: 1 }
+  Blocker { session, position: 0, is_at_front: true, harm, oldest_wait: moment(-1m) }
+}
 
 pub fn snapshot(sessions: [Session], elapsed: Duration = 0s) -> Snapshot {
   Snapshot { taken_at: moment(elapsed), sessions: copy sessions }

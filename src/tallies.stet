@@ -1,5 +1,5 @@
 // Adds up the harm that the polls have shown behind one blocker, including waits that have ended.
-import ./chains { Harm }
+import ./chains { Chains, Harm }
 import ./sessions { Session, SessionId }
 import ./timelines { Timeline }
 
@@ -15,8 +15,16 @@ pub fn Tally.new() -> Tally {
   Tally { waiters: Map(), harm: Harm { waiters: 0, delay: 0s, held_up: 0 } }
 }
 
-// Takes in a session that a poll at `now` showed behind the blocker.
-pub fn Tally.add(edit self, session: Session, now: Moment) {
+// Takes in everyone whom a poll shows behind the blocker, directly or through others.
+pub fn Tally.add_pileup(edit self, chains: Chains, blocker: Size) {
+  require blocker < chains.snapshot.sessions.size
+
+  for at in chains.pileup(blocker)[1..] {
+    @add(chains.snapshot.sessions[at], chains.snapshot.taken_at)
+  }
+}
+
+fn Tally.add(edit self, session: Session, now: Moment) {
   counted = @waiters.get(session.id)?.held_up() else 0
   edit waiter = @waiters.get_or_insert_by(session.id, () => Waiter { waited: Timeline.new() })
   if session.waiting_since is some(since) { @harm.delay += waiter.waited.add(since, now) }

@@ -116,7 +116,7 @@ fn poll(edit breaker: Breaker, is_dry_run: Bool, report: fn(Notice)) {
   // A signal goes only to an eligible jam, and is a disconnect only if that has ignored a cancel.
   claim before Database.send(order) {
     order.blocker.standing() is :eligible
-      and order.blocker.harm.delay >= (old breaker).policy.min_delay
+      and order.harm.delay >= (old breaker).policy.min_delay
       and (order.signal is :disconnect) == (old breaker).has_ignored_cancel(order.blocker)
   } except [report]
 
@@ -188,13 +188,14 @@ fn warn_unconfirmed(order: Order, reason: Str) {
 
 fn announce(notice: Notice) {
   session = notice.blocker.session
-  harm = notice.blocker.harm
+  harm = notice.harm
   what: LogLine = match notice.event {
     :jam => {
       standing = system.unquoted_line(notice.blocker.standing().description())
       who: LogLine = "user={session.user} application={session.application}"
       query = notice.query.shape()
-      "jam ({standing}) waiters={harm.waiters} delay={harm.delay.seconds()}s {who} query={query}"
+      cost: LogLine = "waiters={harm.waiters} delay={harm.delay.seconds()}s held_up={harm.held_up}"
+      "jam ({standing}) {cost} {who} query={query}"
     }
     :canceled => "canceled"
     :disconnected => "disconnected, since it held on after the cancel"

@@ -62,7 +62,7 @@ test "each jam gets no more force than it needs" {
   watch_for(1m)
   expect Database.received == [(:cancel, 1), (:cancel, 3), (:disconnect, 3)]
 
-  culprit = `user=site application=web query="update works set hits = ?"`
+  culprit = `held_up=1 user=site application=web query="update works set hits = ?"`
   expect Log.lines == [
     "watching the database",
     "session 1: jam (eligible) waiters=1 delay=180s {culprit}",
