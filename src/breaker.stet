@@ -95,6 +95,9 @@ pub fn Breaker.new(take policy: Policy) -> Breaker {
   Breaker { policy, cases: Map() }
 }
 
+// The next snapshot has to list these sessions, even if they block nobody by then.
+pub fn Breaker.followed_numbers(self) -> List<Int> { @cases.map((id, _) => id.number) }
+
 // Brings the cases up to date with a snapshot that arrived at `now`.
 pub fn Breaker.observe(edit self, snapshot: Snapshot, now: MonotonicTime) -> List<Notice> {
   claim @policy == old @policy and @reflects(snapshot)

@@ -3,7 +3,8 @@ import ./breaker { Order }
 import ./sessions { Snapshot }
 
 pub port Database {
-  list_sessions() within 10s -> listed(Snapshot) | failed(Text)
+  // Lists those who wait, those whom they wait for, and any who have one of these numbers.
+  list_sessions(followed: [Int]) within 10s -> listed(Snapshot) | failed(Text)
 
   // Sends nothing, and answers `moved_on`, unless it's still the same session and still blocks one
   // of the waits that the order's snapshot showed.
@@ -12,8 +13,8 @@ pub port Database {
 
 pub data Unavailable { reason: Text }
 
-pub fn take_snapshot() -> Snapshot {
-  match Database.list_sessions() {
+pub fn take_snapshot(followed: [Int] = []) -> Snapshot {
+  match Database.list_sessions(followed) {
     :listed(snapshot) => snapshot
     :failed(reason) => fail Unavailable { reason }
     :timed_out | :canceled | :malformed | :cut_short(_) => fail Unavailable { reason: "no answer" }

@@ -28,9 +28,9 @@ pub fn Postgres.open() -> Postgres {
 }
 
 pub Postgres is Database {
-  fn list_sessions(self) -> Database.list_sessions {
+  fn list_sessions(self, followed: [Int]) -> Database.list_sessions {
     with db.Db = @pool {
-      snapshot = read_snapshot() catch e { return :failed(e.operator_message()) }
+      snapshot = read_snapshot(followed) catch e { return :failed(e.operator_message()) }
       :listed(snapshot)
     }
   }
@@ -60,14 +60,15 @@ data SessionRow is sql.Row {
   is_in_line_for_row: Bool,
 }
 
-// Lists only the sessions that wait in this database, and those that they wait for.
+// Lists only the sessions that wait in this database, those that they wait for, and those whose
+// numbers are followed.
 //
 // The workers of a parallel query are folded into their leader, as pg_blocking_pids does. That
 // function locks all of the server's lock tables, so it's called only for sessions that wait.
 //
 // A query that failed may be mistyped, so that a value in it looks like a name. So an aborted
 // transaction's is never read. The label that takes its place is its own shape.
-fn read_snapshot() -> Snapshot {
+fn read_snapshot(followed: [Int]) -> Snapshot {
   taken_at =
     db.one<Moment>(db.unchecked("select clock_timestamp()")) else panic("it selects one row")
   rows = db.all<SessionRow>(db.unchecked("""
@@ -81,7 +82,9 @@ fn read_snapshot() -> Snapshot {
       where not lock.granted and activity.datname = current_database()
       group by coalesce(activity.leader_pid, activity.pid)
     ), involved as (
-      select pid from wait union select unnest(blocked_by) from wait
+      select pid from wait
+      union select unnest(blocked_by) from wait
+      union select pid from pg_stat_activity where pid = any({followed})
     )
     select
       coalesce(pid, 0) as number,

@@ -60,15 +60,24 @@ test "nor is one whose only waiter came after the snapshot" {
 
 test "a signal that Postgres couldn't deliver doesn't count" { expect not is_sent(holder(5)) }
 
-test "a snapshot lists each session in a jam once, with the times that tell its work apart" {
-  listed = test_db.connect(connection => with db.Pool = db.new_pool(), db.Db = connection {
-    read_snapshot() catch e { panic("the statement failed: {e}") }
+fn list(followed: [Int]) -> Snapshot {
+  test_db.connect(connection => with db.Pool = db.new_pool(), db.Db = connection {
+    read_snapshot(followed) catch e { panic("the statement failed: {e}") }
   })
+}
 
+test "a snapshot lists each session in a jam once, with the times that tell its work apart" {
+  listed = list([])
   between_transactions = Session { ..holder(5), transaction_started_at: none }
   expect listed == snapshot([holder(1), waiter(2, [1, 5]), between_transactions])
   expect listed.sessions.map(session => session.work_started_at())
     == [moment(-10m), moment(-10m), moment(-2m)]
+}
+
+test "one that's followed is listed too, once, unless it has gone" {
+  listed = list([1, 3, 3, 4])
+  expect listed.sessions.map(session => session.id.number) == [1, 2, 3, 5]
+  expect listed.sessions[2] == holder(3)
 }
 
 const aborted = "idle in transaction (aborted)"
@@ -82,7 +91,7 @@ fn query_read(state: Str, text: Str) -> Query {
       panic("the statement failed: {e}")
     }
 
-    read_snapshot() catch e { panic("the statement failed: {e}") }
+    read_snapshot([]) catch e { panic("the statement failed: {e}") }
   })
 
   listed.sessions[0].query

@@ -158,7 +158,7 @@ fn poll(edit breaker: Breaker, is_dry_run: Bool, report: fn(Notice)) {
   claim Database.send.calls.size <= 1 except [report]
 
   asked_at = read_clock()
-  snapshot = database.take_snapshot()
+  snapshot = database.take_snapshot(breaker.followed_numbers())
   for notice in breaker.observe(snapshot, read_clock()) { report(notice) }
   if is_dry_run or is_stopping() { return }
 

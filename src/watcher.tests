@@ -13,8 +13,15 @@ shared type FakeDatabase {
 }
 
 FakeDatabase is Database {
-  fn list_sessions(self) -> Database.list_sessions {
-    if @is_down { :failed("it's down") } else { :listed(snapshot(@sessions)) }
+  fn list_sessions(self, followed: [Int]) -> Database.list_sessions {
+    if @is_down { return :failed("it's down") }
+
+    blocking = @sessions.flat_map(session => session.blocked_by)
+    involved = @sessions.filter(session => {
+      not session.is_root() or blocking.has(session.id.number) or followed.has(session.id.number)
+    })
+
+    :listed(snapshot(involved))
   }
 
   fn send(edit self, order: Order) -> Database.send {
