@@ -4,15 +4,16 @@ import ./chains { Chains, Harm }
 import ./fronts
 import ./protection { Protected }
 import ./queries { Query }
-import ./sessions { SessionId, Snapshot }
+import ./sessions { Session, SessionId, Snapshot }
 import ./tallies { Tally }
 
 pub data Policy {
   protected: Protected,
-  min_delay: Duration,    // the total delay at which a blocker is a jam
-  patience: Duration,     // how long a blocker is watched before that
-  grace: Duration,        // how long it has to let go after a signal
-  retry_after: Duration,  // how long others go first after a signal that wasn't confirmed
+  min_delay: Duration,     // the total delay at which a blocker is a jam
+  patience: Duration,      // how long a blocker is watched before that
+  grace: Duration,         // how long it has to let go after a signal
+  retry_after: Duration,   // how long others go first after a signal that wasn't confirmed
+  forget_after: Duration,  // how long a quiet blocker is remembered
 }
 
 pub type Signal = cancel | disconnect
@@ -36,12 +37,15 @@ type Stage = watched | canceled | disconnected | lingering
 
 // One spell of blocking by one session, from when it's at the front of its chain.
 data Case {
-  blocker: Blocker,  // as it was in the latest snapshot
+  blocker: Blocker,  // as it was in the latest snapshot that showed it blocking
   seen_at: Moment,
+  is_quiet: Bool = false,  // It blocks nobody now, but is still in that transaction.
+  forget_at: MonotonicTime,
   tally: Tally,
   stage: Stage = :watched,
   due_at: MonotonicTime,  // when it may go on to the next stage
   reported_query: Query? = none,
+  canceled_query_start: Moment? = none,  // when the query that it had at the cancel began
 }
 
 pub type Breaker { pub readonly policy: Policy, cases: Map<SessionId, Case> }
@@ -143,7 +147,7 @@ pub fn Breaker.observe(edit self, snapshot: Snapshot, now: MonotonicTime) -> Lis
 
   blocking =
     Map.of(blockers.find(snapshot, @policy.protected), blocker => (blocker.session.id, blocker))
-  endings = @close_cases(blocking)
+  endings = @close_cases(blocking, @find_quiet(snapshot, blocking, now))
 
   chains = Chains.new(snapshot)
   var notices = List<Notice>()
@@ -151,12 +155,14 @@ pub fn Breaker.observe(edit self, snapshot: Snapshot, now: MonotonicTime) -> Lis
     if not blocker.is_at_front and not @cases.has(id) { continue }
 
     due_at = now + @policy.patience
+    forget_at = now + @policy.forget_after
     edit case = @cases.get_or_insert_by(id, () => {
-      Case { blocker, seen_at: snapshot.taken_at, tally: Tally.new(), due_at }
+      Case { blocker, seen_at: snapshot.taken_at, forget_at, tally: Tally.new(), due_at }
     })
 
     case.blocker = blocker
     case.seen_at = snapshot.taken_at
+    case.forget_at = forget_at
     case.tally.add_pileup(chains, blocker.position)
     if case.review(@policy, now) is some(event) { notices.push(case.notice(event)) }
   }
@@ -164,15 +170,38 @@ pub fn Breaker.observe(edit self, snapshot: Snapshot, now: MonotonicTime) -> Lis
   notices + endings
 }
 
+fn Breaker.find_quiet(
+  self,
+  snapshot: Snapshot,
+  blocking: Map<SessionId, Blocker>,
+  now: MonotonicTime,
+) -> Set<SessionId> {
+  Set.of(snapshot.sessions.filter_map(session => {
+    case = try @cases.get(session.id)
+    is_quiet = not blocking.has(session.id) and now < case.forget_at and case.keeps_locks(session)
+    if is_quiet { session.id } else { none }
+  }))
+}
+
 // Forgets those who have let go, and returns the ends of the jams that were reported.
-fn Breaker.close_cases(edit self, blocking: Map<SessionId, Blocker>) -> List<Notice> {
+fn Breaker.close_cases(
+  edit self,
+  blocking: Map<SessionId, Blocker>,
+  quiet: Set<SessionId>,
+) -> List<Notice> {
   var endings = List<Notice>()
   @cases.retain((id, case) => {
-    holds_on = blocking.get(id) is some(blocker) and case.is_continued_by(blocker)
+    holds_on = if blocking.get(id) is some(blocker) {
+      case.is_continued_by(blocker)
+    } else {
+      quiet.has(id)
+    }
+
     if case.is_reported() and not holds_on { endings.push(case.notice(:let_go)) }
     holds_on
   })
 
+  for id, edit case in @cases { case.is_quiet = quiet.has(id) }
   endings
 }
 
@@ -182,6 +211,8 @@ fn Case.is_continued_by(self, later: Blocker) -> Bool {
   // One that's back in line will need a chance to finish when it reaches the front again.
   if not @is_reported() and not later.is_at_front { return false }
 
+  if @is_quiet { return @keeps_locks(later.session) }
+
   // An advisory lock can outlast a transaction, so a wait that has lasted is evidence too.
   if later.oldest_wait is some(since) and since < @seen_at { return true }
 
@@ -189,6 +220,14 @@ fn Case.is_continued_by(self, later: Blocker) -> Bool {
   if @stage is :canceled and later.session.work_started_at() is none { return false }
 
   later.session.work_started_at() == @blocker.session.work_started_at()
+}
+
+// Whether the session is taken to have its locks still, when there's no waiter to show that. With
+// a query after the cancel, it may have released them and taken new ones.
+fn Case.keeps_locks(self, later: Session) -> Bool {
+  later.transaction_started_at is not none
+    and later.transaction_started_at == @blocker.session.transaction_started_at
+    and (@stage is :watched or later.query_started_at == @canceled_query_start)
 }
 
 // Returns what there is to report of this case, once.
@@ -218,7 +257,7 @@ fn Case.notice(self, event: Event) -> Notice {
 }
 
 fn Case.next_signal(self, policy: Policy, now: MonotonicTime) -> Signal? {
-  if @blocker.standing() is not :eligible or not @is_due(policy, now) { return none }
+  if @is_quiet or @blocker.standing() is not :eligible or not @is_due(policy, now) { return none }
   match @stage {
     :watched => :cancel
     :canceled => :disconnect
@@ -227,7 +266,8 @@ fn Case.next_signal(self, policy: Policy, now: MonotonicTime) -> Signal? {
 }
 
 spec fn Case.is_ready(self, policy: Policy, now: MonotonicTime) -> Bool {
-  @blocker.standing() is :eligible
+  not @is_quiet
+    and @blocker.standing() is :eligible
     and @stage is :watched | :canceled
     and @due_at <= now
     and policy.min_delay <= @tally.harm.delay
@@ -279,6 +319,10 @@ pub fn Breaker.record_sent(edit self, order: Order, now: MonotonicTime) -> Notic
   }
 
   case.stage = stage
+  if order.signal is :cancel {
+    case.canceled_query_start = order.blocker.session.query_started_at
+  }
+
   case.notice(event)
 }
 

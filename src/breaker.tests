@@ -8,6 +8,7 @@ const policy = Policy {
   patience: 2s,
   grace: 3s,
   retry_after: 2s,
+  forget_after: 10s,
 }
 
 // Polls once a second, and notes what happens as "SECOND EVENT SESSION".
@@ -53,9 +54,11 @@ fn run_after_cancel() -> Run {
   run
 }
 
+const between_transactions = Session { ..holder(1), transaction_started_at: none }
+
 test "a blocker that lets go isn't disconnected" {
   var run = run_after_cancel()
-  expect run.poll(20, [holder(1)]) == ["5 let_go 1"]
+  expect run.poll(20, [between_transactions]) == ["5 let_go 1"]
 }
 
 test "one that holds on is disconnected, just once" {
@@ -205,6 +208,89 @@ test "a migration deep behind the backup gets the whole patience once nobody ahe
   var run = Run.new()
   expect run.poll(9, line + [waiter(5, [2])], lost_for: 2) == ["2 jam 1", "2 jam 2"]
   expect run.poll(3, line) == ["11 jam 3", "11 canceled 3"]
+}
+
+// Session 1 blocks nobody, but is still in its transaction.
+const lull: List<Session> = [holder(1)]
+
+fn new_waiter(run: Run) -> Session { waiter(3, [1], -1s * run.second) }
+
+test "a quiet blocker is left alone while its grace runs on, and disconnected when it blocks" {
+  var run = run_after_cancel()
+  expect run.poll(5, lull) == []
+  expect run.poll(1, [holder(1), new_waiter(run)]) == ["10 disconnected 1"]
+
+  // Nor is it said to need a person while it's quiet.
+  expect run.poll(5, lull) == []
+  expect run.poll(1, jam) == ["16 lingering 1"]
+}
+
+test "it keeps its harm, and its patience runs on, but it's only reported once it blocks" {
+  var run = Run.new()
+  expect run.poll(1, jam) == [] and run.poll(5, lull) == []
+  expect run.poll(1, [holder(1), new_waiter(run)]) == ["6 jam 1", "6 canceled 1"]
+}
+
+test "one that was only in line is never quiet" {
+  var run = Run.new()
+  expect run.poll(1, [waiter(1, [9]), waiter(2, [1])]) == [] and run.poll(5, lull) == []
+  expect run.poll(3, jam) == ["8 jam 1", "8 canceled 1"]
+}
+
+test "it's forgotten once no poll has shown it blocking for long enough" {
+  var run = run_after_cancel()
+  expect run.poll(20, lull) == ["14 let_go 1"]
+  expect run.poll(3, jam) == ["27 jam 1", "27 canceled 1"]
+}
+
+test "each poll that shows it blocking puts that off, even the one at which it's due" {
+  var run = Run.new()
+  expect run.poll(3, [backup(1), waiter(2, [1])]) == ["2 jam 1"]
+  expect run.poll(9, [backup(1)]) == [] and run.poll(1, [backup(1), new_waiter(run)]) == []
+  expect run.poll(20, [backup(1)]) == ["22 let_go 1"]
+}
+
+const next_query = Session { ..holder(1), query_started_at: moment(2.5s) }
+
+test "after a lull, only the same transaction and the canceled query carry the jam on" {
+  newcomer = Session { ..holder(1), id: SessionId { number: 1, started_at: moment(4.5s) } }
+  later = each(newcomer, between_transactions, next_transaction, untracked(holder(1)), next_query)
+
+  var run = run_after_cancel()
+  expect run.poll(1, lull) == []
+  if each(true, false) {
+    expect run.poll(3, [later]) == ["6 let_go 1"]
+  } else {
+    expect run.poll(3, [later, waiter(2, [1])]) == ["6 let_go 1", "8 jam 1", "8 canceled 1"]
+  }
+}
+
+test "another query after the cancel is no excuse while it blocks, but ends the jam at a lull" {
+  var run = run_after_cancel()
+  expect run.poll(1, [next_query, waiter(2, [1])]) == ["5 disconnected 1"]
+  expect run.poll(1, [next_query]) == ["6 let_go 1"]
+}
+
+test "a query that began before the cancel doesn't" {
+  var run = Run.new()
+  expect run.poll(2, jam) == [] and run.poll(2, [next_query]) == []
+  expect run.poll(1, [next_query, waiter(2, [1])]) == ["4 jam 1", "4 canceled 1"]
+  expect run.poll(3, [next_query]) == []
+  expect run.poll(1, [next_query, waiter(2, [1])]) == ["8 disconnected 1"]
+}
+
+test "a lock that's held outside a transaction is forgotten at a poll without waiters" {
+  var run = Run.new()
+  expect run.poll(3, [between_transactions, waiter(2, [1])]) == ["2 jam 1", "2 canceled 1"]
+  expect run.poll(1, [between_transactions]) == ["3 let_go 1"]
+}
+
+test "so is a query that was its own transaction, though both began at the same time" {
+  ended = Session { ..between_transactions, query_started_at: holder(1).transaction_started_at }
+  running = Session { ..holder(1), query_started_at: holder(1).transaction_started_at }
+  var run = Run.new()
+  expect run.poll(3, [running, waiter(2, [1])]) == ["2 jam 1", "2 canceled 1"]
+  expect run.poll(1, [ended]) == ["3 let_go 1"]
 }
 
 const two_jams: List<Session> = jam + [holder(3), waiter(4, [3], 2m)]

@@ -37,14 +37,15 @@ type AppNames = List<Text>
     "has to be as Postgres shows it, in at most 63 characters of printable ASCII"
 
 data WatchOptions {
-  journal: cli.File,        // add each jam and signal to this file
-  protect_user: UserNames,  // never cancel this database user's sessions
-  protect_app: AppNames,    // never cancel sessions with this application_name
-  min_delay: Period = 30s,  // act once a blocker's waiters have waited this long in total
-  patience: Period = 5s,    // watch a blocker for this long before canceling it
-  grace: Period = 5s,       // wait this long after a cancel before disconnecting
-  interval: Period = 1s,    // pause for this long between polls
-  dry_run: Bool,            // report jams, but leave them alone
+  journal: cli.File,          // add each jam and signal to this file
+  protect_user: UserNames,    // never cancel this database user's sessions
+  protect_app: AppNames,      // never cancel sessions with this application_name
+  min_delay: Period = 30s,    // act once a blocker's waiters have waited this long in total
+  patience: Period = 5s,      // watch a blocker for this long before canceling it
+  grace: Period = 5s,         // wait this long after a cancel before disconnecting
+  forget_after: Period = 5m,  // forget an open transaction that has blocked nobody for this long
+  interval: Period = 1s,      // pause for this long between polls
+  dry_run: Bool,              // report jams, but leave them alone
 }
 
 WatchOptions is cli.Cli {
@@ -92,6 +93,7 @@ claim before watcher.run(policy, interval, is_dry_run, _) {
     and policy.min_delay == options.min_delay
     and policy.patience == options.patience
     and policy.grace == options.grace
+    and policy.forget_after == options.forget_after
     and interval == options.interval
     and is_dry_run == options.dry_run
 }
@@ -106,6 +108,7 @@ fn watch(options: WatchOptions) -> u8 {
     patience: options.patience,
     grace: options.grace,
     retry_after: options.interval * 3,
+    forget_after: options.forget_after,
   }
 
   (is_saved, _) = with Database = Postgres.open() {

@@ -39,7 +39,7 @@ test "watch outlasts an outage, and stops cleanly at a signal" with scenarios {
 }
 
 test "watch refuses a time that isn't positive" with scenarios {
-  option = each("--min-delay", "--patience", "--grace", "--interval")
+  option = each("--min-delay", "--patience", "--grace", "--interval", "--forget-after")
   with_database(() => {
     ran = run_command("watch --journal journal {option} 0s")
     expect ran.exit_code == 2 and ran.stderr.contains("has to be more than zero")

@@ -4,7 +4,7 @@ import ./protection { Protected }
 import ./samples { backup, holder, snapshot, waiter }
 import ./sessions { Session }
 
-// A database where a cancel frees the locks of any session that isn't stubborn.
+// A database where a cancel ends the transaction of any session that isn't stubborn.
 shared type FakeDatabase {
   sessions: List<Session>,
   stubborn: List<Int> = [],
@@ -30,7 +30,10 @@ FakeDatabase is Database {
 
     @received.push((order.signal, number))
     if order.signal is :disconnect or not @stubborn.has(number) {
-      for edit session in @sessions { session.blocked_by.retain(blocker => blocker != number) }
+      for edit session in @sessions {
+        session.blocked_by.retain(blocker => blocker != number)
+        if session.id.number == number { session.transaction_started_at = none }
+      }
     }
 
     :sent
@@ -59,6 +62,7 @@ const policy = Policy {
   patience: 2s,
   grace: 3s,
   retry_after: 3s,
+  forget_after: 5m,
 }
 
 fn watch_for(time: Duration, is_dry_run: Bool = false) {
@@ -109,6 +113,26 @@ test "an outage is logged once, and the work goes on after it" {
   expect Log.lines[..2]
     == ["can't list the sessions, but will keep trying: it's down", "watching the database"]
   expect Database.received == [(:cancel, 1), (:cancel, 3), (:disconnect, 3)]
+}
+
+test "a blocker is followed through a spell with no waiters, and an outage in it" {
+  Database.sessions = [holder(3), waiter(4, [3])]
+  _ = tasks.all(
+    () => watch_for(2m),
+    () => {
+      _ = tasks.sleep(2.5s)
+      Database.sessions = [holder(3)]
+      _ = tasks.sleep(20s)
+      Database.is_down = true
+      _ = tasks.sleep(20s)
+      expect Database.received == [(:cancel, 3)]
+      Database.is_down = false
+      Database.sessions.push(waiter(5, [3], 0s))
+    },
+  )
+
+  expect Database.received == [(:cancel, 3), (:disconnect, 3)]
+  expect Log.lines.count(line => line.contains(": jam ")) == 1
 }
 
 test "whichever calls are lost or late, the jams clear and only the stubborn one is disconnected" {
