@@ -1,3 +1,4 @@
+import random
 import ./chains { Harm }
 import ./samples { backup, holder, importer, moment, snapshot, untracked, waiter }
 import ./sessions { Session }
@@ -438,4 +439,159 @@ test "any jam is reported once, escalates in order and ends with at least its pe
   site.sessions = []
   site.poll(is_lost: false)
   expect site.reported.is_empty()
+}
+
+// The rules in NOTES.md, written slowly and plainly. Times are in seconds.
+data ModelJam {
+  blocker: Blocker,
+  blocked_at: Int,
+  was_quiet: Bool = false,
+  behind: List<(Session, Int)> = [],  // each session that a poll showed behind it, and when
+  due_at: Int,
+  events: List<Event> = [],
+  canceled_as: Session? = none,
+}
+
+fn ModelJam.harm(self) -> Harm {
+  var seconds = Set<(SessionId, Int)>(), queries = Set<(SessionId, Moment?)>()
+  for (session, seen_at) in @behind {
+    since = session.waiting_since else panic("every wait here has a start")
+    for second in (since - moment(0s)).seconds()..seen_at { seconds.add((session.id, second)) }
+    queries.add((session.id, session.query_started_at else session.waiting_since))
+  }
+
+  waiters = Set.of(@behind.map(((session, _)) => session.id)).size
+  Harm { waiters, delay: 1s * seconds.size, held_up: queries.size }
+}
+
+fn ModelJam.lets_go(self, sessions: [Session], found: [Blocker], now: Int) -> Bool {
+  was = @blocker.session
+  session = sessions.first_where(other => other.id == was.id) else return true
+  if not @blocker.is_at_front and @events.is_empty() { return true }
+
+  if not @was_quiet and found.any(blocker => blocker.session.id == was.id) {
+    has_lasting_wait = sessions.any(other => {
+      other.blocked_by.has(was.id.number)
+        and other.waiting_since is some(since)
+        and since < moment(1s * @blocked_at)
+    })
+
+    is_unknown = session.work_started_at() is none and @events.last() == Event.canceled
+    return not has_lasting_wait
+      and (is_unknown or session.work_started_at() != was.work_started_at())
+  }
+
+  session.transaction_started_at is none
+    or session.transaction_started_at != was.transaction_started_at
+    or (found.all(blocker => blocker.session.id != was.id) and now - @blocked_at >= 10)
+    or (@canceled_as is some(canceled) and canceled.query_started_at != session.query_started_at)
+}
+
+fn sessions_behind(blocker: Session, sessions: [Session]) -> List<Session> {
+  var ahead = Set.of([blocker.id.number])
+  for _ in sessions {
+    for other in sessions {
+      if other.blocked_by.any(number => ahead.has(number)) { ahead.add(other.id.number) }
+    }
+  }
+
+  sessions.filter(other => other.id != blocker.id and ahead.has(other.id.number))
+}
+
+data Model { jams: List<ModelJam> = [] }
+data Outcome { event: Event, id: SessionId, harm: Harm }
+
+fn ModelJam.report(edit self, event: Event) -> Outcome {
+  @events.push(event)
+  Outcome { event, id: @blocker.session.id, harm: @harm() }
+}
+
+fn Model.observe(edit self, sessions: [Session], now: Int) -> List<Outcome> {
+  found = blockers.find(snapshot(sessions, 1s * now), policy.protected)
+  var outcomes = List<Outcome>()
+  for edit case in @jams {
+    if case.lets_go(sessions, found, now) and not case.events.is_empty() {
+      outcomes.push(Outcome { event: :let_go, id: case.blocker.session.id, harm: case.harm() })
+    }
+  }
+
+  @jams.retain(case => not case.lets_go(sessions, found, now))
+  for blocker in found {
+    if @jams.all(case => case.blocker.session.id != blocker.session.id) {
+      @jams.push(ModelJam { blocker, blocked_at: now, due_at: now + 2 })
+    }
+  }
+
+  for edit case in @jams {
+    sighting = found.first_where(blocker => blocker.session.id == case.blocker.session.id)
+    case.was_quiet = sighting is none
+    case.blocker = sighting else continue
+    case.blocked_at = now
+    case.behind += sessions_behind(case.blocker.session, sessions).map(session => (session, now))
+    if now < case.due_at or case.harm().delay < 30s { continue }
+
+    if case.events.is_empty() and case.blocker.is_at_front { outcomes.push(case.report(:jam)) }
+    if case.events.last() == Event.disconnected { outcomes.push(case.report(:lingering)) }
+  }
+
+  outcomes
+}
+
+// A tie may go either way, so this is told who was signaled.
+fn Model.signal(edit self, chosen: SessionId?, now: Int) -> Outcome? {
+  due = @jams.filter(case => {
+    not case.was_quiet
+      and case.blocker.standing() is :eligible
+      and case.events.last() is some(:jam | :canceled)
+      and case.due_at <= now
+  })
+
+  worst = try due.map(case => (case.harm().delay, case.harm().waiters)).max()
+  expect due.any(case => {
+    case.blocker.session.id == chosen and (case.harm().delay, case.harm().waiters) == worst
+  })
+
+  edit case = try @jams.first_where(case => case.blocker.session.id == chosen)
+  case.due_at = now + 3
+  if case.canceled_as is not none { return case.report(:disconnected) }
+  case.canceled_as = case.blocker.session
+  case.report(:canceled)
+}
+
+// Changes one of five sessions. The low numbers are mostly waited for, and the high ones mostly
+// wait.
+fn stir(edit sessions: List<Session>, second: Int, edit rng: random.Rng) {
+  number = rng.below(5)
+  now = moment(1s * second)
+  edit session = sessions[number]
+  match rng.below(24) {
+    0 => session = Session { ..holder(number), id: SessionId { number, started_at: now } }
+    1 => session.transaction_started_at = if rng.below(3) == 0 { none } else { now }
+    2 => session = if rng.below(2) == 0 { untracked(session) } else { importer(session) }
+    3..=5 => session.query_started_at = now
+    6..=14 => if number > 0 or rng.below(8) == 0 {
+      session.blocked_by = [rng.below(if rng.below(8) == 0 { 6 } else { max(number, 1) })]
+      session.waiting_since = now - 1s * rng.below(20)
+    }
+    else => (session.blocked_by, session.waiting_since) = ([], none)
+  }
+}
+
+test "every notice and its harm are as a simple model has them" (seed: u64) {
+  var rng = random.new(seed), run = Run.new(), model = Model {}
+  var sessions = List.filled_by(5, number => holder(number))
+  for now in 0..150 {
+    for _ in 0..rng.below(4) { stir(edit sessions, now, edit rng) }
+
+    notices = run.poll_once(sessions, _ => false)
+    actual = notices.map(notice => {
+      Outcome { event: notice.event, id: notice.blocker.session.id, harm: notice.harm }
+    })
+
+    chosen = actual.first_where(outcome => outcome.event is :canceled | :disconnected)?.id
+
+    var expected = model.observe(sessions, now)
+    if model.signal(chosen, now) is some(signal) { expected.push(signal) }
+    expect actual.size == expected.size and Set.of(actual) == Set.of(expected)
+  }
 }
