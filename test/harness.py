@@ -88,10 +88,11 @@ def create_works(table):
 
 
 class Watcher:
-    """A running `pileup watch` that has little patience."""
+    """A running `pileup watch`, which has little patience unless it's given other times."""
 
-    def __init__(self, *options):
-        times = ["--min-delay", "200ms", "--patience", "1s", "--grace", "2s", "--interval", "50ms"]
+    HASTY = ("--min-delay", "200ms", "--patience", "1s", "--grace", "2s", "--interval", "50ms")
+
+    def __init__(self, *options, times=HASTY):
         command = [PROGRAM, "watch", "--journal", "journal", *times, *options]
         self.log = tempfile.NamedTemporaryFile("r", dir=".")
         with open(self.log.name, "a") as stderr:
