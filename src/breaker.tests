@@ -595,3 +595,18 @@ test "every notice and its harm are as a simple model has them" (seed: u64) {
     expect actual.size == expected.size and Set.of(actual) == Set.of(expected)
   }
 }
+
+// If each poll went through the ended waits, this would take billions of steps, and time out.
+test "a night-long jam with 100,000 ended waits doesn't slow the polls" {
+  has_new_sessions = each(false, true)
+  var run = Run.new()
+  for second in 0..100_000 {
+    stuck = waiter(if has_new_sessions { 2 + second } else { 2 }, [1], 0.5s - 1s * second)
+    retry = Session { ..stuck, query_started_at: stuck.waiting_since }
+    _ = run.poll_once([backup(1), retry], _ => false)
+  }
+
+  waiters = if has_new_sessions { 100_000 } else { 1 }
+  expect run.poll_once([], _ => false).map(notice => notice.harm)
+    == [Harm { waiters, delay: 50_000s, held_up: 100_000 }]
+}
