@@ -10,21 +10,74 @@ data Waiter { waited: Timeline, queries: Set<Moment> = Set() }
 fn Waiter.held_up(self) -> Size { max(@queries.size, 1) }
 
 pub type Tally { waiters: Map<SessionId, Waiter>, pub readonly harm: Harm }
+  // Each session, each of its queries and each moment of its waiting counts once. A Duration stops
+  // at 2^60 microseconds.
+  claim @harm.waiters == @waiters.size
+  claim @harm.held_up == @waiters.values().sum(waiter => waiter.held_up())
+  claim @harm.delay.micros()
+    == min(@waiters.values().sum(waiter => waiter.waited.micros()), 1 << 60)
+
+// One thing that a poll can show of a waiter.
+type Fact = was_behind | waited_at(Moment) | began_query_at(Moment)
+
+spec fn Tally.counts(self, id: SessionId, fact: Fact) -> Bool {
+  @waiters.get(id) is some(waiter) and match fact {
+    :was_behind => true
+    :waited_at(moment) => waiter.waited.covers(moment)
+    :began_query_at(moment) => waiter.queries.has(moment)
+  }
+}
+
+spec fn shows(session: Session, now: Moment, id: SessionId, fact: Fact) -> Bool {
+  session.id == id and match fact {
+    :was_behind => true
+    :waited_at(moment) => session.waiting_since is some(since) and since <= moment < now
+    :began_query_at(moment) => session.query_started_at == moment
+      or (session.query_started_at is none and session.waiting_since == moment)
+  }
+}
 
 pub fn Tally.new() -> Tally {
+  claim result.waiters.is_empty()
+
   Tally { waiters: Map(), harm: Harm { waiters: 0, delay: 0s, held_up: 0 } }
 }
 
 // Takes in everyone whom a poll shows behind the blocker, directly or through others.
 pub fn Tally.add_pileup(edit self, chains: Chains, blocker: Size) {
   require blocker < chains.snapshot.sessions.size
+  spec snapshot = chains.snapshot
+  claim every id: SessionId {
+    every fact: Fact {
+      @counts(id, fact)
+        == ((old self).counts(id, fact) or any at in chains.pileup(blocker)[1..] {
+          shows(snapshot.sessions[at], snapshot.taken_at, id, fact)
+        })
+    }
+  }
 
-  for at in chains.pileup(blocker)[1..] {
+  behind = chains.pileup(blocker)[1..]
+  for done, at in behind {
+    invariant every id: SessionId {
+      every fact: Fact {
+        @counts(id, fact)
+          == ((old self).counts(id, fact) or any i in 0..done {
+            shows(snapshot.sessions[behind[i]], snapshot.taken_at, id, fact)
+          })
+      }
+    }
+
     @add(chains.snapshot.sessions[at], chains.snapshot.taken_at)
   }
 }
 
 fn Tally.add(edit self, session: Session, now: Moment) {
+  claim every id: SessionId {
+    every fact: Fact {
+      @counts(id, fact) == ((old self).counts(id, fact) or shows(session, now, id, fact))
+    }
+  }
+
   counted = @waiters.get(session.id)?.held_up() else 0
   edit waiter = @waiters.get_or_insert_by(session.id, () => Waiter { waited: Timeline.new() })
   if session.waiting_since is some(since) { @harm.delay += waiter.waited.add(since, now) }
