@@ -1,4 +1,6 @@
 // Follows each blocker from one poll to the next, and decides whom to cancel or disconnect.
+part proofs/breaker
+
 import ./blockers { Blocker }
 import ./chains { Chains, Harm }
 import ./fronts
@@ -55,14 +57,32 @@ pub type Breaker { pub readonly policy: Policy, cases: Map<SessionId, Case> }
     if case.blocker.standing() is :eligible { not @policy.protected.covers(case.blocker.session) }
   }
 
-// Whether every case is of a session that this snapshot shows blocking somebody.
+  // One that's only stuck in somebody else's jam has no case, unless it was reported.
+  claim every _, case in @cases { case.blocker.is_at_front or case.is_reported() }
+
+// Whether every case that isn't quiet is of a session that this snapshot shows blocking somebody.
 pub spec fn Breaker.reflects(self, snapshot: Snapshot) -> Bool {
-  every _, case in @cases { snapshot.shows_blocking(case.blocker.session) }
+  every _, case in @cases {
+    case.is_quiet or snapshot.shows_blocking(case.blocker.session)
+  }
 }
 
 // When this session may be disconnected, if that would be its next signal.
 pub spec fn Breaker.warned_until(self, id: SessionId) -> MonotonicTime? {
   if @cases.get(id) is some(case) and case.stage is :canceled { case.due_at } else { none }
+}
+
+pub spec fn Breaker.canceled_query_start(self, id: SessionId) -> Moment? {
+  (try @cases.get(id)).canceled_query_start
+}
+
+// Whether it's in the same open transaction, and has begun no other query since any cancel.
+spec fn Case.is_undisturbed(self, later: Session) -> Bool {
+  has_moved_on = @stage is :canceled | :disconnected | :lingering
+    and later.query_started_at != @canceled_query_start
+  @blocker.session.transaction_started_at is some(start)
+    and later.transaction_started_at == start
+    and not has_moved_on
 }
 
 // The case of the jam that this sighting carries on, if it's the very same session and it hasn't
@@ -75,12 +95,19 @@ spec fn Breaker.ongoing_case(self, later: Blocker) -> Case? {
   is_same_work = was.work_started_at() == later.session.work_started_at()
     and (was.work_started_at() is not none or earlier.stage is not :canceled)
   has_lasting_wait = later.oldest_wait is some(since) and since < earlier.seen_at
-  is_back_in_line = not later.is_at_front and earlier.reported_query is none
-  if is_same_session and (is_same_work or has_lasting_wait) and not is_back_in_line {
-    earlier
+  holds_on = if earlier.is_quiet {
+    earlier.is_undisturbed(later.session)
   } else {
-    none
+    is_same_work or has_lasting_wait
   }
+
+  is_back_in_line = not later.is_at_front and earlier.reported_query is none
+  if is_same_session and holds_on and not is_back_in_line { earlier } else { none }
+}
+
+// All that will have been seen behind a blocker in the next snapshot. A fresh start keeps nothing.
+pub spec fn Breaker.tally_for(self, blocker: Blocker, snapshot: Snapshot) -> Tally? {
+  tallies.with_pileup(@ongoing_case(blocker)?.tally, snapshot, blocker.position)
 }
 
 // Whether a blocker in the next snapshot was canceled in this same jam, and hasn't let go.
@@ -89,8 +116,15 @@ pub spec fn Breaker.has_ignored_cancel(self, blocker: Blocker) -> Bool {
 }
 
 // Whether a blocker in the next snapshot will be due a signal, if that's asked for at `asked_at`.
-pub spec fn Breaker.owes_signal(self, blocker: Blocker, asked_at: MonotonicTime) -> Bool {
-  @ongoing_case(blocker) is some(case) and Case { ..case, blocker }.is_ready(@policy, asked_at)
+pub spec fn Breaker.owes_signal(
+  self,
+  blocker: Blocker,
+  snapshot: Snapshot,
+  asked_at: MonotonicTime,
+) -> Bool {
+  @ongoing_case(blocker) is some(case)
+    and @tally_for(blocker, snapshot) is some(tally)
+    and Case { ..case, blocker, is_quiet: false, tally }.is_ready(@policy, asked_at)
 }
 
 pub fn Breaker.new(take policy: Policy) -> Breaker {
@@ -100,41 +134,80 @@ pub fn Breaker.new(take policy: Policy) -> Breaker {
 }
 
 // The next snapshot has to list these sessions, even if they block nobody by then.
-pub fn Breaker.followed_numbers(self) -> List<Int> { @cases.map((id, _) => id.number) }
+pub fn Breaker.followed_numbers(self) -> List<Int> {
+  claim every id, _ in @cases { result.has(id.number) }
+
+  @cases.map((id, _) => id.number)
+}
 
 // Brings the cases up to date with a snapshot that arrived at `now`.
 pub fn Breaker.observe(edit self, snapshot: Snapshot, now: MonotonicTime) -> List<Notice> {
   claim @policy == old @policy and @reflects(snapshot)
 
   // Every blocker at the front has a case, with this snapshot's standing, and so has every jam that
-  // goes on. There are no others.
+  // goes on. Any other is quiet.
   spec found = blockers.find(snapshot, (old @policy).protected)
   claim every blocker in found {
     if snapshot.lists_each_once()
         and (blocker.is_at_front or (old self).ongoing_case(blocker) is not none) {
-      @cases.get(blocker.session.id) is some(case) and case.blocker == blocker
+      @cases.get(blocker.session.id) is some(case) and case.blocker == blocker and not case.is_quiet
     }
   }
 
-  claim every _, case in @cases {
-    found.has(case.blocker) and case.seen_at == snapshot.taken_at
+  claim every id, case in @cases {
+    if case.is_quiet {
+      (old @cases).has(id) and every blocker in found { blocker.session.id != id }
+    } else {
+      found.has(case.blocker)
+        and case.seen_at == snapshot.taken_at
+        and case.forget_at == now + @policy.forget_after
+    }
+  }
+
+  // One that blocks nobody now is either quiet, with all else as it was, or has let go.
+  claim every id, earlier in old @cases {
+    if every blocker in found { blocker.session.id != id } {
+      if now < earlier.forget_at and any session in snapshot.sessions {
+        session.id == id and earlier.is_undisturbed(session)
+      } {
+        @cases.get(id) is some(case) and identical(case, Case { ..earlier, is_quiet: true })
+      } else {
+        not @cases.has(id)
+      }
+    }
+  }
+
+  claim every notice in result {
+    not (@cases.get(notice.blocker.session.id) is some(case) and case.is_quiet)
   }
 
   // A jam that goes on keeps its stage and its deadline. Any other starts with a clean slate.
   claim every _, case in @cases {
-    if (old self).ongoing_case(case.blocker) is some(earlier) {
-      case.due_at == earlier.due_at
-        and (case.stage == earlier.stage
-          or (earlier.stage is :disconnected and case.stage is :lingering))
-    } else {
-      case.stage is :watched and case.due_at == now + @policy.patience
+    if not case.is_quiet {
+      if (old self).ongoing_case(case.blocker) is some(earlier) {
+        case.due_at == earlier.due_at
+          and (case.stage == earlier.stage
+            or (earlier.stage is :disconnected and case.stage is :lingering))
+      } else {
+        case.stage is :watched and case.due_at == now + @policy.patience
+      }
     }
   }
 
-  // So a warning only lasts while that very session blocks somebody, and a poll never starts one.
+  // The same goes for its harm, so that never passes to another session or survives a fresh start.
+  claim every _, case in @cases {
+    case.is_quiet
+      or ((old self).tally_for(case.blocker, snapshot) is some(tally)
+        and identical(case.tally, tally))
+  }
+
+  // So a warning only lasts while that very session blocks somebody or stays in the query that was
+  // canceled, and a poll never starts one.
   claim every id: SessionId {
     if @warned_until(id) is some(deadline) {
-      (old self).warned_until(id) == deadline and snapshot.shows_id_blocking(id)
+      (old self).warned_until(id) == deadline
+        and @canceled_query_start(id) == (old self).canceled_query_start(id)
+        and snapshot.shows_id_holding_on(id, @canceled_query_start(id))
     }
   }
 
@@ -151,7 +224,41 @@ pub fn Breaker.observe(edit self, snapshot: Snapshot, now: MonotonicTime) -> Lis
 
   chains = Chains.new(snapshot)
   var notices = List<Notice>()
+  spec kept = @cases
+  prove every id, blocker in blocking { found.has(blocker) and blocker.session.id == id }
+  prove every blocker in found { blocking.has(blocker.session.id) }
+  prove every blocker in found {
+    if snapshot.lists_each_once() { blocking.get(blocker.session.id) == blocker }
+  }
+
+  prove every id, blocker in blocking {
+    identical(
+      kept.get(id),
+      if (old self).ongoing_case(blocker) is some(earlier) {
+        Case { ..earlier, is_quiet: false }
+      } else {
+        none
+      },
+    )
+  }
+
   for id, blocker in blocking {
+    invariant @policy == old @policy
+    invariant every other: SessionId {
+      if blocking.get(other) is some(seen)
+          and not _rest.has(other)
+          and (seen.is_at_front or kept.has(other)) {
+        @cases.get(other) is some(case) and (old self).leads_to(case, seen, snapshot, now)
+      } else {
+        identical(@cases.get(other), kept.get(other))
+      }
+    }
+
+    invariant every notice in notices {
+      blocking.get(notice.blocker.session.id) == notice.blocker
+        and (notice.event is not :jam or notice.blocker.is_at_front)
+    }
+
     if not blocker.is_at_front and not @cases.has(id) { continue }
 
     due_at = now + @policy.patience
@@ -167,6 +274,13 @@ pub fn Breaker.observe(edit self, snapshot: Snapshot, now: MonotonicTime) -> Lis
     if case.review(@policy, now) is some(event) { notices.push(case.notice(event)) }
   }
 
+  prove every id, case in kept { case.is_quiet or blocking.has(id) }
+  prove every id, case in @cases {
+    case.is_quiet
+      or (blocking.get(id) is some(seen) and (old self).leads_to(case, seen, snapshot, now))
+  }
+
+  prove every _, case in @cases { case.is_quiet or found.has(case.blocker) }
   notices + endings
 }
 
@@ -176,6 +290,14 @@ fn Breaker.find_quiet(
   blocking: Map<SessionId, Blocker>,
   now: MonotonicTime,
 ) -> Set<SessionId> {
+  claim every id: SessionId {
+    result.has(id)
+      == (@cases.get(id) is some(case)
+        and not blocking.has(id)
+        and now < case.forget_at
+        and any session in snapshot.sessions { session.id == id and case.is_undisturbed(session) })
+  }
+
   Set.of(snapshot.sessions.filter_map(session => {
     case = try @cases.get(session.id)
     is_quiet = not blocking.has(session.id) and now < case.forget_at and case.keeps_locks(session)
@@ -189,20 +311,32 @@ fn Breaker.close_cases(
   blocking: Map<SessionId, Blocker>,
   quiet: Set<SessionId>,
 ) -> List<Notice> {
-  var endings = List<Notice>()
-  @cases.retain((id, case) => {
-    holds_on = if blocking.get(id) is some(blocker) {
-      case.is_continued_by(blocker)
+  claim @policy == old @policy
+  claim every id: SessionId {
+    if (old @cases).get(id) is some(earlier) and earlier.holds_on(blocking, quiet) {
+      @cases.get(id) is some(case) and identical(case, Case { ..earlier, is_quiet: quiet.has(id) })
     } else {
-      quiet.has(id)
+      not @cases.has(id)
     }
+  }
 
-    if case.is_reported() and not holds_on { endings.push(case.notice(:let_go)) }
-    holds_on
+  claim every notice in result {
+    notice.event is :let_go and not @cases.has(notice.blocker.session.id)
+  }
+
+  endings = @cases.filter_map((_, case) => {
+    has_ended = case.is_reported() and not case.holds_on(blocking, quiet)
+    if has_ended { case.notice(:let_go) } else { none }
   })
 
+  @cases.retain((_, case) => case.holds_on(blocking, quiet))
   for id, edit case in @cases { case.is_quiet = quiet.has(id) }
   endings
+}
+
+fn Case.holds_on(self, blocking: Map<SessionId, Blocker>, quiet: Set<SessionId>) -> Bool {
+  id = @blocker.session.id
+  if blocking.get(id) is some(blocker) { @is_continued_by(blocker) } else { quiet.has(id) }
 }
 
 // Whether this later sighting of the same session shows that it never let go. A pooled connection
@@ -300,8 +434,9 @@ pub fn Breaker.next_order(self, asked_at: MonotonicTime) -> Order? {
 }
 
 spec fn Breaker.changes_only(self, id: SessionId, before: Breaker) -> Bool {
-  @policy == before.policy
-    and every other: SessionId { other == id or @cases.get(other) == before.cases.get(other) }
+  @policy == before.policy and every other: SessionId {
+    other == id or identical(@cases.get(other), before.cases.get(other))
+  }
 }
 
 // Records that the database confirmed this order, which has to be the latest one.
@@ -310,6 +445,9 @@ pub fn Breaker.record_sent(edit self, order: Order, now: MonotonicTime) -> Notic
   claim @cases.get(order.blocker.session.id) is some(case)
     and case.due_at == now + @policy.grace
     and case.stage == if order.signal is :cancel { Stage.canceled } else { Stage.disconnected }
+  claim if order.signal is :cancel {
+    @canceled_query_start(order.blocker.session.id) == order.blocker.session.query_started_at
+  }
 
   edit case = @cases.get(order.blocker.session.id) else panic("an order comes from a case")
   case.due_at = now + @policy.grace
@@ -332,6 +470,8 @@ pub fn Breaker.record_unsent(edit self, order: Order, now: MonotonicTime) {
   claim @changes_only(order.blocker.session.id, old self)
   claim @cases.get(order.blocker.session.id)?.stage
     == (old @cases).get(order.blocker.session.id)?.stage
+  claim @canceled_query_start(order.blocker.session.id)
+    == (old self).canceled_query_start(order.blocker.session.id)
 
   // It never cuts a waiting period short.
   claim @cases.get(order.blocker.session.id) is some(case)

@@ -45,6 +45,15 @@ pub spec fn Snapshot.shows_id_blocking(self, id: SessionId) -> Bool {
   any session in @sessions { session.id == id and @shows_blocking(session) }
 }
 
+// Whether it's blocking, or else is in an open transaction and has begun no query after that one.
+pub spec fn Snapshot.shows_id_holding_on(self, id: SessionId, query_start: Moment?) -> Bool {
+  @shows_id_blocking(id) or any session in @sessions {
+    session.id == id
+      and session.transaction_started_at is not none
+      and session.query_started_at == query_start
+  }
+}
+
 // Whether `waiter` waits for `ahead`, directly or through at most `through` others.
 pub spec fn Snapshot.shows_behind(self, waiter: Session, ahead: Session, through: Int) -> Bool {
   waiter.waits_for(ahead)

@@ -1,6 +1,6 @@
 // Adds up the harm that the polls have shown behind one blocker, including waits that have ended.
 import ./chains { Chains, Harm }
-import ./sessions { Session, SessionId }
+import ./sessions { Session, SessionId, Snapshot }
 import ./timelines { Timeline }
 
 // A query is known by when it began, or else by when its wait did.
@@ -69,6 +69,15 @@ pub fn Tally.add_pileup(edit self, chains: Chains, blocker: Size) {
 
     @add(chains.snapshot.sessions[at], chains.snapshot.taken_at)
   }
+}
+
+// `add_pileup` as a value, for other modules' claims. To a proof, it's none if memory runs out.
+pub fn with_pileup(earlier: Tally?, snapshot: Snapshot, blocker: Size) -> Tally? {
+  if blocker >= snapshot.sessions.size { return none }
+
+  var tally = earlier else Tally.new()
+  tally.add_pileup(Chains.new(snapshot), blocker)
+  tally
 }
 
 fn Tally.add(edit self, session: Session, now: Moment) {

@@ -4,7 +4,7 @@ import tasks
 import ./blockers { Blocker }
 import ./breaker { Breaker, Notice, Order, Policy }
 import ./database { Database }
-import ./sessions { SessionId }
+import ./sessions { SessionId, Snapshot }
 
 spec fn confirms_cancel(order: Order, answer: Database.send, id: SessionId) -> Bool {
   order.signal is :cancel and order.blocker.session.id == id and answer is :sent | :cut_short(:sent)
@@ -15,9 +15,9 @@ spec fn was_canceled(id: SessionId) -> Bool {
   any Database.send(order) returned answer { confirms_cancel(order, answer, id) }
 }
 
-spec fn has_kept_blocking(id: SessionId) -> Bool {
+spec fn has_held_on(id: SessionId, query_start: Moment?) -> Bool {
   every Database.list_sessions returned answer {
-    if answer is :listed(snapshot) { snapshot.shows_id_blocking(id) }
+    if answer is :listed(snapshot) { snapshot.shows_id_holding_on(id, query_start) }
   }
 }
 
@@ -38,14 +38,15 @@ pub fn run(policy: Policy, interval: Duration, is_dry_run: Bool, record: fn(Noti
   } except [record]
 
   // Nobody is disconnected unless the database confirmed a cancel of that very session. Since the
-  // latest such cancel, every poll has shown it blocking, and one began after the grace period.
+  // latest such cancel, every poll has shown it blocking or quiet, and one began after the grace
+  // period.
   claim before Database.send(order) {
     id = order.blocker.session.id
     order.signal is :cancel
       or (was_canceled(id)
         and after Database.send(earlier) returned answer {
           if confirms_cancel(earlier, answer, id) and not was_canceled(id) {
-            has_kept_blocking(id)
+            has_held_on(id, earlier.blocker.session.query_started_at)
               and any read_clock returned start { has_polled_since(start + policy.grace) }
           }
         })
@@ -65,7 +66,8 @@ pub fn run(policy: Policy, interval: Duration, is_dry_run: Bool, record: fn(Noti
         was_canceled(id)
           and after Database.send(earlier) returned answer {
             if confirms_cancel(earlier, answer, id) and not was_canceled(id) {
-              has_kept_blocking(id)
+              has_held_on(id, earlier.blocker.session.query_started_at)
+                and breaker.canceled_query_start(id) == earlier.blocker.session.query_started_at
                 and any read_clock returned start { start + policy.grace <= deadline }
             }
           }
@@ -94,8 +96,9 @@ pub fn run(policy: Policy, interval: Duration, is_dry_run: Bool, record: fn(Noti
 }
 
 // Whether the blocker was due a signal at each reading of the clock so far.
-spec fn is_due_throughout(breaker: Breaker, blocker: Blocker) -> Bool {
-  read_clock called and every read_clock returned time { breaker.owes_signal(blocker, time) }
+spec fn is_due_throughout(breaker: Breaker, blocker: Blocker, snapshot: Snapshot) -> Bool {
+  read_clock called
+    and every read_clock returned time { breaker.owes_signal(blocker, snapshot, time) }
 }
 
 // Sends at most one signal, since that may change who blocks whom.
@@ -106,9 +109,11 @@ fn poll(edit breaker: Breaker, is_dry_run: Bool, report: fn(Notice)) {
   claim before Database.send(order) {
     last Database.list_sessions returned :listed(snapshot)
       and blockers.find(snapshot, protected).has(order.blocker)
+      and (old breaker).tally_for(order.blocker, snapshot)?.harm == order.harm
       and every rival in blockers.find(snapshot, protected) {
-        if snapshot.lists_each_once() and is_due_throughout(old breaker, rival) {
-          not rival.harm.exceeds(order.blocker.harm)
+        if snapshot.lists_each_once() and is_due_throughout(old breaker, rival, snapshot) {
+          (old breaker).tally_for(rival, snapshot) is some(tally)
+            and not tally.harm.exceeds(order.harm)
         }
       }
   } except [report]
@@ -139,7 +144,7 @@ fn poll(edit breaker: Breaker, is_dry_run: Bool, report: fn(Notice)) {
       or every Database.list_sessions returned answer {
         if answer is :listed(snapshot) and snapshot.lists_each_once() {
           every blocker in blockers.find(snapshot, protected) {
-            not is_due_throughout(old breaker, blocker)
+            not is_due_throughout(old breaker, blocker, snapshot)
           }
         }
       }
@@ -153,6 +158,11 @@ fn poll(edit breaker: Breaker, is_dry_run: Bool, report: fn(Notice)) {
 
   claim before Breaker.next_order(_, now) {
     any read_clock returned time { time == now }
+  } except [report]
+
+  // Nobody is taken to be gone just because the database wasn't asked about them.
+  claim before Database.list_sessions(followed) {
+    followed == (old breaker).followed_numbers()
   } except [report]
 
   claim Database.send.calls.size <= 1 except [report]
