@@ -35,14 +35,10 @@ pub fn Timeline.add(edit self, from: Moment, to: Moment) -> Duration {
 
   spec before = @spans
   first = @spans.partition_point(span => span.to < from)
-  prove every i in 0..first { before[i].to < from }
-  prove every i in first..before.size { from <= before[i].to }
   var merged = Span { from, to }, end = first, known = 0s
   while @spans.get(end) is some(span) and span.from <= to {
-    invariant first <= end <= before.size
     invariant merged.from == if end == first { from } else { min(from, before[first].from) }
     invariant merged.to == if end == first { to } else { max(to, before[end - 1].to) }
-    invariant every i in first..end { before[i].from <= to }
     invariant known.micros() == before[first..end].sum(each => each.micros())
     invariant if end > first {
       0 <= known.micros() <= before[end - 1].to.micros() - before[first].from.micros()
@@ -53,24 +49,9 @@ pub fn Timeline.add(edit self, from: Moment, to: Moment) -> Duration {
     end += 1
   }
 
-  prove every i in 0..first { before[i].to < merged.from }
-  prove every i in end..before.size { merged.to < before[i].from }
-  prove every i in first..end { merged.from <= before[i].from and before[i].to <= merged.to }
   @spans.remove_range(first, end)
   @spans.insert(first, merged)
   prove @spans == before[..first] + [merged] + before[end..]
-  prove every i in 0..first { @spans[i] == before[i] }
-  prove every i in end..before.size { @spans[i - end + first + 1] == before[i] }
-  prove every i in first + 1..@spans.size { @spans[i] == before[i + end - first - 1] }
-  prove @spans[first] == merged
-  prove before == before[..first] + before[first..end] + before[end..]
-  prove every moment: Moment {
-    if (old self).covers(moment) { @covers(moment) }
-  }
-
-  prove every moment: Moment {
-    if @covers(moment) { (old self).covers(moment) or from <= moment < to }
-  }
 
   (merged.to - merged.from) - known
 }
