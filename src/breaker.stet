@@ -231,6 +231,7 @@ pub fn Breaker.observe(edit self, snapshot: Snapshot, now: MonotonicTime) -> Lis
     if snapshot.lists_each_once() { blocking.get(blocker.session.id) == blocker }
   }
 
+  // A blocker's case has been kept just if its jam goes on.
   prove every id, blocker in blocking {
     identical(
       kept.get(id),
