@@ -440,9 +440,15 @@ spec fn Breaker.changes_only(self, id: SessionId, before: Breaker) -> Bool {
   }
 }
 
+spec fn Breaker.keeps_harm(self, before: Breaker) -> Bool {
+  every id: SessionId {
+    identical(@cases.get(id)?.tally, before.cases.get(id)?.tally)
+  }
+}
+
 // Records that the database confirmed this order, which has to be the latest one.
 pub fn Breaker.record_sent(edit self, order: Order, now: MonotonicTime) -> Notice {
-  claim @changes_only(order.blocker.session.id, old self)
+  claim @changes_only(order.blocker.session.id, old self) and @keeps_harm(old self)
   claim @cases.get(order.blocker.session.id) is some(case)
     and case.due_at == now + @policy.grace
     and case.stage == if order.signal is :cancel { Stage.canceled } else { Stage.disconnected }
@@ -468,7 +474,7 @@ pub fn Breaker.record_sent(edit self, order: Order, now: MonotonicTime) -> Notic
 // Has the same signal tried again later. A cancel that may have been lost never counts as a
 // warning.
 pub fn Breaker.record_unsent(edit self, order: Order, now: MonotonicTime) {
-  claim @changes_only(order.blocker.session.id, old self)
+  claim @changes_only(order.blocker.session.id, old self) and @keeps_harm(old self)
   claim @cases.get(order.blocker.session.id)?.stage
     == (old @cases).get(order.blocker.session.id)?.stage
   claim @canceled_query_start(order.blocker.session.id)
