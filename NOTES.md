@@ -86,7 +86,8 @@
 - Each new entry has `held_up`. In a row's HELD UP, each transaction, known as it is for JAMS, adds
   the greatest `held_up` among its entries of any event. An entry that lacks either time adds its
   own, but only if it's a `let_go`. Where `held_up` is missing or null, `waiters` is used. If it's
-  anything else but a whole number from 0 up, the line is damaged.
+  anything else but a whole number from 0 up, the line is damaged. So it is if the number needs over
+  64 bits, or is written with an exponent.
 - The digest counts a line that's repeated exactly just once. It leaves out damaged lines, says how
   many there were, and exits with 1.
 - A jam and its signals are put down to the query that the session was running, or had last run,

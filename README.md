@@ -21,19 +21,30 @@ Build it with `stet release -o out/pileup`, and ship the whole of out/.
 
 `watch` runs until it's stopped, outlasts database outages, and logs to standard error:
 
-    session 7745: jam (eligible) waiters=55 delay=180s user=app application=web query="lock works"
+    session 7745: jam (eligible) waiters=8 delay=40s held_up=24 user=app application=web query="lock works"
     session 7745: canceled
     session 7745: disconnected, since it held on after the cancel
     session 7745: let go
 
 A blocker's harm is the total time that the sessions behind it have waited, directly or through
-others.
+others. In `watch` that adds up from poll to poll, so it takes in waiters that have given up.
+`waiters` counts the different sessions and `held_up` their different queries, which the digest
+totals as HELD UP. `status` is one look, and shows only the present waits.
+
+A blocker that has no waiters for now, but is still in the same transaction, is quiet. It's left
+alone, but keeps its harm and any cancel, and the same jam goes on if it blocks again. There are two
+limits:
+- **Waits that no poll sees aren't counted,** and nor is the part of a wait after the last poll that
+  saw it. So keep `--interval` below your queries' timeouts.
+- **A lock that's held outside a transaction is forgotten at a poll without waiters.** That goes for
+  a session's advisory lock, and for any lock if `track_activities` is off.
 
 | Option | Default | Meaning |
 |-|-|-|
 | `--min-delay` | 30s | The harm at which a blocker counts as a jam |
 | `--patience` | 5s | How long it's watched first, so that a short query with many waiters can finish |
 | `--grace` | 5s | How long it has to let go after a cancel |
+| `--forget-after` | 5m | How long a quiet blocker is remembered, from the last poll that showed it blocking |
 | `--interval` | 1s | The pause between polls |
 | `--protect-user`, `--protect-app` | | Never cancel a session that logged in as this role, or has this `application_name`. Both can be repeated |
 
@@ -61,22 +72,30 @@ These hold for any lists of sessions that the database returns, whichever calls 
   somebody eligible whom that session waits for, directly or through others.
 - **Who is blamed.** A jam is only reported against such a root or a session in its place, and never
   against one that's further back, protected or not.
-- **Harm.** A blocker's harm counts everyone in the list who is behind it exactly once, and nobody
-  else.
-- **Who goes first.** Every blocker in a poll is considered, with the harm and the standing that it
-  has in that poll. If any was due a signal as the poll began, one signal is asked for, except in a
-  dry run or a shutdown. None of those that were due has more delay behind it than the one that's
-  chosen, or as much delay and more waiters.
+- **Harm.** Each poll adds to a blocker's harm everyone in the list who is behind it, and nobody
+  else. Each session, each of its queries and each moment that it was shown to have waited counts
+  exactly once, however many polls or chains show it.
+- **Who goes first.** Every blocker in a poll is considered, with the standing that it has in that
+  poll and all its harm so far. If any was due a signal as the poll began, counting the harm that
+  this poll shows, one signal is asked for, except in a dry run or a shutdown. None of those that
+  were due has more delay behind it than the one that's chosen, or as much delay and more waiters.
+- **Quiet blockers.** One that was at the front or was reported, and now blocks nobody, is kept
+  exactly while it's in the same open transaction, has begun no other query since any cancel, and
+  has blocked within `--forget-after`. Its harm, stage, deadline and reported query stay as they
+  were, and nothing is reported for it.
 - **Disconnects.** One is only asked for after the database confirmed a cancel of that very session,
   with the same number and start time. Every poll since the latest such cancel has shown it
-  blocking somebody, and one of those began at least `--grace` after it.
-- **Fresh starts.** A blocker keeps its penalty from one poll to the next only if it's the same
-  session and hasn't let go, as NOTES.md defines that. Any other, such as a newcomer with a reused
-  number, starts again with the whole `--patience` and a cancel.
+  blocking somebody, or else in an open transaction with no new query. One of those polls began at
+  least `--grace` after the cancel.
+- **Fresh starts.** A blocker keeps its harm and its penalty from one poll to the next only if it's
+  the same session and hasn't let go, as NOTES.md defines that. Any other, such as a newcomer with a
+  reused number, starts again with only its present waiters, the whole `--patience` and a cancel.
 
-The digest's count is proved for any entries. Each `jam` entry adds one to its query's count, unless
-an earlier one had the same query, session number, `session_start` and `work_start`, with neither
-time missing. Saving and reading the entries, and printing the count, are only tested.
+Two of the digest's counts are proved for any entries. Each `jam` entry adds one to its query's
+JAMS, unless an earlier one had the same query, session number, `session_start` and `work_start`,
+with neither time missing. Entries that match in that way add their greatest `held_up` to HELD UP,
+and one that lacks a time adds its own if it's a `let_go`. Saving and reading the entries, and
+printing the counts, are only tested.
 
 The compiler also checks that once a query has been read from the database, only its shape can be
 logged, saved or printed. Whether the shape is free of values is only tested, and a mistyped query's
@@ -85,9 +104,10 @@ may not be (see above).
 ## Where the proofs stop
 - Those about `watch` start from the parsed command line and the list of sessions, and end at asking
   for a signal. They say nothing of what the SQL does, or of what happens between two polls.
-- The ranking is proved for a list that has each session once, and harm is counted per entry in the
-  list. That nobody eligible is ahead is proved for a list that has each number once. That the SQL
-  gives such a list is only tested.
+- The ranking is proved for a list that has each session once. That nobody eligible is ahead is
+  proved for a list that has each number once. That the SQL gives such a list is only tested.
+- Each poll is proved to ask about every blocker that's being followed. That the SQL then lists the
+  quiet ones is only tested.
 - They don't say that the watcher keeps polling, or that it never panics or runs out of memory.
 
 ## What's only tested
@@ -97,12 +117,15 @@ may not be (see above).
 - That an aborted transaction's query is never read, and that a reported jam keeps its query.
 - That the site's functions aren't run in place of Postgres's own.
 - That jams do get cleared, the default times, the pause between polls and before a retry, and that
-  each jam and its end are reported once in a run, the end with its worst harm.
+  each jam and its end are reported once in a run, the end with all its harm.
+- The harm that the log and the journal show.
 - Removing the values from a query, the journal, the rest of the digest and the table that `status`
   prints.
 - Size: `status` is right about a line of 2,000 sessions, whether or not its root is protected, and
   `digest` about half a million jams. The scripts print how long those take, but don't fail if
-  they're slow.
+  they're slow. A test runs one jam through 100,000 ended waits, within its time limit. `watch`
+  keeps each blocker's waits apart, so 1,000 blockers that all hold up the same 1,000 sessions take
+  about 260 MB, as measured by hand.
 
 ## What's checked at run time
 The statement that sends a signal first checks the session's start time and application, and that
