@@ -238,6 +238,45 @@ test "one that was only in line is never quiet" {
   expect run.poll(3, jam) == ["8 jam 1", "8 canceled 1"]
 }
 
+// Session 1 blocks nobody, and is waiting its turn in the same transaction.
+const own_turn: List<Session> = [waiter(1, [9])]
+
+test "an unreported root that waits its turn gets the whole patience again" {
+  var run = Run.new()
+  expect run.poll(1, jam) == [] and run.poll(each(0, 2), lull) == []
+  expect run.poll(each(1, 3), own_turn) == [] and run.poll(each(0, 2), lull) == []
+  expect run.poll(2, jam) == []
+
+  due = run.second
+  expect run.poll(1, jam) == ["{due} jam 1", "{due} canceled 1"]
+}
+
+test "and it has only its present waiters" {
+  var run = Run.new()
+  expect run.poll(1, jam) == [] and run.poll(1, own_turn) == []
+  expect run.poll(31, [holder(1), new_waiter(run)]) == ["32 jam 1", "32 canceled 1"]
+}
+
+test "a reported one keeps its harm, stage and deadline while it waits its turn" {
+  var run = run_after_cancel()
+  expect run.poll(3, own_turn) == []
+  expect run.poll(1, [holder(1), new_waiter(run)]) == ["8 disconnected 1"]
+}
+
+test "so does one that was in a protected root's place when it last blocked" {
+  queued = [backup(9), waiter(1, [9])]
+  var run = Run.new()
+  expect run.poll(1, [backup(9), waiter(8, [9]), each(holder(1), queued[1]), waiter(2, [1])]) == []
+  expect run.poll(1, queued + [waiter(2, [1])]) == [] and run.poll(3, queued) == ["2 jam 9"]
+  expect run.poll(1, queued + [new_waiter(run)]) == ["5 jam 1", "5 canceled 1"]
+}
+
+test "and so does a root whose next waiter finds it in a protected root's place" {
+  var run = Run.new()
+  expect run.poll(1, jam) == [] and run.poll(2, lull) == []
+  expect run.poll(1, [backup(9), waiter(1, [9]), new_waiter(run)]) == ["3 jam 1", "3 canceled 1"]
+}
+
 test "it's forgotten once no poll has shown it blocking for long enough" {
   var run = run_after_cancel()
   expect run.poll(20, lull) == ["14 let_go 1"]
