@@ -85,6 +85,11 @@ spec fn Case.is_undisturbed(self, later: Session) -> Bool {
     and not has_moved_on
 }
 
+// Whether it's unreported, and was waiting for nobody at the last poll that showed it blocking.
+spec fn Case.is_unreported_root(self) -> Bool {
+  @reported_query is none and @blocker.session.blocked_by.size == 0
+}
+
 // The case of the jam that this sighting carries on, if it's the very same session and it hasn't
 // let go since the previous poll.
 spec fn Breaker.ongoing_case(self, later: Blocker) -> Case? {
@@ -168,7 +173,9 @@ pub fn Breaker.observe(edit self, snapshot: Snapshot, now: MonotonicTime) -> Lis
   claim every id, earlier in old @cases {
     if every blocker in found { blocker.session.id != id } {
       if now < earlier.forget_at and any session in snapshot.sessions {
-        session.id == id and earlier.is_undisturbed(session)
+        session.id == id
+          and earlier.is_undisturbed(session)
+          and (session.blocked_by.size == 0 or not earlier.is_unreported_root())
       } {
         @cases.get(id) is some(case) and identical(case, Case { ..earlier, is_quiet: true })
       } else {
@@ -179,6 +186,26 @@ pub fn Breaker.observe(edit self, snapshot: Snapshot, now: MonotonicTime) -> Lis
 
   claim every notice in result {
     not (@cases.get(notice.blocker.session.id) is some(case) and case.is_quiet)
+  }
+
+  // An unreported root's patience never runs on while it waits its turn, whoever is behind it,
+  // unless that puts it in a protected root's place.
+  claim every id, earlier in old @cases {
+    if earlier.is_unreported_root() and @cases.has(id) {
+      any session in snapshot.sessions {
+        session.id == id
+          and (session.blocked_by.size == 0
+            or (snapshot.shows_blocking(session)
+              and fronts.is_front_of_chain(session, snapshot, @policy.protected)))
+      }
+    }
+  }
+
+  // Nobody is reported before their patience has run out.
+  claim every notice in result {
+    if notice.event is :jam {
+      @cases.get(notice.blocker.session.id) is some(case) and case.due_at <= now
+    }
   }
 
   // A jam that goes on keeps its stage and its deadline. Any other starts with a clean slate.
@@ -258,6 +285,9 @@ pub fn Breaker.observe(edit self, snapshot: Snapshot, now: MonotonicTime) -> Lis
     invariant every notice in notices {
       blocking.get(notice.blocker.session.id) == notice.blocker
         and (notice.event is not :jam or notice.blocker.is_at_front)
+        and not _rest.has(notice.blocker.session.id)
+        and @cases.get(notice.blocker.session.id) is some(case)
+        and case.due_at <= now
     }
 
     if not blocker.is_at_front and not @cases.has(id) { continue }

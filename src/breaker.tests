@@ -520,9 +520,11 @@ fn ModelJam.lets_go(self, sessions: [Session], found: [Blocker], now: Int) -> Bo
       and (is_unknown or session.work_started_at() != was.work_started_at())
   }
 
+  blocks_nobody = found.all(blocker => blocker.session.id != was.id)
   session.transaction_started_at is none
     or session.transaction_started_at != was.transaction_started_at
-    or (found.all(blocker => blocker.session.id != was.id) and now - @blocked_at >= 10)
+    or (blocks_nobody and now - @blocked_at >= 10)
+    or (blocks_nobody and @events.is_empty() and was.is_root() and not session.is_root())
     or (@canceled_as is some(canceled) and canceled.query_started_at != session.query_started_at)
 }
 
@@ -632,6 +634,36 @@ test "every notice and its harm are as a simple model has them" (seed: u64) {
     var expected = model.observe(sessions, now)
     if model.signal(chosen, now) is some(signal) { expected.push(signal) }
     expect actual.size == expected.size and Set.of(actual) == Set.of(expected)
+  }
+}
+
+// This goes only by what the polls show and the notices say, and knows nothing of being quiet.
+test "whatever came before, a root that has waited its turn is spared for the whole patience" (
+  seed: u64,
+) {
+  var rng = random.new(seed), run = Run.new()
+  var sessions = List.filled_by(5, number => holder(number))
+  var roots = Set<SessionId>(), reported = Set<SessionId>(), has_waited = Set<SessionId>()
+  var spared_until = Map<SessionId, Int>()
+  for now in 0..150 {
+    for _ in 0..rng.below(4) { stir(edit sessions, now, edit rng) }
+
+    for session in sessions {
+      id = session.id
+      if sessions_behind(session, sessions).is_empty() {
+        if roots.has(id) and not reported.has(id) and not session.is_root() { has_waited.add(id) }
+        continue
+      }
+
+      if session.is_root() { roots.add(id) } else { roots.swap_remove(id) }
+      if has_waited.swap_remove(id) { spared_until[id] = now + policy.patience.seconds() }
+    }
+
+    for notice in run.poll_once(sessions, _ => false) {
+      id = notice.blocker.session.id
+      expect not has_waited.has(id) and now >= (spared_until.get(id) else 0)
+      if notice.event is :let_go { reported.swap_remove(id) } else { reported.add(id) }
+    }
   }
 }
 
