@@ -23,6 +23,8 @@
 11. No moment of one session's waiting counts twice toward a blocker's harm.
 12. Remembered harm never passes to another session, or survives a fresh start.
 13. A session is only signaled if the latest poll shows it blocking somebody.
+14. An unreported root that a poll then shows waiting and blocking nobody gets the whole `--patience`
+    again, before it's reported or signaled.
 
 ## Other rules
 - It's for PostgreSQL 14 or later.
@@ -50,7 +52,8 @@
   Those further back aren't reported, even if they're protected.
 - A blocker that was waiting itself starts afresh once it reaches the front, with the whole
   `--patience` and only its present waiters. But a reported blocker that waits and returns to the
-  front keeps its harm, its stage and its deadline, so it may be signaled at once.
+  front keeps its harm, its stage and its deadline, so it may be signaled at once. So does one that
+  was in a protected root's place at the last poll that showed it blocking.
 - A session that blocks somebody at two polls in a row hasn't let go if it's in the same transaction,
   or a wait from before the previous poll is still stuck on it. Otherwise it starts afresh. If
   Postgres doesn't say when its transaction began (`track_activities` is off), a disconnect needs
@@ -59,6 +62,8 @@
   but still in the same open transaction, even if it's waiting itself. It keeps its harm, stage,
   deadline and reported query, and its patience or grace runs on. Nothing is logged, saved or
   signaled for it. If it blocks again in that transaction, the same jam goes on.
+  - The exception is an unreported blocker that was a root at the last poll that showed it blocking.
+    If a poll shows it waiting and blocking nobody, it's forgotten, and nothing is logged or saved.
 - A blocker also lets go, and would start afresh, at the first poll that shows any of these:
   - It's gone. Or it blocks nobody, or was quiet at the previous poll, and Postgres doesn't show it
     in that transaction.

@@ -90,6 +90,10 @@ spec fn Case.is_unreported_root(self) -> Bool {
   @reported_query is none and @blocker.session.blocked_by.size == 0
 }
 
+spec fn Case.may_be_quiet(self, later: Session) -> Bool {
+  @is_undisturbed(later) and (later.blocked_by.size == 0 or not @is_unreported_root())
+}
+
 // The case of the jam that this sighting carries on, if it's the very same session and it hasn't
 // let go since the previous poll.
 spec fn Breaker.ongoing_case(self, later: Blocker) -> Case? {
@@ -173,9 +177,7 @@ pub fn Breaker.observe(edit self, snapshot: Snapshot, now: MonotonicTime) -> Lis
   claim every id, earlier in old @cases {
     if every blocker in found { blocker.session.id != id } {
       if now < earlier.forget_at and any session in snapshot.sessions {
-        session.id == id
-          and earlier.is_undisturbed(session)
-          and (session.blocked_by.size == 0 or not earlier.is_unreported_root())
+        session.id == id and earlier.may_be_quiet(session)
       } {
         @cases.get(id) is some(case) and identical(case, Case { ..earlier, is_quiet: true })
       } else {
@@ -326,11 +328,16 @@ fn Breaker.find_quiet(
       == (@cases.get(id) is some(case)
         and not blocking.has(id)
         and now < case.forget_at
-        and any session in snapshot.sessions { session.id == id and case.is_undisturbed(session) })
+        and any session in snapshot.sessions { session.id == id and case.may_be_quiet(session) })
   }
 
   Set.of(snapshot.sessions.filter_map(session => {
     case = try @cases.get(session.id)
+
+    // A root that's back in line will need a chance to finish once it's had its turn.
+    is_back_in_line = case.blocker.session.is_root() and not session.is_root()
+    if is_back_in_line and not case.is_reported() { return none }
+
     is_quiet = not blocking.has(session.id) and now < case.forget_at and case.keeps_locks(session)
     if is_quiet { session.id } else { none }
   }))
