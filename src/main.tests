@@ -378,6 +378,40 @@ test "that's among all its entries in the row, and doesn't change the order" wit
     """)
 }
 
+test "a jam's queries count once, unless it was saved with several work_starts" with scenarios {
+  next = session_start + work_start.replace("02:00", "02:01")
+  (first, last, held_up): (Text, Text, Int) =
+    each((both_starts, both_starts, 3), (session_start, session_start, 3), (both_starts, next, 6))
+  line = Line { waiters: 3, held_up: "3", starts: first }
+  lines = [
+    line,
+    Line { ..line, event: "canceled" },
+    Line { ..line, event: "disconnected", delay_ms: 45_000, starts: last },
+    Line { ..line, event: "let_go", delay_ms: 45_000, starts: last },
+  ]
+  expect_digest("--min-jams 1", lines, """
+    JAMS  CANCELS  DISCONNECTS  HELD UP  WORST DELAY  LAST SEEN   QUERY
+       1        1            1        {held_up}          45s  2027-01-07  lock works
+
+    """)
+}
+
+test "a later jam of the same session adds its own queries" with scenarios {
+  next = session_start + work_start.replace("02:00", "02:10")
+  lines = [
+    Line { held_up: "3" },
+    Line { event: "let_go", held_up: "5", delay_ms: 50_000 },
+    Line { held_up: "4", delay_ms: 31_000, starts: next },
+    Line { event: "canceled", held_up: "4", delay_ms: 31_000, starts: next },
+    Line { event: "let_go", held_up: "7", delay_ms: 62_000, starts: next },
+  ]
+  expect_digest("", lines, """
+    JAMS  CANCELS  DISCONNECTS  HELD UP  WORST DELAY  LAST SEEN   QUERY
+       2        1            0       12          62s  2027-01-07  lock works
+
+    """)
+}
+
 test "an entry that lacks either time adds its queries only if it's a let_go" with scenarios {
   null_work = session_start + `,"work_start":null`
   lines = [
