@@ -1,5 +1,8 @@
 import random
+import system { FakeDisk }
+import tasks
 import ./chains { Harm }
+import ./journal
 import ./samples { backup, holder, importer, moment, snapshot, untracked, waiter }
 import ./sessions { Session }
 
@@ -665,6 +668,34 @@ test "whatever came before, a root that has waited its turn is spared for the wh
       if notice.event is :let_go { reported.swap_remove(id) } else { reported.add(id) }
     }
   }
+}
+
+test "every entry of a jam has the work_start and the query that it was reported with" (seed: u64)
+    with Fs, Disk, FileInfo, FileControl = FakeDisk.new() {
+  var rng = random.new(seed), run = Run.new()
+  var sessions = List.filled_by(5, number => holder(number))
+  var as_reported = Map<Int, Session>(), expected = List<(Moment?, Text)>()
+  is_saved = journal.keep(
+    "journal",
+    record => for now in 0..150 {
+      for _ in 0..rng.below(4) { stir(edit sessions, now, edit rng) }
+      for edit session in sessions { session.query = Query("lock t{now}") }
+
+      for notice in run.poll_once(sessions, _ => false) {
+        number = notice.blocker.session.id.number
+        if notice.event is :jam { as_reported[number] = sessions[number] }
+        was = as_reported.get(number) else panic("a jam is reported first")
+        expected.push((was.transaction_started_at else was.query_started_at, was.query.shape()))
+        record(notice)
+      }
+
+      _ = tasks.sleep(1s)
+    },
+  )
+
+  var saved = List<(Moment?, Text)>()
+  expect journal.each_entry("journal", entry => saved.push((entry.work_start, entry.shape))) == 0
+  expect is_saved and saved == expected
 }
 
 // If each poll went through the ended waits, this would take billions of steps, and time out.
