@@ -1,10 +1,6 @@
 # Notes
 ## Open questions about the spec
-- **Should a jam that spans several transactions count once in HELD UP?** A session that holds an
-  advisory lock can go on to other transactions during one jam. Each entry has the `work_start` of
-  its own poll, so the digest takes them for separate transactions, and adds up their `held_up`,
-  though each includes the ones before. The alternative is to give every entry of a jam the
-  `work_start` that it was reported with.
+None.
 
 ## Rules that must always hold
 1. A protected session is never canceled or disconnected.
@@ -25,6 +21,7 @@
 13. A session is only signaled if the latest poll shows it blocking somebody.
 14. An unreported root that a poll then shows waiting and blocking nobody gets the whole `--patience`
     again, before it's reported or signaled.
+15. All the entries of one jam have the same `work_start`.
 
 ## Other rules
 - It's for PostgreSQL 14 or later.
@@ -83,7 +80,9 @@
 - The journal only grows. It may be moved away at any time, to start a new digest.
 - Each new entry has `session_start`, when the session began, and `work_start`, when its transaction
   began, or else its last query. They're written like `at`, and left out if Postgres doesn't say.
-  So an aborted transaction with no savepoint is known by its last query.
+  So an aborted transaction with no savepoint is known by its last query. Every entry of a jam has
+  the `work_start` that the jam was reported with, or none if its `jam` entry has none, even if the
+  session goes on to other transactions. A later jam of the same session takes its own.
 - Within one row of the digest, `jam` entries with the same session number and the same two times
   count as one jam, wherever they are in the journal, even with a `let_go` between them. An entry
   that lacks either time, or has null for it, counts by itself. `--min-jams` and the order use that

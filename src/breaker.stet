@@ -31,9 +31,12 @@ pub type Event =
   | let_go     // The jam is over.
   | lingering  // It's still there after a disconnect, so there's nothing left to try.
 
-// `query` is what the blocker ran when its jam was reported, though it may since have run another.
+// What a blocker was doing when its jam was reported, though it may since have gone on to other
+// work.
+pub data Report { query: Query, work_start: Moment? }
+
 // `harm` is what all the polls have shown.
-pub data Notice { event: Event, blocker: Blocker, harm: Harm, query: Query }
+pub data Notice { event: Event, blocker: Blocker, harm: Harm, report: Report }
 
 type Stage = watched | canceled | disconnected | lingering
 
@@ -46,7 +49,7 @@ data Case {
   tally: Tally,
   stage: Stage = :watched,
   due_at: MonotonicTime,  // when it may go on to the next stage
-  reported_query: Query? = none,
+  report: Report? = none,
   canceled_query_start: Moment? = none,  // when the query that it had at the cancel began
 }
 
@@ -87,7 +90,7 @@ spec fn Case.is_undisturbed(self, later: Session) -> Bool {
 
 // Whether it's unreported, and was waiting for nobody at the last poll that showed it blocking.
 spec fn Case.is_unreported_root(self) -> Bool {
-  @reported_query is none and @blocker.session.blocked_by.size == 0
+  @report is none and @blocker.session.blocked_by.size == 0
 }
 
 spec fn Case.may_be_quiet(self, later: Session) -> Bool {
@@ -110,7 +113,7 @@ spec fn Breaker.ongoing_case(self, later: Blocker) -> Case? {
     is_same_work or has_lasting_wait
   }
 
-  is_back_in_line = not later.is_at_front and earlier.reported_query is none
+  is_back_in_line = not later.is_at_front and earlier.report is none
   if is_same_session and holds_on and not is_back_in_line { earlier } else { none }
 }
 
@@ -405,7 +408,11 @@ fn Case.keeps_locks(self, later: Session) -> Bool {
 // Returns what there is to report of this case, once.
 fn Case.review(edit self, policy: Policy, now: MonotonicTime) -> Event? {
   if not @is_reported() and @is_due(policy, now) {
-    @reported_query = @blocker.session.query
+    @report = Report {
+      query: @blocker.session.query,
+      work_start: @blocker.session.work_started_at(),
+    }
+
     return :jam
   }
 
@@ -417,15 +424,15 @@ fn Case.review(edit self, policy: Policy, now: MonotonicTime) -> Event? {
   none
 }
 
-fn Case.is_reported(self) -> Bool { @reported_query is not none }
+fn Case.is_reported(self) -> Bool { @report is not none }
 
 fn Case.is_due(self, policy: Policy, now: MonotonicTime) -> Bool {
   now >= @due_at and @tally.harm.delay >= policy.min_delay
 }
 
 fn Case.notice(self, event: Event) -> Notice {
-  query = @reported_query else panic("a jam is reported before anything else happens to it")
-  Notice { event, blocker: @blocker, harm: @tally.harm, query }
+  report = @report else panic("a jam is reported before anything else happens to it")
+  Notice { event, blocker: @blocker, harm: @tally.harm, report }
 }
 
 fn Case.next_signal(self, policy: Policy, now: MonotonicTime) -> Signal? {

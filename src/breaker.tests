@@ -379,7 +379,7 @@ test "a signal is put down to the query that was reported" {
     now,
   )
   order = run.breaker.next_order(now) else panic("it's due")
-  expect run.breaker.record_sent(order, now).query == holder(1).query
+  expect run.breaker.record_sent(order, now).report.query == holder(1).query
 }
 
 test "a jam's end is reported with all its harm, even if most waiters have given up by then" {

@@ -1,6 +1,6 @@
 import system { FakeDisk }
 import tasks
-import ./breaker { Event, Notice }
+import ./breaker { Event, Notice, Report }
 import ./queries { Query }
 import ./samples { holder, moment, root }
 import ./sessions { Session, SessionId }
@@ -65,12 +65,12 @@ fn Sighting.notice(self, event: Event) -> Notice {
   session = Session {
     ..holder(@number),
     id: SessionId { number: @number, started_at: @session_start.map(start => moment(1us * start)) },
-    query_started_at: none,
-    transaction_started_at: @work_start.map(start => moment(1us * start)),
   }
 
   blocker = root(session)
-  Notice { event, blocker, harm: blocker.harm, query: Query("lock t{@query}") }
+  query = Query("lock t{@query}")
+  work_start = @work_start.map(start => moment(1us * start))
+  Notice { event, blocker, harm: blocker.harm, report: Report { query, work_start } }
 }
 
 test "however many runs report a transaction, it counts once in a row" (sightings: List<Sighting>) {

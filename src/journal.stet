@@ -18,7 +18,7 @@ pub data Entry {
   shape: Text,
   // These two are missing in an old journal, or if Postgres didn't say.
   session_start: Moment? = none,
-  work_start: Moment? = none,  // when its transaction began, or else its last query
+  work_start: Moment? = none,  // when the reported transaction began, or else the reported query
   held_up: u64? = none,        // missing in an old journal
 }
 
@@ -37,9 +37,9 @@ fn Entry.new(notice: Notice, at: Moment) -> Entry {
     application: session.application,
     waiters: notice.harm.waiters,
     delay: notice.harm.delay,
-    shape: notice.query.shape(),
+    shape: notice.report.query.shape(),
     session_start: session.id.started_at,
-    work_start: session.work_started_at(),
+    work_start: notice.report.work_start,
     held_up: u64(notice.harm.held_up),
   }
 }

@@ -1,14 +1,16 @@
 import system { FakeDisk, FakeLog }
+import ./breaker { Report }
 import ./chains { Harm }
 import ./queries { Query }
-import ./samples { holder, moment, root, untracked }
+import ./samples { holder, moment, root }
 
 with Fs, Disk, FileInfo, FileControl = FakeDisk.new(), Log = FakeLog.new()
 
 fn jam(number: Int) -> Notice {
   harm = Harm { waiters: 3, delay: 45s, held_up: 8 }
   query = Query("DELETE FROM users WHERE email = 'ann@example.org'")
-  Notice { event: :jam, blocker: root(holder(number)), harm, query }
+  report = Report { query, work_start: moment(-10m) }
+  Notice { event: :jam, blocker: root(holder(number)), harm, report }
 }
 
 fn saved_sessions(path: Path) -> List<Int> {
@@ -29,7 +31,7 @@ test "an entry has the query's shape, and none of its values" {
 test "it leaves out a time that Postgres didn't give" {
   var notice = jam(7)
   notice.blocker.session.id.started_at = none
-  notice.blocker.session = untracked(notice.blocker.session)
+  notice.report.work_start = none
   expect not json.encode(Entry.new(notice, moment(0s))).contains("_start")
 }
 

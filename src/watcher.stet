@@ -203,7 +203,7 @@ fn announce(notice: Notice) {
     :jam => {
       standing = system.unquoted_line(notice.blocker.standing().description())
       who: LogLine = "user={session.user} application={session.application}"
-      query = notice.query.shape()
+      query = notice.report.query.shape()
       cost: LogLine = "waiters={harm.waiters} delay={harm.delay.seconds()}s held_up={harm.held_up}"
       "jam ({standing}) {cost} {who} query={query}"
     }
