@@ -117,6 +117,12 @@ spec fn Breaker.ongoing_case(self, later: Blocker) -> Case? {
   if is_same_session and holds_on and not is_back_in_line { earlier } else { none }
 }
 
+spec fn Breaker.report_of(self, id: SessionId) -> Report? { (try @cases.get(id)).report }
+
+spec fn Breaker.ongoing_report(self, later: Blocker) -> Report? {
+  (try @ongoing_case(later)).report
+}
+
 // All that will have been seen behind a blocker in the next snapshot. A fresh start keeps nothing.
 pub spec fn Breaker.tally_for(self, blocker: Blocker, snapshot: Snapshot) -> Tally? {
   tallies.with_pileup(@ongoing_case(blocker)?.tally, snapshot, blocker.position)
@@ -213,6 +219,25 @@ pub fn Breaker.observe(edit self, snapshot: Snapshot, now: MonotonicTime) -> Lis
     }
   }
 
+  // A jam is reported with the work that this poll shows, and its later notices repeat that.
+  claim every notice in result {
+    session = notice.blocker.session
+    if notice.event is :jam {
+      notice.report.work_start == (session.transaction_started_at else session.query_started_at)
+        and @report_of(session.id) == notice.report
+        and (old self).ongoing_report(notice.blocker) is none
+    } else {
+      (old self).report_of(session.id) == notice.report
+    }
+  }
+
+  // It keeps its report for as long as it goes on, and only gets one by being reported.
+  claim every _, case in @cases {
+    case.is_quiet
+      or case.report == (old self).ongoing_report(case.blocker)
+      or any notice in result { notice.event is :jam and notice.blocker == case.blocker }
+  }
+
   // A jam that goes on keeps its stage and its deadline. Any other starts with a clean slate.
   claim every _, case in @cases {
     if not case.is_quiet {
@@ -293,6 +318,13 @@ pub fn Breaker.observe(edit self, snapshot: Snapshot, now: MonotonicTime) -> Lis
         and not _rest.has(notice.blocker.session.id)
         and @cases.get(notice.blocker.session.id) is some(case)
         and case.due_at <= now
+        and case.report == notice.report
+        and (notice.event is :jam) == ((old self).ongoing_report(notice.blocker) is none)
+    }
+
+    invariant every other, case in @cases {
+      case.report == kept.get(other)?.report
+        or any notice in notices { notice.event is :jam and notice.blocker == case.blocker }
     }
 
     if not blocker.is_at_front and not @cases.has(id) { continue }
@@ -362,7 +394,9 @@ fn Breaker.close_cases(
   }
 
   claim every notice in result {
-    notice.event is :let_go and not @cases.has(notice.blocker.session.id)
+    notice.event is :let_go
+      and not @cases.has(notice.blocker.session.id)
+      and (old self).report_of(notice.blocker.session.id) == notice.report
   }
 
   endings = @cases.filter_map((_, case) => {
@@ -484,15 +518,17 @@ spec fn Breaker.changes_only(self, id: SessionId, before: Breaker) -> Bool {
   }
 }
 
-spec fn Breaker.keeps_harm(self, before: Breaker) -> Bool {
+spec fn Breaker.keeps_harm_and_reports(self, before: Breaker) -> Bool {
   every id: SessionId {
     identical(@cases.get(id)?.tally, before.cases.get(id)?.tally)
+      and @report_of(id) == before.report_of(id)
   }
 }
 
 // Records that the database confirmed this order, which has to be the latest one.
 pub fn Breaker.record_sent(edit self, order: Order, now: MonotonicTime) -> Notice {
-  claim @changes_only(order.blocker.session.id, old self) and @keeps_harm(old self)
+  claim @changes_only(order.blocker.session.id, old self) and @keeps_harm_and_reports(old self)
+  claim @report_of(order.blocker.session.id) == result.report
   claim @cases.get(order.blocker.session.id) is some(case)
     and case.due_at == now + @policy.grace
     and case.stage == if order.signal is :cancel { Stage.canceled } else { Stage.disconnected }
@@ -518,7 +554,7 @@ pub fn Breaker.record_sent(edit self, order: Order, now: MonotonicTime) -> Notic
 // Has the same signal tried again later. A cancel that may have been lost never counts as a
 // warning.
 pub fn Breaker.record_unsent(edit self, order: Order, now: MonotonicTime) {
-  claim @changes_only(order.blocker.session.id, old self) and @keeps_harm(old self)
+  claim @changes_only(order.blocker.session.id, old self) and @keeps_harm_and_reports(old self)
   claim @cases.get(order.blocker.session.id)?.stage
     == (old @cases).get(order.blocker.session.id)?.stage
   claim @canceled_query_start(order.blocker.session.id)

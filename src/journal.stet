@@ -28,6 +28,8 @@ pub Entry is Json {
 }
 
 fn Entry.new(notice: Notice, at: Moment) -> Entry {
+  claim result.work_start == notice.report.work_start
+
   session = notice.blocker.session
   Entry {
     at,

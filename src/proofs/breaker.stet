@@ -14,6 +14,11 @@ spec fn Breaker.leads_to(
     and (blocker.is_at_front or case.is_reported())
     and case.seen_at == snapshot.taken_at
     and case.forget_at == now + @policy.forget_after
+    and (if @ongoing_report(blocker) is some(report) {
+      case.report == report
+    } else {
+      case.report is none or case.report?.work_start == blocker.session.work_started_at()
+    })
     and @tally_for(blocker, snapshot) is some(tally)
     and identical(case.tally, tally)
     and if @ongoing_case(blocker) is some(earlier) {
