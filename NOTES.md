@@ -19,8 +19,8 @@ None.
 11. No moment of one session's waiting counts twice toward a blocker's harm.
 12. Remembered harm never passes to another session, or survives a fresh start.
 13. A session is only signaled if the latest poll shows it blocking somebody.
-14. An unreported root that a poll then shows waiting and blocking nobody gets the whole `--patience`
-    again, before it's reported or signaled.
+14. An unreported root that a poll then shows waiting and blocking nobody gets the whole
+    `--patience` again, before it's reported or signaled.
 15. All the entries of one jam have the same `work_start`.
 
 ## Other rules

@@ -32,8 +32,9 @@ others. In `watch` that adds up from poll to poll, so it takes in waiters that h
 totals as HELD UP. `status` is one look, and shows only the present waits.
 
 A blocker that has no waiters for now, but is still in the same transaction, is quiet. It's left
-alone, but keeps its harm and any cancel, and the same jam goes on if it blocks again. There are two
-limits:
+alone, but keeps its harm and any cancel, and the same jam goes on if it blocks again. But a root
+that hasn't been reported is forgotten if it waits for a lock itself while it blocks nobody, so it
+has the whole `--patience` once it's had its turn. There are two limits:
 - **Waits that no poll sees aren't counted,** and nor is the part of a wait after the last poll that
   saw it. So keep `--interval` below your queries' timeouts.
 - **A lock that's held outside a transaction is forgotten at a poll without waiters.** That goes for
@@ -81,8 +82,15 @@ These hold for any lists of sessions that the database returns, whichever calls 
   were due has more delay behind it than the one that's chosen, or as much delay and more waiters.
 - **Quiet blockers.** One that was at the front or was reported, and now blocks nobody, is kept
   exactly while it's in the same open transaction, has begun no other query since any cancel, and
-  has blocked within `--forget-after`. Its harm, stage, deadline and reported query stay as they
-  were, and nothing is reported for it.
+  has blocked within `--forget-after`. If it was an unreported root when it last blocked, it also
+  mustn't be waiting. Its harm, stage, deadline and reported query stay as they were, and nothing is
+  reported for it.
+- **Waiting its turn.** An unreported root that a poll shows waiting and blocking nobody is
+  forgotten, with nothing reported. When it next blocks, it has the whole `--patience` before it's
+  reported or signaled.
+- **One `work_start` for a jam.** A jam is reported with the start of the transaction, or else of
+  the query, that the poll shows. Each later entry is made with that same time, or with none if the
+  jam had none. Writing it to the journal is only tested.
 - **Disconnects.** One is only asked for after the database confirmed a cancel of that very session,
   with the same number and start time. Every poll since the latest such cancel has shown it
   blocking somebody, or else in an open transaction with no new query. One of those polls began at
@@ -104,8 +112,9 @@ may not be (see above).
 ## Where the proofs stop
 - Those about `watch` start from the parsed command line and the list of sessions, and end at asking
   for a signal. They say nothing of what the SQL does, or of what happens between two polls.
-- The ranking is proved for a list that has each session once. That nobody eligible is ahead is
-  proved for a list that has each number once. That the SQL gives such a list is only tested.
+- The ranking, and that a root that waits its turn is forgotten, are proved for a list that has each
+  session once. That nobody eligible is ahead is proved for a list that has each number once. That
+  the SQL gives such a list is only tested.
 - Each poll is proved to ask about every blocker that's being followed. That the SQL then lists the
   quiet ones is only tested.
 - They don't say that the watcher keeps polling, or that it never panics or runs out of memory.
