@@ -1,6 +1,12 @@
 # Notes
 ## Open questions about the spec
-None.
+- After a restart, or with a second watcher, one transaction can be reported again with the same
+  shape and another source. Which should the digest list it under? For now it's that of the first
+  `jam` entry, even if that has none.
+- Postgres cuts a long query off before we see it, and a tag takes up some of the room. So rule 16
+  can't be kept for a query that has 1,020 bytes or more with its tags, unless the site raises
+  `track_activity_query_size`, and even then rule 7 comes first if it has a string with `\'`. Is
+  that acceptable?
 
 ## Rules that must always hold
 1. A protected session is never canceled or disconnected.
@@ -22,6 +28,8 @@ None.
 14. An unreported root that a poll then shows waiting and blocking nobody gets the whole
     `--patience` again, before it's reported or signaled.
 15. All the entries of one jam have the same `work_start`.
+16. A tag never changes a query's row in the digest, or who is signaled.
+17. All the entries of one jam have the same `source`.
 
 ## Other rules
 - It's for PostgreSQL 14 or later.
@@ -105,6 +113,26 @@ None.
 - What a `SET` statement assigns counts as a value, even if it's a bare word or in double quotes.
   That includes `SET ROLE`, and a setting that's stored by `ALTER ROLE`, `DATABASE` or `SYSTEM`.
 - A query is shown only as far as a string with `\'` in it, if that string might go on, as it would
-  with `standard_conforming_strings` off.
+  with `standard_conforming_strings` off. The quotes in a comment that can't be part of a value
+  don't count toward that.
+- A tag is a closed `/* */` comment, anywhere in the query, with pairs between commas.
+  - A pair is `key:name` or `key='name'`. Spaces, tabs and line breaks around it are ignored. Every
+    comma ends a pair, even in quotes, and a comment inside another isn't a tag of its own.
+  - Only the keys `controller`, `action` and `job` count, in lower case. A name is 1 to 100 ASCII
+    letters, digits or any of `_/:.%-`, and is shown as written. Any other pair is ignored. Of the
+    pairs that are left, the last with each key counts.
+  - A controller and an action give the source `works#update`. Otherwise a job gives its name. A
+    query's source comes from its last tag that gives one. `(failed query)` has none.
+  - What might be part of a value isn't a tag, by rule 7. That takes in a comment that would be in
+    quotes with `standard_conforming_strings` off, unless the query is under 1,020 bytes and would
+    then be left unclosed, so that Postgres couldn't have run it that way.
+- In `status`, QUERY ends with ` -- works#update` if the query has a source. The log's `jam` line
+  ends with ` source="works#update"`, always in quotes.
+- Each new entry has the `source` of the query that its jam was reported with, or leaves it out if
+  there's none. On reading, a missing, null or empty one is none, and any other that isn't a string
+  makes the line damaged.
+- In the digest, QUERY ends with the row's jams by source, as in ` -- works#update (2), Sweep (1)`.
+  They're counted as for JAMS. The most come first, and ties go in byte order. Jams without a source
+  aren't listed, and nor is a source that has no jam in that row.
 - The digest lists the most jams first, and then the worst delay. Its dates are in UTC. A jam's peak
   is saved when the jam ends.
