@@ -1,6 +1,7 @@
 // A query's shape is its text with the values removed. Queries that differ only in their values,
 // comments, spacing, case or the length of a list have the same shape.
 import sql
+import ./comments
 
 type Part = value | name(Text) | operator(Text) | punctuation(Text)
 
@@ -21,7 +22,9 @@ const keywords = Set.of([
 ])
 
 pub fn of(query: Str) -> Text {
-  var shape = Shape {}, is_adjacent = false, rest = query
+  // The quotes in a comment mustn't pass for the end of a string.
+  uncommented = comments.blank_out(query)
+  var shape = Shape {}, is_adjacent = false, rest = uncommented[..]
   for token in sql.tokens(query) {
     rest = rest[token.text.size..]
     match token.kind {
@@ -44,15 +47,12 @@ pub fn of(query: Str) -> Text {
   shape.text()
 }
 
-// By default Postgres keeps 1,023 bytes of a query, less any character that would be split.
-const min_cut_off_size = 1020
-
 // Where standard_conforming_strings is off, \' doesn't end a string. We can't see another session's
 // setting, so what looks like the rest of the query may be more of the value.
 fn may_end_later(string: Str, rest: Str, query: Str) -> Bool {
   string.starts_with("'")
     and string.contains(`\'`)
-    and (rest.contains("'") or query.size >= min_cut_off_size)
+    and (rest.contains("'") or comments.may_be_cut_off(query))
 }
 
 // Returns the last part if `distance` is 1, the one before it if it's 2, and so on.

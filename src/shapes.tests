@@ -121,6 +121,45 @@ test "a backslash loses nothing where the string can only end there" {
   expect of(`where a like 'x\_%' escape '\' order by b`) == "where a like ? escape ? order by b"
 }
 
+test "nor does it if the only later quotes are in a tag" {
+  query = `where a like 'x\_%' escape '\' order by b /*action='update',controller='works'*/`
+  expect of(query) == "where a like ? escape ? order by b"
+}
+
+test "but a value may end in what looks like a tag" {
+  expect of(`select 'it\'s secret /*job=' as a /* it's */`) == "select ?"
+  expect of(`select 'it\'s secret /*job=''a''*/ ` + "secret ".repeat(200)) == "select ?"
+}
+
+// What a string may hold that could be mistaken for something else.
+table Filling | text: Str {
+  backslash   | `\`
+  quote       | "''"
+  name_quote  | `"`
+  dollars     | "$$"
+  dashes      | "--"
+  open        | "/*"
+  close       | "*/"
+  line_break  | "\n"
+  word        | "a"
+}
+
+test "a tag never changes the shape of a query that isn't cut off" (
+  first: List<Filling>,
+  second: List<Filling>,
+) {
+  tag = each("/*controller:works,action:update*/", "/*action='update',controller='works'*/")
+  [a, b] = [first, second].map(value => value.first_items(200).map(one => one.text).join(""))
+    else panic("there are two")
+  words: List<Text> = ["update t set a =", "'{a}'", ", b =", "'{b}'", "where c"]
+  for count in [3, 5] {
+    for at in 0..=count {
+      tagged = (words[..at] + [tag] + words[at..count]).join(" ")
+      expect of(tagged) == of(words[..count].join(" "))
+    }
+  }
+}
+
 test "a setting's value is removed even if it's written like a name" {
   value = each("ann", `"ann@example.org"`, "ann, bob", "'ann'", "-7")
   expect of("SET LOCAL app.email TO {value}") == "set local app.email to ?"
