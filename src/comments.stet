@@ -11,6 +11,11 @@ pub fn may_be_cut_off(query: Str) -> Bool { query.size >= min_cut_off_size }
 
 data Span { start: Size, end: Size }
 
+// Returns what each closed comment has between its /* and its */.
+pub fn texts(query: Str) -> List<Str> {
+  find(query).map(span => query[span.start + 2..span.end - 2])
+}
+
 // Returns the query with spaces in place of its closed comments, so its size is the same.
 pub fn blank_out(query: Str) -> Text {
   var text = ""

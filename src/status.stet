@@ -10,6 +10,7 @@ pub fn report(blockers: [Blocker]) -> Text {
   ]
   for blocker in blockers {
     Blocker { session, harm, .. } = blocker
+    source = session.query.source().map(name => " -- {name}") else ""
     rows.push([
       "{session.id.number}",
       "{harm.waiters}",
@@ -17,7 +18,7 @@ pub fn report(blockers: [Blocker]) -> Text {
       blocker.standing().description(),
       session.user,
       session.application,
-      session.query.shape(),
+      session.query.shape() + source,
     ])
   }
 
