@@ -674,18 +674,21 @@ test "every entry of a jam has the work_start and the query that it was reported
     with Fs, Disk, FileInfo, FileControl = FakeDisk.new() {
   var rng = random.new(seed), run = Run.new()
   var sessions = List.filled_by(5, number => holder(number))
-  var as_reported = Map<Int, Session>(), expected = List<(Moment?, Text)>()
+  var as_reported = Map<Int, Session>(), expected = List<(Moment?, Text, Text?)>()
   is_saved = journal.keep(
     "journal",
     record => for now in 0..150 {
       for _ in 0..rng.below(4) { stir(edit sessions, now, edit rng) }
-      for edit session in sessions { session.query = Query("lock t{now}") }
+      for edit session in sessions {
+        session.query = Query("lock t{now}" + if now % 3 == 0 { "" } else { " /*job:j{now}*/" })
+      }
 
       for notice in run.poll_once(sessions, _ => false) {
         number = notice.blocker.session.id.number
         if notice.event is :jam { as_reported[number] = sessions[number] }
         was = as_reported.get(number) else panic("a jam is reported first")
-        expected.push((was.transaction_started_at else was.query_started_at, was.query.shape()))
+        work_start = was.transaction_started_at else was.query_started_at
+        expected.push((work_start, was.query.shape(), was.query.source()))
         record(notice)
       }
 
@@ -693,9 +696,27 @@ test "every entry of a jam has the work_start and the query that it was reported
     },
   )
 
-  var saved = List<(Moment?, Text)>()
-  expect journal.each_entry("journal", entry => saved.push((entry.work_start, entry.shape))) == 0
-  expect is_saved and saved == expected
+  var saved = List<(Moment?, Text, Text?)>()
+  damaged = journal.each_entry("journal", entry => {
+    saved.push((entry.work_start, entry.shape, entry.source))
+  })
+
+  expect is_saved and damaged == 0 and saved == expected
+}
+
+test "tags never change who is reported or signaled" (seed: u64) {
+  var rng = random.new(seed), plain = Run.new(), with_tags = Run.new()
+  var sessions = List.filled_by(5, number => holder(number))
+  for _ in 0..150 {
+    for _ in 0..rng.below(4) { stir(edit sessions, plain.second, edit rng) }
+
+    tagged = sessions.map(session => {
+      tag = ["application:importer", "job:pg_dump", "controller:a,action:b"][rng.below(3)]
+      Session { ..session, query: Query("UPDATE works SET hits = {session.id.number} /*{tag}*/") }
+    })
+
+    expect with_tags.poll(1, tagged) == plain.poll(1, sessions)
+  }
 }
 
 // If each poll went through the ended waits, this would take billions of steps, and time out.

@@ -20,6 +20,7 @@ pub data Entry {
   session_start: Moment? = none,
   work_start: Moment? = none,  // when the reported transaction began, or else the reported query
   held_up: u64? = none,        // missing in an old journal
+  source: Text? = none,        // the page or job that sent the reported query, if it says
 }
 
 pub Entry is Json {
@@ -43,6 +44,7 @@ fn Entry.new(notice: Notice, at: Moment) -> Entry {
     session_start: session.id.started_at,
     work_start: notice.report.work_start,
     held_up: u64(notice.harm.held_up),
+    source: notice.report.query.source(),
   }
 }
 
@@ -113,7 +115,7 @@ pub fn each_entry(path: Path, visit: fn(Entry)) -> Int {
   io.reader(path).each_line(line => {
     if not seen.add(copy line) { return }
     if line.utf8() is some(text) and json.try_decode<Entry>(text) is some(entry) {
-      visit(entry)
+      visit(if entry.source == "" { Entry { ..entry, source: none } } else { entry })
     } else {
       damaged += 1
     }

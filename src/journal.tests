@@ -35,6 +35,31 @@ test "it leaves out a time that Postgres didn't give" {
   expect not json.encode(Entry.new(notice, moment(0s))).contains("_start")
 }
 
+test "it has the source of the query that was reported, and not of a later one" {
+  var notice = jam(7)
+  notice.blocker.session.query = Query("lock tags /*job:Later*/")
+  expect not json.encode(Entry.new(notice, moment(0s))).contains("source")
+
+  notice.report.query = Query("lock works /*controller:works,action:update*/")
+  expect json.encode(Entry.new(notice, moment(0s))).ends_with(`,"source":"works#update"}`)
+}
+
+// Returns the sources that are read from a line with this one, and the number of damaged lines.
+fn read_source(written: Str) -> (List<Text?>, Int) {
+  start = json.encode(Entry.new(jam(7), moment(0s))).trim_suffix("}")
+  io.save("journal", "{start},\"source\":{written}}\n")
+
+  var sources = List<Text?>()
+  damaged = each_entry("journal", entry => sources.push(entry.source))
+  (sources, damaged)
+}
+
+test "a null or empty source is none, and any other has to be a string" {
+  expect read_source(`"two words"`) == (["two words"], 0)
+  expect read_source(each("null", `""`)) == ([none], 0)
+  expect read_source(each("12", "false", "[]", `["a"]`, `{}`)) == ([], 1)
+}
+
 test "what's reported during a shutdown is saved too" {
   is_saved = tasks.cancel_when(
     () => keep("journal", record => {

@@ -205,7 +205,9 @@ fn announce(notice: Notice) {
       who: LogLine = "user={session.user} application={session.application}"
       query = notice.report.query.shape()
       cost: LogLine = "waiters={harm.waiters} delay={harm.delay.seconds()}s held_up={harm.held_up}"
-      "jam ({standing}) {cost} {who} query={query}"
+      var line: LogLine = "jam ({standing}) {cost} {who} query={query}"
+      if notice.report.query.source() is some(source) { line.add(" source={quoted_line(source)}") }
+      line
     }
     :canceled => "canceled"
     :disconnected => "disconnected, since it held on after the cancel"

@@ -1,6 +1,7 @@
 import system { FakeLog }
 import ./breaker { Signal }
 import ./protection { Protected }
+import ./queries { Query }
 import ./samples { backup, holder, snapshot, waiter }
 import ./sessions { Session }
 
@@ -85,6 +86,14 @@ test "each jam gets no more force than it needs" {
     "session 3: disconnected, since it held on after the cancel",
     "session 3: let go",
   ]
+}
+
+test "a jam's line ends with its source, in quotes even if it's a plain word" {
+  (tag, source) = each(("controller:works,action:update", "works#update"), ("job:Sweep", "Sweep"))
+  Database.sessions[0].query = Query("lock works /*{tag}*/")
+  watch_for(1m)
+  expect Log.lines[1].ends_with(" query=\"lock works\" source=\"{source}\"")
+  expect Log.lines.count(line => line.contains("source=")) == 1
 }
 
 test "a dry run reports the jams, and sends nothing" {
