@@ -19,12 +19,25 @@ data Counted { has_jam: Bool = false, held_up: u64 = 0 }
 
 data Offender {
   jams: Int = 0,
+  jams_by_source: Map<Text, Int> = Map(),
   counted: Map<Work, Counted> = Map(),  // A restart or a second watcher reports the same jam again.
   cancels: Int = 0,
   disconnects: Int = 0,
   held_up: i128 = 0,
   worst_delay: Duration = 0s,
   last_seen: Moment,
+}
+
+fn Offender.count_jam(edit self, source: Text?) {
+  @jams += 1
+  if source is some(name) { @jams_by_source.increment(name) }
+}
+
+// What follows the shape in its row: the most jams first, and then in byte order.
+fn Offender.sources(self) -> Text {
+  if @jams_by_source.is_empty() { return "" }
+  sources = @jams_by_source.entry_list().sorted_by(source => (-source.value, source.key[..]))
+  " -- " + sources.map(source => "{source.key} ({source.value})").join(", ")
 }
 
 pub type Digest { by_shape: Map<Text, Offender> }
@@ -105,20 +118,20 @@ pub fn Digest.add(edit self, entry: Entry) {
 
   held_up = entry.held_up else u64(entry.waiters)
   work = work_of(entry) else {
-    if entry.event is :jam { offender.jams += 1 }
+    if entry.event is :jam { offender.count_jam(entry.source) }
     if entry.event is :let_go { offender.held_up += held_up }
     return
   }
 
   edit counted = offender.counted.get_or_insert(work, Counted {})
-  if entry.event is :jam and not counted.has_jam {
-    offender.jams += 1
-    counted.has_jam = true
-  }
-
   if held_up > counted.held_up {
     offender.held_up += held_up - counted.held_up
     counted.held_up = held_up
+  }
+
+  if entry.event is :jam and not counted.has_jam {
+    counted.has_jam = true
+    offender.count_jam(entry.source)
   }
 }
 
@@ -133,6 +146,7 @@ pub fn Digest.report(self, min_jams: Int) -> Text {
   ]
   for entry in listed {
     offender = entry.value
+    shape = if entry.key.is_empty() { "(not visible)" } else { entry.key }
     rows.push([
       "{offender.jams}",
       "{offender.cancels}",
@@ -140,7 +154,7 @@ pub fn Digest.report(self, min_jams: Int) -> Text {
       "{offender.held_up}",
       "{offender.worst_delay.seconds()}s",
       "{time.date(offender.last_seen)}",
-      if entry.key.is_empty() { "(not visible)" } else { entry.key },
+      shape + offender.sources(),
     ])
   }
 

@@ -257,6 +257,7 @@ data Line {
   delay_ms: Int = 30_000,
   shape: Text = "lock works",
   starts: Text = both_starts,
+  source: Text? = none,  // as it's written in JSON
   day: Int = 7,
 }
 
@@ -265,9 +266,10 @@ fn journal_of(lines: [Line]) -> Text {
   for index, line in lines {
     at = "2027-01-{line.day.zero_pad(2)}T03:00:{(index + 1).zero_pad(2)}Z"
     held_up = line.held_up.map(count => ",\"held_up\":{count}") else ""
+    source = line.source.map(name => ",\"source\":{name}") else ""
     journal += "\{\"at\":\"{at}\",\"event\":\"{line.event}\",\"session\":{line.session},"
       + "\"user\":\"app\",\"application\":\"web\",\"waiters\":{line.waiters},"
-      + "\"delay_ms\":{line.delay_ms},\"shape\":\"{line.shape}\"{held_up}{line.starts}}\n"
+      + "\"delay_ms\":{line.delay_ms},\"shape\":\"{line.shape}\"{held_up}{line.starts}{source}}\n"
   }
 
   journal
@@ -477,4 +479,110 @@ test "huge counts add up exactly" with scenarios {
        2        0            0  36893488147419103230          30s  2027-01-07  lock works
 
     """)
+}
+
+const update_page = `"works#update"`
+
+test "a jam counts once for its source, however many entries it has" with scenarios {
+  line = Line { held_up: "3", source: update_page }
+  lines = [
+    line,
+    Line { ..line, event: "canceled" },
+    Line { ..line, event: "disconnected", delay_ms: 45_000 },
+    Line { ..line, event: "let_go", delay_ms: 45_000, held_up: "5" },
+  ]
+  expect_digest("--min-jams 1", lines, """
+    JAMS  CANCELS  DISCONNECTS  HELD UP  WORST DELAY  LAST SEEN   QUERY
+       1        1            1        5          45s  2027-01-07  lock works -- works#update (1)
+
+    """)
+}
+
+test "the source with the most jams comes first, and ties go in byte order" with scenarios {
+  (sources, expected): (List<Text>, Text) = each(
+    (["ReindexJob", "works#update", "works#update"], "works#update (2), ReindexJob (1)"),
+    (
+      ["works#update", "admin%2Ftags#destroy", "Search::ReindexJob", "works#create"],
+      "Search::ReindexJob (1), admin%2Ftags#destroy (1), works#create (1), works#update (1)",
+    ),
+  )
+  lines = List.filled_by(sources.size, at => Line { session: at, source: "\"{sources[at]}\"" })
+  jams = lines.size
+  expect_digest("", lines, """
+    JAMS  CANCELS  DISCONNECTS  HELD UP  WORST DELAY  LAST SEEN   QUERY
+       {jams}        0            0        {2 * jams}          30s  2027-01-07  lock works -- {expected}
+
+    """)
+}
+
+test "jams whose source is missing, null or empty aren't listed" with scenarios {
+  lines = [
+    Line {},
+    Line { session: 8, source: "null" },
+    Line { session: 9, source: `""` },
+    Line { session: 10, source: update_page },
+    Line { session: 11, starts: "" },
+    Line { session: 12, shape: "lock tags" },
+    Line { session: 13, shape: "lock tags", source: "null" },
+  ]
+  expect_digest("", lines, """
+    JAMS  CANCELS  DISCONNECTS  HELD UP  WORST DELAY  LAST SEEN   QUERY
+       5        0            0        8          30s  2027-01-07  lock works -- works#update (1)
+       2        0            0        4          30s  2027-01-07  lock tags
+
+    """)
+}
+
+test "nor is a source that has no jam in that row" with scenarios {
+  lines = [
+    Line { event: "let_go", session: 6, source: `"Sweep"` },
+    Line { source: update_page },
+    Line { session: 8, source: update_page },
+    Line { session: 9, delay_ms: 90_000, shape: "lock tags", source: `"Sweep"` },
+    Line { session: 10, shape: "lock tags", source: update_page },
+  ]
+  expect_digest("", lines, """
+    JAMS  CANCELS  DISCONNECTS  HELD UP  WORST DELAY  LAST SEEN   QUERY
+       2        0            0        4          90s  2027-01-07  lock tags -- Sweep (1), works#update (1)
+       2        0            0        6          30s  2027-01-07  lock works -- works#update (2)
+
+    """)
+}
+
+test "a jam that's reported again has its first source, unless it lacks a time" with scenarios {
+  lines = [
+    Line { source: update_page },
+    Line { source: update_page },
+    Line { source: `"Later"` },
+    Line { session: 8 },
+    Line { session: 8, source: `"Later"` },
+    Line { source: `"Sweep"`, starts: session_start },
+    Line { source: `"Sweep"`, starts: session_start },
+  ]
+  expect_digest("", lines, """
+    JAMS  CANCELS  DISCONNECTS  HELD UP  WORST DELAY  LAST SEEN   QUERY
+       4        0            0        4          30s  2027-01-07  lock works -- Sweep (2), works#update (1)
+
+    """)
+}
+
+test "a source that isn't a string damages its line" with scenarios {
+  lines = [
+    Line { source: update_page },
+    Line { session: 8, source: "12" },
+    Line { session: 9, source: "[{update_page}]" },
+    Line { session: 10, source: update_page },
+  ]
+  with_database(() => {
+    write_file("journal", journal_of(lines))
+    expect run_command("digest --journal journal") == CommandResult {
+      exit_code: 1,
+      stdout: """
+        JAMS  CANCELS  DISCONNECTS  HELD UP  WORST DELAY  LAST SEEN   QUERY
+           2        0            0        4          30s  2027-01-07  lock works -- works#update (2)
+
+        """,
+      stderr: "pileup: damaged lines were left out: 2\n",
+    }
+  })
 }

@@ -33,9 +33,11 @@ with open("journal") as journal:
     entry = json.loads(journal.readline())
 with open("year", "w") as year:
     for minute in range(525_600):
-        print(json.dumps({**entry, "session": minute, "shape": f"lock t{minute % 100}"}), file=year)
+        jam = {"session": minute, "shape": f"lock t{minute % 100}", "source": f"Job{minute % 300}"}
+        print(json.dumps({**entry, **jam}), file=year)
 
 started = time.monotonic()
 rows = cells(pileup("digest", "--journal", "year"))
 print(f"a year of jams took {time.monotonic() - started:.1f} s")
 assert [row[0] for row in rows] == ["5256"] * 100
+assert rows[7][6] == "lock t7 -- Job107 (1752), Job207 (1752), Job7 (1752)", rows[7]

@@ -53,3 +53,8 @@ for number, (shape, source) in expected.items():
     for entry in saved:
         assert entry["shape"] == shape and entry.get("source") == source, entry
         assert ("source" in entry) == (source is not None), entry
+
+rows = cells(pileup("digest", "--journal", "journal", "--min-jams", "1"))
+assert {row[6] for row in rows} == {
+    f"{shape} -- {source} (1)" if source else shape for shape, source in expected.values()
+}, rows
