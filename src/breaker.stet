@@ -219,11 +219,13 @@ pub fn Breaker.observe(edit self, snapshot: Snapshot, now: MonotonicTime) -> Lis
     }
   }
 
-  // A jam is reported with the work that this poll shows, and its later notices repeat that.
+  // A jam is reported with the query and the work that this poll shows, and its later notices
+  // repeat those.
   claim every notice in result {
     session = notice.blocker.session
     if notice.event is :jam {
       notice.report.work_start == (session.transaction_started_at else session.query_started_at)
+        and notice.report.query == session.query
         and @report_of(session.id) == notice.report
         and (old self).ongoing_report(notice.blocker) is none
     } else {

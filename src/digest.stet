@@ -17,7 +17,7 @@ fn work_of(entry: Entry) -> Work? {
 // What one transaction has added to its row.
 data Counted { has_jam: Bool = false, held_up: u64 = 0 }
 
-data Offender {
+type Offender {
   jams: Int = 0,
   jams_by_source: Map<Text, Int> = Map(),
   counted: Map<Work, Counted> = Map(),  // A restart or a second watcher reports the same jam again.
@@ -27,10 +27,13 @@ data Offender {
   worst_delay: Duration = 0s,
   last_seen: Moment,
 }
+  // No source is blamed without a jam, and together they're never blamed for more than there were.
+  claim every _, count in @jams_by_source { count > 0 }
+  claim @jams_by_source.values().sum() <= @jams
 
 fn Offender.count_jam(edit self, source: Text?) {
   @jams += 1
-  if source is some(name) { @jams_by_source.increment(name) }
+  if source is some(name) { @jams_by_source.get_or_insert(name, 0) += 1 }
 }
 
 // What follows the shape in its row: the most jams first, and then in byte order.
@@ -53,6 +56,10 @@ spec fn is_same_jam(one: Entry, other: Entry) -> Bool {
 
 spec fn Digest.jams(self, shape: Text) -> Int { @by_shape.get(shape)?.jams else 0 }
 
+spec fn Digest.jams_from(self, shape: Text, source: Text) -> Int? {
+  (try @by_shape.get(shape)).jams_by_source.get(source)
+}
+
 spec fn Digest.held_up(self, shape: Text) -> Int { @by_shape.get(shape)?.held_up else 0 }
 
 spec fn Digest.counted(self, entry: Entry) -> Counted {
@@ -74,6 +81,10 @@ pub fn Digest.new() -> Digest {
     result.held_up(entry.shape) == 0 and result.counted(entry).held_up == 0
   }
 
+  claim every shape: Text {
+    every source: Text { result.jams_from(shape, source) is none }
+  }
+
   Digest { by_shape: Map() }
 }
 
@@ -82,6 +93,18 @@ pub fn Digest.add(edit self, entry: Entry) {
   spec is_new_jam = entry.event is :jam and not (old self).has_counted(entry)
   claim every shape: Text {
     @jams(shape) == (old self).jams(shape) + if is_new_jam and shape == entry.shape { 1 } else { 0 }
+  }
+
+  // It adds one to its own source there too, and nothing else puts a source in a row.
+  claim every shape: Text {
+    every source: Text {
+      earlier = (old self).jams_from(shape, source)
+      if is_new_jam and shape == entry.shape and entry.source == source {
+        @jams_from(shape, source) == (earlier else 0) + 1
+      } else {
+        @jams_from(shape, source) == earlier
+      }
+    }
   }
 
   // It has been counted just if the same jam was added before, whatever came in between.

@@ -30,6 +30,7 @@ pub Entry is Json {
 
 fn Entry.new(notice: Notice, at: Moment) -> Entry {
   claim result.work_start == notice.report.work_start
+  claim result.source == notice.report.query.source()
 
   session = notice.blocker.session
   Entry {

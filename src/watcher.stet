@@ -4,6 +4,7 @@ import tasks
 import ./blockers { Blocker }
 import ./breaker { Breaker, Notice, Order, Policy }
 import ./database { Database }
+import ./queries { Query }
 import ./sessions { SessionId, Snapshot }
 
 spec fn confirms_cancel(order: Order, answer: Database.send, id: SessionId) -> Bool {
@@ -164,6 +165,9 @@ fn poll(edit breaker: Breaker, is_dry_run: Bool, report: fn(Notice)) {
   claim before Database.list_sessions(followed) {
     followed == (old breaker).followed_numbers()
   } except [report]
+
+  // A query is only read to report it, so a tag has no say in who is signaled.
+  claim Query.source never called and Query.shape never called except [report]
 
   claim Database.send.calls.size <= 1 except [report]
 

@@ -17,7 +17,9 @@ spec fn Breaker.leads_to(
     and (if @ongoing_report(blocker) is some(report) {
       case.report == report
     } else {
-      case.report is none or case.report?.work_start == blocker.session.work_started_at()
+      case.report is none
+        or (case.report?.work_start == blocker.session.work_started_at()
+          and case.report?.query == blocker.session.query)
     })
     and @tally_for(blocker, snapshot) is some(tally)
     and identical(case.tally, tally)
