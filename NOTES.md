@@ -3,10 +3,10 @@
 - After a restart, or with a second watcher, one transaction can be reported again with the same
   shape and another source. Which should the digest list it under? For now it's that of the first
   `jam` entry, even if that has none.
-- Postgres cuts a long query off before we see it, and a tag takes up some of the room. So rule 16
-  can't be kept for a query that has 1,020 bytes or more with its tags, unless the site raises
-  `track_activity_query_size`, and even then rule 7 comes first if it has a string with `\'`. Is
-  that acceptable?
+- Rule 16 can't be kept for a query's row in two cases. Is that acceptable?
+  - Postgres cuts a long query off before we see it, and a tag takes up some of the room.
+  - After a string with `\'` in it, rule 7 comes first. The query is shown only as far as that
+    string if a tag brings it to 1,020 bytes, or has an odd quote that could end the string.
 
 ## Rules that must always hold
 1. A protected session is never canceled or disconnected.
@@ -28,7 +28,8 @@
 14. An unreported root that a poll then shows waiting and blocking nobody gets the whole
     `--patience` again, before it's reported or signaled.
 15. All the entries of one jam have the same `work_start`.
-16. A tag never changes a query's row in the digest, or who is signaled.
+16. A tag never changes a query's row in the digest, or who is signaled. The open questions give
+    the limits.
 17. All the entries of one jam have the same `source`.
 
 ## Other rules

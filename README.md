@@ -61,6 +61,23 @@ query is shown as `(failed query)`, whatever it was. **Any other session's misty
 show a value,** as when it's waiting for a lock and hasn't failed yet, or when it failed outside a
 transaction in a session that holds an advisory lock.
 
+## Which page or job it was
+Have the site tag each query with a comment that gives a `controller` and an `action`, or a `job`:
+
+    /*application:Archive,controller:works,action:update*/ update works set title = 'Home'
+    /*action='update',controller='works'*/ update works set title = 'Home'
+    /* job:Search::ReindexJob */ lock works
+
+The query's source is then `works#update` or `Search::ReindexJob`. It's shown after the query in
+`status`, and as `source` in the log's `jam` line and the journal. The digest counts each row's jams
+by source:
+
+    update works set title = ? -- works#update (2), Search::ReindexJob (1)
+
+A tag can go anywhere, but **one at the start of a query survives when a long query is cut off,** as
+Postgres does at 1,024 bytes by default. Names are shown as written, so keep people's data out of
+them. NOTES.md has the finer rules.
+
 ## What's proved
 These hold for any lists of sessions that the database returns, whichever calls to it fail.
 - **The options.** Only `watch` asks for a signal, never in a dry run, and never for a user or an
@@ -91,6 +108,9 @@ These hold for any lists of sessions that the database returns, whichever calls 
 - **One `work_start` for a jam.** A jam is reported with the start of the transaction, or else of
   the query, that the poll shows. Each later entry is made with that same time, or with none if the
   jam had none. Writing it to the journal is only tested.
+- **One `source` for a jam.** A jam is reported with the query that the poll shows, and each of its
+  entries is made with that query's source. Finding the source in a query is only tested.
+- **Tags decide nothing.** A poll never looks at a query's source or shape, except to report it.
 - **Disconnects.** One is only asked for after the database confirmed a cancel of that very session,
   with the same number and start time. Every poll since the latest such cancel has shown it
   blocking somebody, or else in an open transaction with no new query. One of those polls began at
@@ -99,15 +119,16 @@ These hold for any lists of sessions that the database returns, whichever calls 
   the same session and hasn't let go, as NOTES.md defines that. Any other, such as a newcomer with a
   reused number, starts again with only its present waiters, the whole `--patience` and a cancel.
 
-Two of the digest's counts are proved for any entries. Each `jam` entry adds one to its query's
+Three of the digest's counts are proved for any entries. Each `jam` entry adds one to its query's
 JAMS, unless an earlier one had the same query, session number, `session_start` and `work_start`,
 with neither time missing. Entries that match in that way add their greatest `held_up` to HELD UP,
-and one that lacks a time adds its own if it's a `let_go`. Saving and reading the entries, and
-printing the counts, are only tested.
+and one that lacks a time adds its own if it's a `let_go`. An entry that adds to JAMS adds one to its
+source in that row too, and no other does, so the sources never add up to more than JAMS. Saving and
+reading the entries, and printing the counts, are only tested.
 
-The compiler also checks that once a query has been read from the database, only its shape can be
-logged, saved or printed. Whether the shape is free of values is only tested, and a mistyped query's
-may not be (see above).
+The compiler also checks that once a query has been read from the database, only its shape and its
+source can be logged, saved or printed. Whether those are free of values is only tested, and a
+mistyped query's may not be (see above).
 
 ## Where the proofs stop
 - Those about `watch` start from the parsed command line and the list of sessions, and end at asking
@@ -123,7 +144,8 @@ may not be (see above).
 - The SQL that lists and signals sessions. It runs on a real Postgres with real locks, also with
   every connection taken. Other roles, other databases, autovacuum, parallel workers, prepared
   transactions and a reused number are tested with stand-ins for Postgres's views.
-- That an aborted transaction's query is never read, and that a reported jam keeps its query.
+- That an aborted transaction's query is never read.
+- Reading tags, and that one doesn't change a query's row in the digest, within NOTES.md's limits.
 - That the site's functions aren't run in place of Postgres's own.
 - That jams do get cleared, the default times, the pause between polls and before a retry, and that
   each jam and its end are reported once in a run, the end with all its harm.
