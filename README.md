@@ -109,7 +109,8 @@ These hold for any lists of sessions that the database returns, whichever calls 
   the query, that the poll shows. Each later entry is made with that same time, or with none if the
   jam had none. Writing it to the journal is only tested.
 - **One `source` for a jam.** A jam is reported with the query that the poll shows, and each of its
-  entries is made with that query's source. Finding the source in a query is only tested.
+  entries is made with that query's source. Finding the source in a query, and writing it to the
+  journal, are only tested.
 - **Tags decide nothing.** A poll never looks at a query's source or shape, except to report it.
 - **Disconnects.** One is only asked for after the database confirmed a cancel of that very session,
   with the same number and start time. Every poll since the latest such cancel has shown it
