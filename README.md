@@ -79,67 +79,71 @@ Postgres does at 1,024 bytes by default. Names are shown as written, so keep peo
 them. NOTES.md has the finer rules.
 
 ## What's proved
-These hold for any lists of sessions that the database returns, whichever calls to it fail.
-- **The options.** Only `watch` asks for a signal, never in a dry run, and never for a user or an
-  application that the command line names. It runs with the times that were given there.
-- **Who is left alone.** A signal is only asked for if the latest poll showed another session
-  waiting for that one, and showed that it isn't protected. It's also at the root of its chain, or
-  in a protected root's place as NOTES.md describes, and its harm has reached `--min-delay`.
-- **Who is eligible.** A blocker is eligible exactly when it isn't protected, and is a root or in a
-  protected root's place, at any depth. A signal is never asked for if the latest poll showed
-  somebody eligible whom that session waits for, directly or through others.
-- **Who is blamed.** A jam is only reported against such a root or a session in its place, and never
-  against one that's further back, protected or not.
-- **Harm.** Each poll adds to a blocker's harm everyone in the list who is behind it, and nobody
-  else. Each session, each of its queries and each moment that it was shown to have waited counts
-  exactly once, however many polls or chains show it.
-- **Who goes first.** Every blocker in a poll is considered, with the standing that it has in that
-  poll and all its harm so far. If any was due a signal as the poll began, counting the harm that
-  this poll shows, one signal is asked for, except in a dry run or a shutdown. None of those that
-  were due has more delay behind it than the one that's chosen, or as much delay and more waiters.
-- **Quiet blockers.** One that was at the front or was reported, and now blocks nobody, is kept
-  exactly while it's in the same open transaction, has begun no other query since any cancel, and
-  has blocked within `--forget-after`. If it was an unreported root when it last blocked, it also
-  mustn't be waiting. Its harm, stage, deadline and reported query stay as they were, and nothing is
-  reported for it.
-- **Waiting its turn.** An unreported root that a poll shows waiting and blocking nobody is
-  forgotten, with nothing reported. When it next blocks, it has the whole `--patience` before it's
-  reported or signaled.
-- **One `work_start` for a jam.** A jam is reported with the start of the transaction, or else of
-  the query, that the poll shows. Each later entry is made with that same time, or with none if the
-  jam had none. Writing it to the journal is only tested.
-- **One `source` for a jam.** A jam is reported with the query that the poll shows, and each of its
-  entries is made with that query's source. Finding the source in a query, and writing it to the
-  journal, are only tested.
-- **Tags decide nothing.** A poll never looks at a query's source or shape, except to report it.
-- **Disconnects.** One is only asked for after the database confirmed a cancel of that very session,
-  with the same number and start time. Every poll since the latest such cancel has shown it
-  blocking somebody, or else in an open transaction with no new query. One of those polls began at
-  least `--grace` after the cancel.
-- **Fresh starts.** A blocker keeps its harm and its penalty from one poll to the next only if it's
-  the same session and hasn't let go, as NOTES.md defines that. Any other, such as a newcomer with a
-  reused number, starts again with only its present waiters, the whole `--patience` and a cancel.
+A blocker is *at the front* if it waits for nobody, so that it's the root of its chain, or if it
+takes a protected root's place as NOTES.md describes. A *signal* is a cancel or a disconnect.
 
-Three of the digest's counts are proved for any entries. Each `jam` entry adds one to its query's
-JAMS, unless an earlier one had the same query, session number, `session_start` and `work_start`,
-with neither time missing. Entries that match in that way add their greatest `held_up` to HELD UP,
-and one that lacks a time adds its own if it's a `let_go`. An entry that adds to JAMS adds one to its
-source in that row too, and no other does, so the sources never add up to more than JAMS. Saving and
-reading the entries, and printing the counts, are only tested.
+These hold for any lists of sessions that the database returns, whichever calls to it fail, within
+the limits that the next section gives.
+- **The options.** Only `watch` sends signals, never in a dry run, and never to a user or an
+  application that the command line protects. It decides by the `--min-delay`, `--patience`,
+  `--grace` and `--forget-after` that it was given.
+- **Who is eligible.** A blocker is eligible exactly when it's at the front and isn't protected.
+- **Who is left alone.** A session is only signaled if the latest poll showed it eligible and
+  blocking somebody, and its harm has reached `--min-delay`. It's never signaled while it waits for
+  somebody eligible, directly or through others.
+- **Who is blamed.** A jam is only reported against a blocker at the front, protected or not.
+- **Harm.** Each poll adds to a blocker's harm everyone who is behind it, and nobody else. Each
+  waiter, and each moment that it was seen to have waited, counts exactly once, however many polls
+  or chains show it. Counting the waiters' queries for `held_up` is only tested.
+- **Who goes first.** If anybody is due a signal as a poll begins, it sends one, except in a dry run
+  or a shutdown. Nobody else who was due one has caused more delay, or as much delay to more
+  waiters. That counts all the harm so far, including this poll's.
+- **Quiet blockers.** One that was at the front or was reported, and now blocks nobody, is
+  remembered exactly while it's in the same open transaction, has begun no other query since any
+  cancel, and has blocked within `--forget-after`. Its harm, any cancel, its deadline and its
+  reported query stay as they were, and nothing is reported for it.
+- **Waiting its turn.** The exception is a root that hasn't been reported. If a poll shows it
+  waiting and blocking nobody, it's forgotten, with nothing reported. When it next blocks, it has
+  the whole `--patience` before it's reported or signaled.
+- **Disconnects.** A session is only disconnected after the database confirmed a cancel of that very
+  session, with the same number and start time. Since the latest such cancel, every poll that got an
+  answer has shown it blocking somebody, or else in an open transaction with no new query. One of
+  those polls began at least `--grace` after the cancel.
+- **Fresh starts.** A blocker keeps its harm and any cancel only if it's the same session and hasn't
+  let go, as NOTES.md defines that. Any other, such as a newcomer with a reused number, starts again
+  with only its present waiters and the whole `--patience`, and gets a cancel before a disconnect.
+- **A jam's entries agree.** All of them have the `source` and the `work_start` that the poll showed
+  when the jam was reported. `work_start` is when the transaction began, or else the query.
+- **Tags decide nothing.** A poll never looks at a query's source or shape, except to report it. The
+  shape is the query with its values removed.
 
-The compiler also checks that once a query has been read from the database, only its shape and its
-source can be logged, saved or printed. Whether those are free of values is only tested, and a
-mistyped query's may not be (see above).
+Three of the digest's counts are proved for any entries. Two entries are of the same jam if they
+have the same shape, session number, `session_start` and `work_start`, with neither time missing.
+- **JAMS.** Each `jam` entry adds one to its row, unless an earlier one was of the same jam.
+- **HELD UP.** Each jam adds the greatest `held_up` among its entries. An entry that lacks a time
+  adds its own, but only if it's a `let_go`.
+- **Sources.** An entry adds one to its source just when it adds one to JAMS, so a row's sources
+  never add up to more than its JAMS.
+
+The compiler also keeps a query's text from most of the program, which can only log, save or print
+its shape and its source. That doesn't cover the code that fetches the text and works those two
+out. That they're free of values is only tested, and a mistyped query's may not be (see above).
 
 ## Where the proofs stop
 - Those about `watch` start from the parsed command line and the list of sessions, and end at asking
-  for a signal. They say nothing of what the SQL does, or of what happens between two polls.
-- The ranking, and that a root that waits its turn is forgotten, are proved for a list that has each
-  session once. That nobody eligible is ahead is proved for a list that has each number once. That
-  the SQL gives such a list is only tested.
-- Each poll is proved to ask about every blocker that's being followed. That the SQL then lists the
+  the database for a signal, or at making an entry. They say nothing of what the SQL does, or of
+  what happens in the database between two polls.
+- Harm, the ranking and quiet blockers are proved for one poll, given what's remembered from the
+  earlier ones. That `watch` keeps that memory from poll to poll, even in an outage, is only tested.
+- The ranking, that nobody eligible is ahead, and that a root that waits its turn is forgotten, are
+  proved for a list that has each session number once. That the SQL gives such a list is only
+  tested.
+- Each poll is proved to ask about every blocker that's remembered. That the SQL then lists the
   quiet ones is only tested.
-- They don't say that the watcher keeps polling, or that it never panics or runs out of memory.
+- Finding a query's source, writing and reading the journal, and printing the counts are only
+  tested.
+- They don't say that the watcher keeps polling, that it keeps to `--interval`, or that it never
+  panics or runs out of memory.
 
 ## What's only tested
 - The SQL that lists and signals sessions. It runs on a real Postgres with real locks, also with
