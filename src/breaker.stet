@@ -83,8 +83,8 @@ pub spec fn Breaker.canceled_query_start(self, id: SessionId) -> Moment? {
 spec fn Case.is_undisturbed(self, later: Session) -> Bool {
   has_moved_on = @stage is :canceled | :disconnected | :lingering
     and later.query_started_at != @canceled_query_start
-  @blocker.session.transaction_started_at is some(start)
-    and later.transaction_started_at == start
+  @blocker.session.transaction is some(transaction)
+    and later.transaction == transaction
     and not has_moved_on
 }
 
@@ -224,7 +224,7 @@ pub fn Breaker.observe(edit self, snapshot: Snapshot, now: MonotonicTime) -> Lis
   claim every notice in result {
     session = notice.blocker.session
     if notice.event is :jam {
-      notice.report.work_start == (session.transaction_started_at else session.query_started_at)
+      notice.report.work_start == (session.transaction?.started_at else session.query_started_at)
         and notice.report.query == session.query
         and @report_of(session.id) == notice.report
         and (old self).ongoing_report(notice.blocker) is none
@@ -436,8 +436,8 @@ fn Case.is_continued_by(self, later: Blocker) -> Bool {
 // Whether the session is taken to have its locks still, when there's no waiter to show that. With
 // a query after the cancel, it may have released them and taken new ones.
 fn Case.keeps_locks(self, later: Session) -> Bool {
-  later.transaction_started_at is not none
-    and later.transaction_started_at == @blocker.session.transaction_started_at
+  later.transaction is not none
+    and later.transaction == @blocker.session.transaction
     and (@stage is :watched or later.query_started_at == @canceled_query_start)
 }
 

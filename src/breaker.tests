@@ -3,7 +3,7 @@ import system { FakeDisk }
 import tasks
 import ./chains { Harm }
 import ./journal
-import ./samples { backup, holder, importer, moment, snapshot, untracked, waiter }
+import ./samples { backup, holder, importer, moment, snapshot, transaction_at, untracked, waiter }
 import ./sessions { Session }
 
 const policy = Policy {
@@ -58,7 +58,7 @@ fn run_after_cancel() -> Run {
   run
 }
 
-const between_transactions = Session { ..holder(1), transaction_started_at: none }
+const between_transactions = Session { ..holder(1), transaction: none }
 
 test "a blocker that lets go isn't disconnected" {
   var run = run_after_cancel()
@@ -77,7 +77,7 @@ test "a newcomer with the same number starts afresh" {
   expect run.poll(4, [newcomer, waiter(2, [1])]) == ["5 let_go 1", "7 jam 1", "7 canceled 1"]
 }
 
-const next_transaction = Session { ..holder(1), transaction_started_at: moment(4.5s) }
+const next_transaction = Session { ..holder(1), transaction: transaction_at(moment(4.5s)) }
 
 test "so does the same connection's next transaction" {
   var run = run_after_cancel()
@@ -329,8 +329,8 @@ test "a lock that's held outside a transaction is forgotten at a poll without wa
 }
 
 test "so is a query that was its own transaction, though both began at the same time" {
-  ended = Session { ..between_transactions, query_started_at: holder(1).transaction_started_at }
-  running = Session { ..holder(1), query_started_at: holder(1).transaction_started_at }
+  ended = Session { ..between_transactions, query_started_at: holder(1).transaction?.started_at }
+  running = Session { ..holder(1), query_started_at: holder(1).transaction?.started_at }
   var run = Run.new()
   expect run.poll(3, [running, waiter(2, [1])]) == ["2 jam 1", "2 canceled 1"]
   expect run.poll(1, [ended]) == ["3 let_go 1"]
@@ -422,7 +422,7 @@ fn Site.take_step(edit self, step: Step) {
     :releases(number) => {
       for edit session in @sessions { session.blocked_by.retain(blocker => blocker != number) }
     }
-    :begins_transaction(number) => @sessions[number - 1].transaction_started_at = now
+    :begins_transaction(number) => @sessions[number - 1].transaction = transaction_at(now)
     :is_replaced(number) => {
       @sessions[number - 1] = Session {
         ..holder(number),
@@ -524,8 +524,8 @@ fn ModelJam.lets_go(self, sessions: [Session], found: [Blocker], now: Int) -> Bo
   }
 
   blocks_nobody = found.all(blocker => blocker.session.id != was.id)
-  session.transaction_started_at is none
-    or session.transaction_started_at != was.transaction_started_at
+  session.transaction is none
+    or session.transaction != was.transaction
     or (blocks_nobody and now - @blocked_at >= 10)
     or (blocks_nobody and @events.is_empty() and was.is_root() and not session.is_root())
     or (@canceled_as is some(canceled) and canceled.query_started_at != session.query_started_at)
@@ -610,7 +610,7 @@ fn stir(edit sessions: List<Session>, second: Int, edit rng: random.Rng) {
   edit session = sessions[number]
   match rng.below(24) {
     0 => session = Session { ..holder(number), id: SessionId { number, started_at: now } }
-    1 => session.transaction_started_at = if rng.below(3) == 0 { none } else { now }
+    1 => session.transaction = if rng.below(3) == 0 { none } else { transaction_at(now) }
     2 => session = if rng.below(2) == 0 { untracked(session) } else { importer(session) }
     3..=5 => session.query_started_at = now
     6..=14 => if number > 0 or rng.below(8) == 0 {
@@ -687,7 +687,7 @@ test "every entry of a jam has the work_start and the query that it was reported
         number = notice.blocker.session.id.number
         if notice.event is :jam { as_reported[number] = sessions[number] }
         was = as_reported.get(number) else panic("a jam is reported first")
-        work_start = was.transaction_started_at else was.query_started_at
+        work_start = was.transaction?.started_at else was.query_started_at
         expected.push((work_start, was.query.shape(), was.query.source()))
         record(notice)
       }

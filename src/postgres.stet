@@ -8,7 +8,7 @@ import server/db
 import ./breaker { Order }
 import ./database { Database }
 import ./queries { Query }
-import ./sessions { Kind, Session, SessionId, Snapshot }
+import ./sessions { Kind, Session, SessionId, Snapshot, TransactionId }
 
 pub type Postgres { pool: db.Database }
 
@@ -134,7 +134,7 @@ fn SessionRow.session(self) -> Session {
     application: @application,
     query: Query(@query),
     query_started_at: @query_started_at,
-    transaction_started_at: @transaction_started_at,
+    transaction: @transaction_started_at.map(started_at => TransactionId { started_at }),
     blocked_by: @blocked_by,
     waiting_since: @waiting_since,
     is_in_line_for_row: @is_in_line_for_row,

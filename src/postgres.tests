@@ -18,10 +18,11 @@ const stand_ins: Sql = """
       case when pid <> 5 then to_timestamp(1800000000 - 600) end as xact_start,
       to_timestamp(1800000000 - 120) as query_start
     from unnest(array[1, 2, 3, 5]) pid;
-  create view public.pg_locks as
-    select
-      2 as pid, 'relation' as locktype, false as granted,
-      to_timestamp(1800000000 - 60) as waitstart;
+  create table public.pg_locks as select * from pg_locks where false;
+  insert into public.pg_locks (pid, locktype, granted, virtualtransaction, virtualxid)
+    select pid, 'virtualxid', true, '3/1', '3/1' from unnest(array[1, 2, 3]) pid;
+  insert into public.pg_locks (pid, locktype, granted, virtualtransaction, waitstart)
+    values (2, 'relation', false, '3/1', to_timestamp(1800000000 - 60));
   create function public.clock_timestamp() returns timestamptz language sql
     as 'select to_timestamp(1800000000)';
   create function public.pg_blocking_pids(int) returns int[] language sql as 'select array[1, 5]';
@@ -68,7 +69,7 @@ fn list(followed: [Int]) -> Snapshot {
 
 test "a snapshot lists each session in a jam once, with the times that tell its work apart" {
   listed = list([])
-  between_transactions = Session { ..holder(5), transaction_started_at: none }
+  between_transactions = Session { ..holder(5), transaction: none }
   expect listed == snapshot([holder(1), waiter(2, [1, 5]), between_transactions])
   expect listed.sessions.map(session => session.work_started_at())
     == [moment(-10m), moment(-10m), moment(-2m)]
@@ -80,20 +81,41 @@ test "one that's followed is listed too, once, unless it has gone" {
   expect listed.sessions[2] == holder(3)
 }
 
+fn list_after(change: Sql) -> Snapshot {
+  test_db.connect(connection => with db.Pool = db.new_pool(), db.Db = connection {
+    _ = db.execute(db.unchecked(change)) catch e { panic("the statement failed: {e}") }
+    read_snapshot([3]) catch e { panic("the statement failed: {e}") }
+  })
+}
+
+type Few = Int where 1 <= it <= 3
+
+test "a blocker, a waiter or a bystander keeps its transaction just until it begins another" (
+  number: Few,
+  earlier: Few,
+  later: Few,
+) {
+  // Their start times are all the same.
+  transactions = [earlier, later].map(count => {
+    virtual_id = "3/{count}"
+    listed = list_after("""
+      update pg_locks
+      set
+        virtualtransaction = {virtual_id},
+        virtualxid = case when granted then {virtual_id} end
+      where pid = {number}
+      """)
+    listed.sessions[number - 1].transaction else panic("it's in a transaction")
+  })
+
+  expect (transactions[0] == transactions[1]) == (earlier == later)
+}
+
 const aborted = "idle in transaction (aborted)"
 
 // Returns the query that's read for session 1, if Postgres shows this state and this text.
 fn query_read(state: Str, text: Str) -> Query {
-  listed = test_db.connect(connection => with db.Pool = db.new_pool(), db.Db = connection {
-    _ = db.execute(
-      db.unchecked("update pg_stat_activity set state = {state}, query = {text} where pid = 1")
-    ) catch e {
-      panic("the statement failed: {e}")
-    }
-
-    read_snapshot([]) catch e { panic("the statement failed: {e}") }
-  })
-
+  listed = list_after("update pg_stat_activity set state = {state}, query = {text} where pid = 1")
   listed.sessions[0].query
 }
 

@@ -2,10 +2,12 @@
 import ./blockers { Blocker }
 import ./chains { Harm }
 import ./queries { Query }
-import ./sessions { Session, SessionId, Snapshot }
+import ./sessions { Session, SessionId, Snapshot, TransactionId }
 
 // The database's clock, this long after the test began.
 pub fn moment(elapsed: Duration) -> Moment { Moment.from_seconds(1_800_000_000) + elapsed }
+
+pub fn transaction_at(started_at: Moment) -> TransactionId { TransactionId { started_at } }
 
 // A session that isn't waiting for anyone.
 pub fn holder(number: Int) -> Session {
@@ -15,7 +17,7 @@ pub fn holder(number: Int) -> Session {
     application: "web",
     query: Query("UPDATE works SET hits = {number}"),
     query_started_at: moment(-2m),
-    transaction_started_at: moment(-10m),
+    transaction: transaction_at(moment(-10m)),
   }
 }
 
@@ -26,7 +28,7 @@ pub fn waiter(number: Int, blocked_by: [Int], waited: Duration = 1m) -> Session 
 
 // As Postgres shows a session when `track_activities` is off.
 pub fn untracked(session: Session) -> Session {
-  Session { ..session, query_started_at: none, transaction_started_at: none }
+  Session { ..session, query_started_at: none, transaction: none }
 }
 
 pub fn backup(number: Int) -> Session { Session { ..holder(number), application: "pg_dump" } }

@@ -6,6 +6,9 @@ import ./queries { Query }
 // That time is hidden for a session that our role may not see.
 pub data SessionId { number: Int, started_at: Moment? }
 
+// Tells one session's transactions apart.
+pub data TransactionId { started_at: Moment }
+
 pub type Kind =
   | client  // an ordinary session, which we could cancel
   | system  // one of Postgres's own, such as autovacuum or replication
@@ -22,7 +25,7 @@ pub data Session {
   application: Text,
   query: Query,  // the running query, or else the last one
   query_started_at: Moment?,
-  transaction_started_at: Moment?,  // none if it has no open transaction, or Postgres doesn't say
+  transaction: TransactionId?,  // none if it has no open transaction, or Postgres doesn't say
   blocked_by: List<Int> = [],
   waiting_since: Moment? = none,
   // It's behind another session that's waiting for the same row.
@@ -48,9 +51,7 @@ pub spec fn Snapshot.shows_id_blocking(self, id: SessionId) -> Bool {
 // Whether it's blocking, or else is in an open transaction and has begun no query after that one.
 pub spec fn Snapshot.shows_id_holding_on(self, id: SessionId, query_start: Moment?) -> Bool {
   @shows_id_blocking(id) or any session in @sessions {
-    session.id == id
-      and session.transaction_started_at is not none
-      and session.query_started_at == query_start
+    session.id == id and session.transaction is not none and session.query_started_at == query_start
   }
 }
 
@@ -69,7 +70,7 @@ pub spec fn Snapshot.uses_each_number_once(self) -> Bool {
   @sessions.all_distinct(session => session.id.number)
 }
 
-pub fn Session.work_started_at(self) -> Moment? { @transaction_started_at else @query_started_at }
+pub fn Session.work_started_at(self) -> Moment? { @transaction?.started_at else @query_started_at }
 
 pub fn Session.is_root(self) -> Bool {
   claim result == (@blocked_by.size == 0)

@@ -33,7 +33,7 @@ FakeDatabase is Database {
     if order.signal is :disconnect or not @stubborn.has(number) {
       for edit session in @sessions {
         session.blocked_by.retain(blocker => blocker != number)
-        if session.id.number == number { session.transaction_started_at = none }
+        if session.id.number == number { session.transaction = none }
       }
     }
 
