@@ -60,6 +60,8 @@
   `--patience` and only its present waiters. But a reported blocker that waits and returns to the
   front keeps its harm, its stage and its deadline, so it may be signaled at once. So does one that
   was in a protected root's place at the last poll that showed it blocking.
+- A transaction is known by when it began and by Postgres's virtual id for it. So those that are sent
+  in one message, or that one command such as `vacuum` goes through, are each judged by themselves.
 - A session that blocks somebody at two polls in a row hasn't let go if it's in the same transaction,
   or a wait from before the previous poll is still stuck on it. Otherwise it starts afresh. If
   Postgres doesn't say when its transaction began (`track_activities` is off), a disconnect needs

@@ -31,6 +31,9 @@ others. In `watch` that adds up from poll to poll, so it takes in waiters that h
 `waiters` counts the different sessions and `held_up` their different queries, which the digest
 totals as HELD UP. `status` is one look, and shows only the present waits.
 
+Transactions that are sent in one message are judged one by one. But Postgres gives them all the same
+start time, so **if several of them cause jams, the digest counts those as one.**
+
 A blocker that has no waiters for now, but is still in the same transaction, is quiet. It's left
 alone, but keeps its harm and any cancel, and the same jam goes on if it blocks again. But a root
 that hasn't been reported is forgotten if it waits for a lock itself while it blocks nobody, so it

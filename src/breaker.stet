@@ -104,7 +104,10 @@ spec fn Breaker.ongoing_case(self, later: Blocker) -> Case? {
   was = earlier.blocker.session
   is_same_session =
     was.id.number == later.session.id.number and was.id.started_at == later.session.id.started_at
+  is_new_transaction =
+    was.transaction is some(first) and later.session.transaction is some(second) and first != second
   is_same_work = was.work_started_at() == later.session.work_started_at()
+    and not is_new_transaction
     and (was.work_started_at() is not none or earlier.stage is not :canceled)
   has_lasting_wait = later.oldest_wait is some(since) and since < earlier.seen_at
   holds_on = if earlier.is_quiet {
@@ -430,7 +433,7 @@ fn Case.is_continued_by(self, later: Blocker) -> Bool {
   // With track_activities off, all transactions look alike, which is no ground for a disconnect.
   if @stage is :canceled and later.session.work_started_at() is none { return false }
 
-  later.session.work_started_at() == @blocker.session.work_started_at()
+  later.session.has_same_work(@blocker.session)
 }
 
 // Whether the session is taken to have its locks still, when there's no waiter to show that. With

@@ -79,10 +79,13 @@ test "a newcomer with the same number starts afresh" {
 
 const next_transaction = Session { ..holder(1), transaction: transaction_at(moment(4.5s)) }
 
+const next_in_batch = Session { ..holder(1), transaction: transaction_at(moment(-10m), 2) }
+
 test "so does the same connection's next transaction" {
   var run = run_after_cancel()
   crowd = List.filled_by(20, at => waiter(at + 2, [1], -4.6s))
-  expect run.poll(4, [next_transaction] + crowd) == ["5 let_go 1", "7 jam 1", "7 canceled 1"]
+  next = each(next_transaction, next_in_batch)
+  expect run.poll(4, [next] + crowd) == ["5 let_go 1", "7 jam 1", "7 canceled 1"]
 }
 
 test "a new transaction is no excuse if the same waiter is still stuck" {
@@ -145,7 +148,7 @@ test "waits that give up after two seconds add up to a jam, even behind a protec
 test "a fresh start leaves the earlier harm behind" {
   var run = run_after_cancel()
   newcomer = Session { ..holder(1), id: SessionId { number: 1, started_at: moment(4.5s) } }
-  expect run.poll(31, [each(newcomer, next_transaction), waiter(3, [1], -5s)])
+  expect run.poll(31, [each(newcomer, next_transaction, next_in_batch), waiter(3, [1], -5s)])
     == ["5 let_go 1", "35 jam 1", "35 canceled 1"]
 }
 
@@ -297,7 +300,14 @@ const next_query = Session { ..holder(1), query_started_at: moment(2.5s) }
 
 test "after a lull, only the same transaction and the canceled query carry the jam on" {
   newcomer = Session { ..holder(1), id: SessionId { number: 1, started_at: moment(4.5s) } }
-  later = each(newcomer, between_transactions, next_transaction, untracked(holder(1)), next_query)
+  later = each(
+    newcomer,
+    between_transactions,
+    next_transaction,
+    next_in_batch,
+    untracked(holder(1)),
+    next_query,
+  )
 
   var run = run_after_cancel()
   expect run.poll(1, lull) == []
@@ -519,8 +529,9 @@ fn ModelJam.lets_go(self, sessions: [Session], found: [Blocker], now: Int) -> Bo
     })
 
     is_unknown = session.work_started_at() is none and @events.last() == Event.canceled
+    is_another = Set.of([was, session].filter_map(one => one.transaction)).size == 2
     return not has_lasting_wait
-      and (is_unknown or session.work_started_at() != was.work_started_at())
+      and (is_unknown or is_another or session.work_started_at() != was.work_started_at())
   }
 
   blocks_nobody = found.all(blocker => blocker.session.id != was.id)
@@ -608,7 +619,7 @@ fn stir(edit sessions: List<Session>, second: Int, edit rng: random.Rng) {
   number = rng.below(5)
   now = moment(1s * second)
   edit session = sessions[number]
-  match rng.below(24) {
+  match rng.below(25) {
     0 => session = Session { ..holder(number), id: SessionId { number, started_at: now } }
     1 => session.transaction = if rng.below(3) == 0 { none } else { transaction_at(now) }
     2 => session = if rng.below(2) == 0 { untracked(session) } else { importer(session) }
@@ -616,6 +627,9 @@ fn stir(edit sessions: List<Session>, second: Int, edit rng: random.Rng) {
     6..=14 => if number > 0 or rng.below(8) == 0 {
       session.blocked_by = [rng.below(if rng.below(8) == 0 { 6 } else { max(number, 1) })]
       session.waiting_since = now - 1s * rng.below(20)
+    }
+    15 => if session.transaction is some(earlier) {
+      session.transaction = transaction_at(earlier.started_at, second)
     }
     else => (session.blocked_by, session.waiting_since) = ([], none)
   }

@@ -77,11 +77,9 @@ const three_jams: Sql = """
       to_timestamp(0) as xact_start, to_timestamp(0) as query_start, 'active' as state,
       'delete from users where email = ''ann@example.org''' as query
     from unnest(array[1, 2, 3, 11, 12, 13]) pid;
-  create view public.pg_locks as
-    select
-      11 + n as pid, 'relation' as locktype, false as granted,
-      to_timestamp(70 + n * 0.001) as waitstart
-    from generate_series(0, 2) n;
+  create table public.pg_locks as select * from pg_locks where false;
+  insert into public.pg_locks (pid, locktype, granted, waitstart)
+    select 11 + n, 'relation', false, to_timestamp(70 + n * 0.001) from generate_series(0, 2) n;
   create function public.clock_timestamp() returns timestamptz language sql
     as 'select to_timestamp(100)';
   create function public.pg_blocking_pids(int) returns int[] language sql

@@ -55,6 +55,7 @@ data SessionRow is sql.Row {
   query: Text,
   query_started_at: Moment?,
   transaction_started_at: Moment?,
+  virtual_transaction: Text?,
   blocked_by: List<Int>,
   waiting_since: Moment?,
   is_in_line_for_row: Bool,
@@ -72,13 +73,17 @@ fn read_snapshot(followed: [Int]) -> Snapshot {
   taken_at =
     db.one<Moment>(db.unchecked("select clock_timestamp()")) else panic("it selects one row")
   rows = db.all<SessionRow>(db.unchecked("""
-    with wait as materialized (
+    with lock as materialized (
+      select * from pg_locks where (not granted or locktype = 'virtualxid')
+    ), transaction as (
+      select pid, min(virtualtransaction) as virtual_id from lock where granted group by pid
+    ), wait as materialized (
       select
         coalesce(activity.leader_pid, activity.pid) as pid,
         pg_blocking_pids(coalesce(activity.leader_pid, activity.pid)) as blocked_by,
         min(lock.waitstart) as since,
         bool_or(lock.locktype = 'tuple') as is_in_line_for_row
-      from pg_locks lock join pg_stat_activity activity using (pid)
+      from lock join pg_stat_activity activity using (pid)
       where not lock.granted and activity.datname = current_database()
       group by coalesce(activity.leader_pid, activity.pid)
     ), involved as (
@@ -112,11 +117,13 @@ fn read_snapshot(followed: [Int]) -> Snapshot {
       ) as query,
       activity.query_start as query_started_at,
       activity.xact_start as transaction_started_at,
+      transaction.virtual_id as virtual_transaction,
       coalesce(wait.blocked_by, '\{}') as blocked_by,
       wait.since as waiting_since,
       coalesce(wait.is_in_line_for_row, false) as is_in_line_for_row
     from involved
       left join wait using (pid)
+      left join transaction using (pid)
       left join pg_stat_activity activity using (pid)
       left join pg_roles role on role.oid = activity.usesysid
     where (activity.pid is not null or pid = 0)
@@ -134,7 +141,9 @@ fn SessionRow.session(self) -> Session {
     application: @application,
     query: Query(@query),
     query_started_at: @query_started_at,
-    transaction: @transaction_started_at.map(started_at => TransactionId { started_at }),
+    transaction: @transaction_started_at.map(started_at => {
+      TransactionId { started_at, virtual_id: @virtual_transaction }
+    }),
     blocked_by: @blocked_by,
     waiting_since: @waiting_since,
     is_in_line_for_row: @is_in_line_for_row,

@@ -7,7 +7,9 @@ import ./sessions { Session, SessionId, Snapshot, TransactionId }
 // The database's clock, this long after the test began.
 pub fn moment(elapsed: Duration) -> Moment { Moment.from_seconds(1_800_000_000) + elapsed }
 
-pub fn transaction_at(started_at: Moment) -> TransactionId { TransactionId { started_at } }
+pub fn transaction_at(started_at: Moment, count: Int = 1) -> TransactionId {
+  TransactionId { started_at, virtual_id: "3/{count}" }
+}
 
 // A session that isn't waiting for anyone.
 pub fn holder(number: Int) -> Session {

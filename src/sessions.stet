@@ -6,8 +6,10 @@ import ./queries { Query }
 // That time is hidden for a session that our role may not see.
 pub data SessionId { number: Int, started_at: Moment? }
 
-// Tells one session's transactions apart.
-pub data TransactionId { started_at: Moment }
+// Tells one session's transactions apart. Those that are sent in one message all have the same
+// start time, so it takes Postgres's virtual id as well. That's missing if one was just beginning
+// or ending.
+pub data TransactionId { started_at: Moment, virtual_id: Text? }
 
 pub type Kind =
   | client  // an ordinary session, which we could cancel
@@ -71,6 +73,15 @@ pub spec fn Snapshot.uses_each_number_once(self) -> Bool {
 }
 
 pub fn Session.work_started_at(self) -> Moment? { @transaction?.started_at else @query_started_at }
+
+// Whether two sightings of one session show the same transaction, or else the same query.
+pub fn Session.has_same_work(self, other: Session) -> Bool {
+  if @transaction is none or other.transaction is none {
+    @work_started_at() == other.work_started_at()
+  } else {
+    @transaction == other.transaction
+  }
+}
 
 pub fn Session.is_root(self) -> Bool {
   claim result == (@blocked_by.size == 0)
