@@ -396,6 +396,30 @@ test "a jam's queries count once, unless it was saved with several work_starts" 
     """)
 }
 
+test "a transaction that's canceled twice is one jam, and the next is another" with scenarios {
+  next = session_start + work_start.replace("02:00", "02:10")
+  (count, row) =
+    each((1, "1        2            1       30"), (2, "2        3            1       50"))
+  var lines = List<Line>()
+  for starts in [both_starts, next].last_items(count) {
+    line = Line { held_up: "20", delay_ms: 33_000, starts }
+    lines += [
+      line,
+      Line { ..line, event: "canceled" },
+      Line { ..line, event: "let_go", delay_ms: 36_000 },
+    ]
+  }
+
+  again = Line { held_up: "20", delay_ms: 31_000, starts: next }
+  end = Line { event: "let_go", held_up: "30", delay_ms: 48_000, starts: next }
+  lines += [again, Line { ..again, event: "canceled" }, Line { ..end, event: "disconnected" }, end]
+  expect_digest("--min-jams {count}", lines, """
+    JAMS  CANCELS  DISCONNECTS  HELD UP  WORST DELAY  LAST SEEN   QUERY
+       {row}          48s  2027-01-07  lock works
+
+    """)
+}
+
 test "a later jam of the same session adds its own queries" with scenarios {
   next = session_start + work_start.replace("02:00", "02:10")
   lines = [

@@ -1,5 +1,6 @@
 """Helpers for the scripts, which run $PROGRAM beside the empty database in $DATABASE_URL."""
 import atexit
+import json
 import os
 import pathlib
 import re
@@ -85,6 +86,12 @@ class Session:
 
 def create_works(table):
     sql(f"create table {table} as select id, '' as title from generate_series(1, 3) id")
+
+
+def saved_events(session):
+    """Returns the events that the journal has for this session so far."""
+    entries = map(json.loads, pathlib.Path("journal").read_text().split("\n")[:-1])
+    return [entry["event"] for entry in entries if str(entry["session"]) == session.number]
 
 
 class Watcher:
