@@ -4,7 +4,7 @@ import tasks
 import ./chains { Harm }
 import ./journal
 import ./samples { backup, holder, importer, moment, snapshot, transaction_at, untracked, waiter }
-import ./sessions { Session }
+import ./sessions { Session, TransactionId }
 
 const policy = Policy {
   protected: Protected { applications: ["importer"] },
@@ -575,6 +575,7 @@ data ModelJam {
   due_at: Int,
   events: List<Event> = [],
   canceled_as: Session? = none,
+  was_second_cancel: Bool = false,
 }
 
 fn ModelJam.harm(self) -> Harm {
@@ -612,7 +613,9 @@ fn ModelJam.lets_go(self, sessions: [Session], found: [Blocker], now: Int) -> Bo
     or session.transaction != was.transaction
     or (blocks_nobody and now - @blocked_at >= 10)
     or (blocks_nobody and @events.is_empty() and was.is_root() and not session.is_root())
-    or (@canceled_as is some(canceled) and canceled.query_started_at != session.query_started_at)
+    or (@canceled_as is some(canceled)
+      and canceled.query_started_at != session.query_started_at
+      and not (@was_second_cancel and canceled.transaction == session.transaction))
 }
 
 fn sessions_behind(blocker: Session, sessions: [Session]) -> List<Session> {
@@ -626,8 +629,15 @@ fn sessions_behind(blocker: Session, sessions: [Session]) -> List<Session> {
   sessions.filter(other => other.id != blocker.id and ahead.has(other.id.number))
 }
 
-data Model { jams: List<ModelJam> = [] }
+data ModelCancel { session: Session, blocked_at: Int }
+data Model { jams: List<ModelJam> = [], cancels: List<ModelCancel> = [] }
 data Outcome { event: Event, id: SessionId, harm: Harm }
+
+fn ModelCancel.reached(self, session: Session) -> Bool {
+  session.id == @session.id
+    and session.transaction is not none
+    and session.transaction == @session.transaction
+}
 
 fn ModelJam.report(edit self, event: Event) -> Outcome {
   @events.push(event)
@@ -636,6 +646,14 @@ fn ModelJam.report(edit self, event: Event) -> Outcome {
 
 fn Model.observe(edit self, sessions: [Session], now: Int) -> List<Outcome> {
   found = blockers.find(snapshot(sessions, 1s * now), policy.protected)
+  for edit cancel in @cancels {
+    if found.any(blocker => cancel.reached(blocker.session)) { cancel.blocked_at = now }
+  }
+
+  @cancels.retain(cancel => {
+    now - cancel.blocked_at < 10 and sessions.any(session => cancel.reached(session))
+  })
+
   var outcomes = List<Outcome>()
   for edit case in @jams {
     if case.lets_go(sessions, found, now) and not case.events.is_empty() {
@@ -683,6 +701,8 @@ fn Model.signal(edit self, chosen: SessionId?, now: Int) -> Outcome? {
   case.due_at = now + 3
   if case.canceled_as is not none { return case.report(:disconnected) }
   case.canceled_as = case.blocker.session
+  case.was_second_cancel = @cancels.any(cancel => cancel.reached(case.blocker.session))
+  @cancels.push(ModelCancel { session: case.blocker.session, blocked_at: now })
   case.report(:canceled)
 }
 
@@ -755,6 +775,22 @@ test "whatever came before, a root that has waited its turn is spared for the wh
       if notice.event is :let_go { reported.swap_remove(id) } else { reported.add(id) }
     }
   }
+}
+
+test "a transaction that keeps blocking is disconnected, whatever queries it runs" (seed: u64) {
+  var rng = random.new(seed), run = Run.new(), job = holder(1), signals = List<Event>()
+  while run.second < 150 and not signals.has(:disconnected) {
+    if rng.below(3) > 0 { job.query_started_at = moment(1s * run.second) }
+    is_blocking = run.second % 9 == 0 or rng.below(2) == 0
+    for notice in run.poll_once(
+      if is_blocking { [job, waiter(2, [1])] } else { [job] },
+      _ => false,
+    ) {
+      if notice.event is :canceled | :disconnected { signals.push(notice.event) }
+    }
+  }
+
+  expect signals is [:canceled, :disconnected] | [:canceled, :canceled, :disconnected]
 }
 
 test "every entry of a jam has the work_start and the query that it was reported with" (seed: u64)
