@@ -31,6 +31,8 @@
 16. A tag never changes a query's row in the digest, or who is signaled. The open questions give
     the limits.
 17. All the entries of one jam have the same `source`.
+18. A cancel only counts as a second if the first reached the very same session, in the very same
+    transaction.
 
 ## Other rules
 - It's for PostgreSQL 14 or later.
@@ -77,7 +79,11 @@
     in that transaction.
   - It's quiet, and no poll has shown it blocking for `--forget-after`.
   - It was canceled, is quiet now or was at the previous poll, and has begun another query since
-    the cancel. That's any but the one which the last poll before the cancel showed.
+    the cancel. That's any but the one which the last poll before the cancel showed. This doesn't apply
+    after a second confirmed cancel in that transaction, so the usual disconnect follows.
+- A first cancel is remembered until its transaction ends, or no poll has shown the session blocking,
+  at the front or not, for `--forget-after`. It carries over no harm or patience. One that's sent
+  while Postgres shows no open transaction isn't remembered.
 - A failed poll changes nothing, though the time until the next one counts toward every deadline.
 - A cancel always comes first, even for an idle transaction, where it has no effect.
 - A disconnect also needs the blocker to be eligible still. It's sent once. If the session outlasts

@@ -2,11 +2,12 @@
 part proofs/breaker
 
 import ./blockers { Blocker }
+import ./cancels { Cancels }
 import ./chains { Chains, Harm }
 import ./fronts
 import ./protection { Protected }
 import ./queries { Query }
-import ./sessions { Session, SessionId, Snapshot }
+import ./sessions { Session, SessionId, Snapshot, TransactionId }
 import ./tallies { Tally }
 
 pub data Policy {
@@ -22,7 +23,25 @@ pub type Signal = cancel | disconnect
 
 // `blocker` is from the snapshot that the order rests on, which was taken at `seen_at`. `harm` is
 // what all the polls have shown.
-pub data Order { signal: Signal, blocker: Blocker, harm: Harm, seen_at: Moment }
+pub data Order {
+  signal: Signal,
+  blocker: Blocker,
+  harm: Harm,
+  seen_at: Moment,
+  follows_cancel: Bool = false,  // A cancel has already reached this session in this transaction.
+}
+
+// What a session was doing when it was canceled.
+pub data Warning {
+  query_start: Moment? = none,
+  repeated_in: TransactionId? = none,  // its transaction, if this wasn't the first cancel there
+}
+
+pub fn Order.warning(self) -> Warning {
+  session = @blocker.session
+  repeated_in = if @follows_cancel { session.transaction } else { none }
+  Warning { query_start: session.query_started_at, repeated_in }
+}
 
 pub type Event =
   | jam  // A blocker has done enough harm for long enough.
@@ -50,10 +69,10 @@ data Case {
   stage: Stage = :watched,
   due_at: MonotonicTime,  // when it may go on to the next stage
   report: Report? = none,
-  canceled_query_start: Moment? = none,  // when the query that it had at the cancel began
+  warning: Warning = Warning {},  // empty until it's canceled
 }
 
-pub type Breaker { pub readonly policy: Policy, cases: Map<SessionId, Case> }
+pub type Breaker { pub readonly policy: Policy, cases: Map<SessionId, Case>, cancels: Cancels }
   // A case belongs to one session, and a protected session's is never eligible.
   claim every id, case in @cases { case.blocker.session.id == id }
   claim every _, case in @cases {
@@ -75,14 +94,13 @@ pub spec fn Breaker.warned_until(self, id: SessionId) -> MonotonicTime? {
   if @cases.get(id) is some(case) and case.stage is :canceled { case.due_at } else { none }
 }
 
-pub spec fn Breaker.canceled_query_start(self, id: SessionId) -> Moment? {
-  (try @cases.get(id)).canceled_query_start
-}
+pub spec fn Breaker.warning_of(self, id: SessionId) -> Warning? { @cases.get(id)?.warning }
 
-// Whether it's in the same open transaction, and has begun no other query since any cancel.
+// Whether it's in the same open transaction, and has begun no other query since any first cancel.
 spec fn Case.is_undisturbed(self, later: Session) -> Bool {
   has_moved_on = @stage is :canceled | :disconnected | :lingering
-    and later.query_started_at != @canceled_query_start
+    and later.query_started_at != @warning.query_start
+    and later.transaction != @warning.repeated_in
   @blocker.session.transaction is some(transaction)
     and later.transaction == transaction
     and not has_moved_on
@@ -151,14 +169,14 @@ pub spec fn Breaker.owes_signal(
 pub fn Breaker.new(take policy: Policy) -> Breaker {
   claim result.policy == old policy and result.cases.is_empty()
 
-  Breaker { policy, cases: Map() }
+  Breaker { policy, cases: Map(), cancels: Cancels.new() }
 }
 
 // The next snapshot has to list these sessions, even if they block nobody by then.
 pub fn Breaker.followed_numbers(self) -> List<Int> {
   claim every id, _ in @cases { result.has(id.number) }
 
-  @cases.map((id, _) => id.number)
+  @cases.map((id, _) => id.number) + @cancels.session_numbers()
 }
 
 // Brings the cases up to date with a snapshot that arrived at `now`.
@@ -264,12 +282,13 @@ pub fn Breaker.observe(edit self, snapshot: Snapshot, now: MonotonicTime) -> Lis
   }
 
   // So a warning only lasts while that very session blocks somebody or stays in the query that was
-  // canceled, and a poll never starts one.
+  // canceled, or in a transaction that was canceled twice. A poll never starts one.
   claim every id: SessionId {
     if @warned_until(id) is some(deadline) {
       (old self).warned_until(id) == deadline
-        and @canceled_query_start(id) == (old self).canceled_query_start(id)
-        and snapshot.shows_id_holding_on(id, @canceled_query_start(id))
+        and @warning_of(id) is some(warning)
+        and (old self).warning_of(id) == warning
+        and snapshot.shows_id_holding_on(id, warning.query_start, warning.repeated_in)
     }
   }
 
@@ -283,6 +302,7 @@ pub fn Breaker.observe(edit self, snapshot: Snapshot, now: MonotonicTime) -> Lis
   blocking =
     Map.of(blockers.find(snapshot, @policy.protected), blocker => (blocker.session.id, blocker))
   endings = @close_cases(blocking, @find_quiet(snapshot, blocking, now))
+  @cancels.observe(snapshot, blocking, now, @policy.forget_after)
 
   chains = Chains.new(snapshot)
   var notices = List<Notice>()
@@ -437,11 +457,14 @@ fn Case.is_continued_by(self, later: Blocker) -> Bool {
 }
 
 // Whether the session is taken to have its locks still, when there's no waiter to show that. With
-// a query after the cancel, it may have released them and taken new ones.
+// a query after the cancel, it may have released them and taken new ones. But the cancel may also
+// have fallen between two queries, so a transaction only gets the benefit of that doubt once.
 fn Case.keeps_locks(self, later: Session) -> Bool {
   later.transaction is not none
     and later.transaction == @blocker.session.transaction
-    and (@stage is :watched or later.query_started_at == @canceled_query_start)
+    and (@stage is :watched
+      or later.query_started_at == @warning.query_start
+      or later.transaction == @warning.repeated_in)
 }
 
 // Returns what there is to report of this case, once.
@@ -511,7 +534,9 @@ pub fn Breaker.next_order(self, asked_at: MonotonicTime) -> Order? {
 
   orders = @cases.filter_map((_, case) => {
     signal = try case.next_signal(@policy, asked_at)
-    Order { signal, blocker: case.blocker, harm: case.tally.harm, seen_at: case.seen_at }
+    Case { blocker, seen_at, .. } = case
+    follows_cancel = @cancels.has_reached(blocker.session.id, blocker.session.transaction)
+    Order { signal, blocker, harm: case.tally.harm, seen_at, follows_cancel }
   })
 
   orders.max_by(order => (order.harm.delay, order.harm.waiters))
@@ -537,9 +562,7 @@ pub fn Breaker.record_sent(edit self, order: Order, now: MonotonicTime) -> Notic
   claim @cases.get(order.blocker.session.id) is some(case)
     and case.due_at == now + @policy.grace
     and case.stage == if order.signal is :cancel { Stage.canceled } else { Stage.disconnected }
-  claim if order.signal is :cancel {
-    @canceled_query_start(order.blocker.session.id) == order.blocker.session.query_started_at
-  }
+  claim if order.signal is :cancel { @warning_of(order.blocker.session.id) == order.warning() }
 
   edit case = @cases.get(order.blocker.session.id) else panic("an order comes from a case")
   case.due_at = now + @policy.grace
@@ -550,7 +573,8 @@ pub fn Breaker.record_sent(edit self, order: Order, now: MonotonicTime) -> Notic
 
   case.stage = stage
   if order.signal is :cancel {
-    case.canceled_query_start = order.blocker.session.query_started_at
+    case.warning = order.warning()
+    @cancels.add(order.blocker.session, case.forget_at)
   }
 
   case.notice(event)
@@ -562,8 +586,7 @@ pub fn Breaker.record_unsent(edit self, order: Order, now: MonotonicTime) {
   claim @changes_only(order.blocker.session.id, old self) and @keeps_harm_and_reports(old self)
   claim @cases.get(order.blocker.session.id)?.stage
     == (old @cases).get(order.blocker.session.id)?.stage
-  claim @canceled_query_start(order.blocker.session.id)
-    == (old self).canceled_query_start(order.blocker.session.id)
+  claim @warning_of(order.blocker.session.id) == (old self).warning_of(order.blocker.session.id)
 
   // It never cuts a waiting period short.
   claim @cases.get(order.blocker.session.id) is some(case)

@@ -51,9 +51,17 @@ pub spec fn Snapshot.shows_id_blocking(self, id: SessionId) -> Bool {
 }
 
 // Whether it's blocking, or else is in an open transaction and has begun no query after that one.
-pub spec fn Snapshot.shows_id_holding_on(self, id: SessionId, query_start: Moment?) -> Bool {
+// In the transaction `canceled_twice`, any query will do.
+pub spec fn Snapshot.shows_id_holding_on(
+  self,
+  id: SessionId,
+  query_start: Moment?,
+  canceled_twice: TransactionId?,
+) -> Bool {
   @shows_id_blocking(id) or any session in @sessions {
-    session.id == id and session.transaction is not none and session.query_started_at == query_start
+    session.id == id
+      and session.transaction is not none
+      and (session.query_started_at == query_start or session.transaction == canceled_twice)
   }
 }
 

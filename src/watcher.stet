@@ -16,9 +16,13 @@ spec fn was_canceled(id: SessionId) -> Bool {
   any Database.send(order) returned answer { confirms_cancel(order, answer, id) }
 }
 
-spec fn has_held_on(id: SessionId, query_start: Moment?) -> Bool {
+spec fn has_held_on(id: SessionId, cancel: Order) -> Bool {
+  was = cancel.blocker.session
+  canceled_twice = if cancel.follows_cancel { was.transaction } else { none }
   every Database.list_sessions returned answer {
-    if answer is :listed(snapshot) { snapshot.shows_id_holding_on(id, query_start) }
+    if answer is :listed(snapshot) {
+      snapshot.shows_id_holding_on(id, was.query_started_at, canceled_twice)
+    }
   }
 }
 
@@ -47,7 +51,7 @@ pub fn run(policy: Policy, interval: Duration, is_dry_run: Bool, record: fn(Noti
       or (was_canceled(id)
         and after Database.send(earlier) returned answer {
           if confirms_cancel(earlier, answer, id) and not was_canceled(id) {
-            has_held_on(id, earlier.blocker.session.query_started_at)
+            has_held_on(id, earlier)
               and any read_clock returned start { has_polled_since(start + policy.grace) }
           }
         })
@@ -67,8 +71,8 @@ pub fn run(policy: Policy, interval: Duration, is_dry_run: Bool, record: fn(Noti
         was_canceled(id)
           and after Database.send(earlier) returned answer {
             if confirms_cancel(earlier, answer, id) and not was_canceled(id) {
-              has_held_on(id, earlier.blocker.session.query_started_at)
-                and breaker.canceled_query_start(id) == earlier.blocker.session.query_started_at
+              has_held_on(id, earlier)
+                and breaker.warning_of(id) == earlier.warning()
                 and any read_clock returned start { start + policy.grace <= deadline }
             }
           }

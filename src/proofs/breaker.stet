@@ -25,7 +25,7 @@ spec fn Breaker.leads_to(
     and identical(case.tally, tally)
     and if @ongoing_case(blocker) is some(earlier) {
       case.due_at == earlier.due_at
-        and case.canceled_query_start == earlier.canceled_query_start
+        and case.warning == earlier.warning
         and (case.stage == earlier.stage
           or (earlier.stage is :disconnected and case.stage is :lingering))
     } else {
