@@ -154,9 +154,9 @@ test "a fresh start leaves the earlier harm behind" {
     == ["5 let_go 1", "35 jam 1", "35 canceled 1"]
 }
 
-test "one that reaches the front unreported has only its present waiters" {
+test "one that reaches the front without having been a root has only its present waiters" {
   var run = Run.new()
-  expect run.poll(each(0, 1), [holder(1), waiter(2, [1])]) == []
+  expect run.poll(each(0, 1), [backup(9), waiter(1, [9]), waiter(2, [1])]) == []
   expect run.poll(1, [waiter(1, [9]), waiter(2, [1])]) == []
   expect run.poll(20, [holder(1), waiter(3, [1], 0s)]) == []
 }
@@ -283,6 +283,44 @@ test "and so does a root whose next waiter finds it in a protected root's place"
   var run = Run.new()
   expect run.poll(1, jam) == [] and run.poll(2, lull) == []
   expect run.poll(1, [backup(9), waiter(1, [9]), new_waiter(run)]) == ["3 jam 1", "3 canceled 1"]
+}
+
+// Session 1 is waiting, with session 2 still behind it.
+const stuck_too: List<Session> = [waiter(1, [9]), waiter(2, [1])]
+
+test "a root that often waits briefly is reported, canceled and disconnected" {
+  var run = Run.new(default_times), happened = List<Text>()
+  for _ in 0..5 { happened += run.poll(3, jam) + run.poll(1, stuck_too) }
+  expect happened == ["9 jam 1", "9 canceled 1", "14 disconnected 1"]
+}
+
+test "its patience is paused from the last poll at the front to the next" {
+  var run = Run.new()
+  expect run.poll(1, jam) == [] and run.poll(1, each(jam, lull, stuck_too + [backup(9)])) == []
+  expect run.poll(20, stuck_too) == [] and run.poll(1, each(jam, lull)) == []
+  expect run.poll(1, jam) == ["23 jam 1", "23 canceled 1"]
+}
+
+test "its harm adds up meanwhile, but it's only reported at the front" {
+  var run = Run.new()
+  expect run.poll(5, [holder(1), waiter(2, [1], 0s)]) == []
+  expect run.poll(40, [waiter(1, [9]), waiter(2, [1], 0s)]) == []
+  expect run.poll(1, [holder(1), new_waiter(run)]) == ["45 jam 1", "45 canceled 1"]
+}
+
+test "it starts afresh if it's left waiting with nobody behind it, or if it lets go" {
+  has_let_go = [Session { ..next_transaction, blocked_by: [9] }, waiter(3, [1], -3s)]
+  var run = Run.new()
+  expect run.poll(2, jam) == [] and run.poll(1, stuck_too) == []
+  expect run.poll(1, each(own_turn, own_turn + [backup(9)], copy has_let_go[..])) == []
+  expect run.poll(3, jam) == ["6 jam 1", "6 canceled 1"]
+}
+
+test "so does a root that took a protected one's place, and then waits for somebody eligible" {
+  var run = Run.new()
+  expect run.poll(1, jam) == [] and run.poll(1, stuck_too + [backup(9)]) == []
+  expect run.poll(2, [waiter(1, [8]), holder(8)]) == []
+  expect run.poll(3, jam) == ["6 jam 1", "6 canceled 1"]
 }
 
 test "it's forgotten once no poll has shown it blocking for long enough" {
