@@ -609,6 +609,7 @@ data ModelJam {
   blocker: Blocker,
   blocked_at: Int,
   was_quiet: Bool = false,
+  has_been_root: Bool = false,
   behind: List<(Session, Int)> = [],  // each session that a poll showed behind it, and when
   due_at: Int,
   events: List<Event> = [],
@@ -631,7 +632,7 @@ fn ModelJam.harm(self) -> Harm {
 fn ModelJam.lets_go(self, sessions: [Session], found: [Blocker], now: Int) -> Bool {
   was = @blocker.session
   session = sessions.first_where(other => other.id == was.id) else return true
-  if not @blocker.is_at_front and @events.is_empty() { return true }
+  if not @blocker.is_at_front and @events.is_empty() and not @has_been_root { return true }
 
   if not @was_quiet and found.any(blocker => blocker.session.id == was.id) {
     has_lasting_wait = sessions.any(other => {
@@ -647,10 +648,16 @@ fn ModelJam.lets_go(self, sessions: [Session], found: [Blocker], now: Int) -> Bo
   }
 
   blocks_nobody = found.all(blocker => blocker.session.id != was.id)
+  with_reader = snapshot(sessions + [waiter(99, [was.id.number])])
+  keeps_place = not was.is_root()
+    and @blocker.is_at_front
+    and blockers.find(with_reader, policy.protected)
+      .any(blocker => blocker.session == session and blocker.is_at_front)
+  waits_its_turn = @has_been_root and not session.is_root() and not keeps_place
   session.transaction is none
     or session.transaction != was.transaction
     or (blocks_nobody and now - @blocked_at >= 10)
-    or (blocks_nobody and @events.is_empty() and was.is_root() and not session.is_root())
+    or (blocks_nobody and @events.is_empty() and waits_its_turn)
     or (@canceled_as is some(canceled)
       and canceled.query_started_at != session.query_started_at
       and not (@was_second_cancel and canceled.transaction == session.transaction))
@@ -708,8 +715,14 @@ fn Model.observe(edit self, sessions: [Session], now: Int) -> List<Outcome> {
 
   for edit case in @jams {
     sighting = found.first_where(blocker => blocker.session.id == case.blocker.session.id)
+    was_behind = not case.was_quiet and not case.blocker.is_at_front
+    if case.events.is_empty() and (was_behind or sighting?.is_at_front == false) {
+      case.due_at += 1
+    }
+
     case.was_quiet = sighting is none
     case.blocker = sighting else continue
+    if case.blocker.session.is_root() { case.has_been_root = true }
     case.blocked_at = now
     case.behind += sessions_behind(case.blocker.session, sessions).map(session => (session, now))
     if now < case.due_at or case.harm().delay < 30s { continue }
@@ -812,6 +825,31 @@ test "whatever came before, a root that has waited its turn is spared for the wh
       expect not has_waited.has(id) and now >= (spared_until.get(id) else 0)
       if notice.event is :let_go { reported.swap_remove(id) } else { reported.add(id) }
     }
+  }
+}
+
+test "however a root's waits fall, it's reported just when its time at the front has added up" (
+  seed: u64,
+) {
+  var rng = random.new(seed), run = Run.new(default_times)
+  var at_front = 0s, was_at_front = true
+  expect run.poll(1, jam) == []
+  while at_front < default_times.patience {
+    (sessions, is_at_front): (List<Session>, Bool) = match rng.below(4) {
+      0 => (jam, true)
+      1 => (stuck_too + [backup(9)], true)
+      2 => (stuck_too + [holder(9)], false)
+      else => (stuck_too + [importer(waiter(9, [8])), holder(8)], false)
+    }
+
+    if was_at_front and is_at_front { at_front += 1s }
+    was_at_front = is_at_front
+
+    events = run
+      .poll_once(sessions, _ => false)
+      .filter(notice => notice.blocker.session.id.number == 1)
+      .map(notice => notice.event)
+    expect events == if at_front < default_times.patience { [] } else { [:jam, :canceled] }
   }
 }
 
