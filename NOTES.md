@@ -26,13 +26,16 @@
 12. Remembered harm never passes to another session, or survives a fresh start.
 13. A session is only signaled if the latest poll shows it blocking somebody.
 14. An unreported root that a poll then shows waiting and blocking nobody gets the whole
-    `--patience` again, before it's reported or signaled.
+    `--patience` again, before it's reported or signaled. One that has taken a protected root's place
+    is the exception, as below.
 15. All the entries of one jam have the same `work_start`.
 16. A tag never changes a query's row in the digest, or who is signaled. The open questions give
     the limits.
 17. All the entries of one jam have the same `source`.
 18. A cancel only counts as a second if the first reached the very same session, in the very same
     transaction.
+19. An unreported root's patience isn't used up while the polls show it stuck behind somebody
+    eligible.
 
 ## Other rules
 - It's for PostgreSQL 14 or later.
@@ -58,10 +61,14 @@
     for another protected session. So a plain line for one row or one lock is left alone.
 - A jam is put down to the front of its chain: the root, or a session in a protected root's place.
   Those further back aren't reported, even if they're protected.
-- A blocker that was waiting itself starts afresh once it reaches the front, with the whole
-  `--patience` and only its present waiters. But a reported blocker that waits and returns to the
-  front keeps its harm, its stage and its deadline, so it may be signaled at once. So does one that
-  was in a protected root's place at the last poll that showed it blocking.
+- A blocker that was waiting itself, and hasn't yet been a root, starts afresh once it reaches the
+  front, with the whole `--patience` and only its present waiters. But a reported blocker that waits
+  and returns to the front keeps its harm, its stage and its deadline, so it may be signaled at once.
+  So does one that was in a protected root's place at the last poll that showed it blocking.
+- An unreported root is an unreported blocker that a poll has shown blocking and waiting for nobody,
+  since it last started afresh. If it leaves the front while it blocks somebody, and hasn't let go,
+  its harm goes on adding up, but it isn't reported or signaled. Its patience is paused, from the
+  last poll before it left to the first that shows it at the front again, or quiet.
 - A transaction is known by when it began and by Postgres's virtual id for it. So those that are sent
   in one message, or that one command such as `vacuum` goes through, are each judged by themselves.
 - A session that blocks somebody at two polls in a row hasn't let go if it's in the same transaction,
@@ -72,8 +79,9 @@
   but still in the same open transaction, even if it's waiting itself. It keeps its harm, stage,
   deadline and reported query, and its patience or grace runs on. Nothing is logged, saved or
   signaled for it. If it blocks again in that transaction, the same jam goes on.
-  - The exception is an unreported blocker that was a root at the last poll that showed it blocking.
-    If a poll shows it waiting and blocking nobody, it's forgotten, and nothing is logged or saved.
+  - The exception is an unreported root. If a poll shows it waiting and blocking nobody, it's
+    forgotten, and nothing is logged or saved. But it's quiet if it was in a protected root's place
+    when it last blocked, and would be again if it held somebody up.
 - A blocker also lets go, and would start afresh, at the first poll that shows any of these:
   - It's gone. Or it blocks nobody, or was quiet at the previous poll, and Postgres doesn't show it
     in that transaction.
@@ -84,7 +92,8 @@
 - A first cancel is remembered until its transaction ends, or no poll has shown the session blocking,
   at the front or not, for `--forget-after`. It carries over no harm or patience. One that's sent
   while Postgres shows no open transaction isn't remembered.
-- A failed poll changes nothing, though the time until the next one counts toward every deadline.
+- A failed poll changes nothing, though the time until the next one counts toward every deadline
+  that isn't paused.
 - A cancel always comes first, even for an idle transaction, where it has no effect.
 - A disconnect also needs the blocker to be eligible still. It's sent once. If the session outlasts
   that too, the log says that it needs a person.

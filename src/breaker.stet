@@ -63,7 +63,8 @@ type Stage = watched | canceled | disconnected | lingering
 data Case {
   blocker: Blocker,  // as it was in the latest snapshot that showed it blocking
   seen_at: Moment,
-  is_quiet: Bool = false,  // It blocks nobody now, but is still in that transaction.
+  is_quiet: Bool = false,       // It blocks nobody now, but is still in that transaction.
+  has_been_root: Bool = false,  // A poll has shown it blocking, and waiting for nobody.
   forget_at: MonotonicTime,
   tally: Tally,
   stage: Stage = :watched,
@@ -72,15 +73,22 @@ data Case {
   warning: Warning = Warning {},  // empty until it's canceled
 }
 
-pub type Breaker { pub readonly policy: Policy, cases: Map<SessionId, Case>, cancels: Cancels }
+pub type Breaker {
+  pub readonly policy: Policy,
+  cases: Map<SessionId, Case>,
+  cancels: Cancels,
+  observed_at: MonotonicTime = MonotonicTime.distant_past(),  // when the latest snapshot arrived
+}
   // A case belongs to one session, and a protected session's is never eligible.
   claim every id, case in @cases { case.blocker.session.id == id }
   claim every _, case in @cases {
     if case.blocker.standing() is :eligible { not @policy.protected.covers(case.blocker.session) }
   }
 
-  // One that's only stuck in somebody else's jam has no case, unless it was reported.
-  claim every _, case in @cases { case.blocker.is_at_front or case.is_reported() }
+  // One that's only stuck in somebody else's jam has no case, unless it was a root or was reported.
+  claim every _, case in @cases {
+    case.blocker.is_at_front or case.has_been_root or case.is_reported()
+  }
 
 // Whether every case that isn't quiet is of a session that this snapshot shows blocking somebody.
 pub spec fn Breaker.reflects(self, snapshot: Snapshot) -> Bool {
@@ -106,13 +114,27 @@ spec fn Case.is_undisturbed(self, later: Session) -> Bool {
     and not has_moved_on
 }
 
-// Whether it's unreported, and was waiting for nobody at the last poll that showed it blocking.
-spec fn Case.is_unreported_root(self) -> Bool {
-  @report is none and @blocker.session.blocked_by.size == 0
+spec fn Case.is_unreported_root(self) -> Bool { @report is none and @has_been_root }
+
+spec fn Case.may_be_quiet(self, later: Session, snapshot: Snapshot, protected: Protected) -> Bool {
+  keeps_protected_roots_place = @blocker.is_at_front
+    and @blocker.session.blocked_by.size > 0
+    and fronts.has_only_immovable_ahead(later, snapshot, protected)
+  @is_undisturbed(later)
+    and (later.blocked_by.size == 0 or not @is_unreported_root() or keeps_protected_roots_place)
 }
 
-spec fn Case.may_be_quiet(self, later: Session) -> Bool {
-  @is_undisturbed(later) and (later.blocked_by.size == 0 or not @is_unreported_root())
+// A case's deadline after a snapshot that arrives at `now`. `is_behind` is whether that shows it
+// blocking, but not at the front. The time between two polls is patience only if neither does.
+spec fn Breaker.next_due_at(
+  self,
+  case: Case,
+  is_behind: Bool,
+  now: MonotonicTime,
+) -> MonotonicTime {
+  runs_on =
+    case.report is not none or (not is_behind and (case.is_quiet or case.blocker.is_at_front))
+  if runs_on { case.due_at } else { case.due_at + (now - @observed_at) }
 }
 
 // The case of the jam that this sighting carries on, if it's the very same session and it hasn't
@@ -134,7 +156,7 @@ spec fn Breaker.ongoing_case(self, later: Blocker) -> Case? {
     is_same_work or has_lasting_wait
   }
 
-  is_back_in_line = not later.is_at_front and earlier.report is none
+  is_back_in_line = not later.is_at_front and earlier.report is none and not earlier.has_been_root
   if is_same_session and holds_on and not is_back_in_line { earlier } else { none }
 }
 
@@ -203,13 +225,15 @@ pub fn Breaker.observe(edit self, snapshot: Snapshot, now: MonotonicTime) -> Lis
     }
   }
 
-  // One that blocks nobody now is either quiet, with all else as it was, or has let go.
+  // One that blocks nobody now has let go, or else is quiet. That ends any pause in its patience,
+  // and leaves all else as it was.
   claim every id, earlier in old @cases {
     if every blocker in found { blocker.session.id != id } {
       if now < earlier.forget_at and any session in snapshot.sessions {
-        session.id == id and earlier.may_be_quiet(session)
+        session.id == id and earlier.may_be_quiet(session, snapshot, @policy.protected)
       } {
-        @cases.get(id) is some(case) and identical(case, Case { ..earlier, is_quiet: true })
+        due_at = (old self).next_due_at(earlier, false, now)
+        @cases.get(id) is some(case) and identical(case, Case { ..earlier, is_quiet: true, due_at })
       } else {
         not @cases.has(id)
       }
@@ -220,15 +244,14 @@ pub fn Breaker.observe(edit self, snapshot: Snapshot, now: MonotonicTime) -> Lis
     not (@cases.get(notice.blocker.session.id) is some(case) and case.is_quiet)
   }
 
-  // An unreported root's patience never runs on while it waits its turn, whoever is behind it,
-  // unless that puts it in a protected root's place.
+  // An unreported root's patience never runs on while it waits its turn, unless only a protected
+  // root is to blame. It has as much left as it had at the previous poll.
   claim every id, earlier in old @cases {
-    if earlier.is_unreported_root() and @cases.has(id) {
-      any session in snapshot.sessions {
+    if earlier.is_unreported_root() and @cases.get(id) is some(case) {
+      case.due_at == earlier.due_at + (now - old @observed_at) or any session in snapshot.sessions {
         session.id == id
-          and (session.blocked_by.size == 0
-            or (snapshot.shows_blocking(session)
-              and fronts.is_front_of_chain(session, snapshot, @policy.protected)))
+          and (fronts.is_front_of_chain(session, snapshot, @policy.protected)
+            or fronts.has_only_immovable_ahead(session, snapshot, @policy.protected))
       }
     }
   }
@@ -261,11 +284,12 @@ pub fn Breaker.observe(edit self, snapshot: Snapshot, now: MonotonicTime) -> Lis
       or any notice in result { notice.event is :jam and notice.blocker == case.blocker }
   }
 
-  // A jam that goes on keeps its stage and its deadline. Any other starts with a clean slate.
+  // A jam that goes on keeps its stage, and its deadline but for any pause. Any other starts with a
+  // clean slate.
   claim every _, case in @cases {
     if not case.is_quiet {
       if (old self).ongoing_case(case.blocker) is some(earlier) {
-        case.due_at == earlier.due_at
+        case.due_at == (old self).next_due_at(earlier, not case.blocker.is_at_front, now)
           and (case.stage == earlier.stage
             or (earlier.stage is :disconnected and case.stage is :lingering))
       } else {
@@ -301,10 +325,12 @@ pub fn Breaker.observe(edit self, snapshot: Snapshot, now: MonotonicTime) -> Lis
 
   blocking =
     Map.of(blockers.find(snapshot, @policy.protected), blocker => (blocker.session.id, blocker))
-  endings = @close_cases(blocking, @find_quiet(snapshot, blocking, now))
+  chains = Chains.new(snapshot)
+  quiet = @find_quiet(chains, blocking, now)
+  @pause_patience(blocking, now)
+  endings = @close_cases(blocking, quiet)
   @cancels.observe(snapshot, blocking, now, @policy.forget_after)
 
-  chains = Chains.new(snapshot)
   var notices = List<Notice>()
   spec kept = @cases
   prove every id, blocker in blocking { found.has(blocker) and blocker.session.id == id }
@@ -318,7 +344,11 @@ pub fn Breaker.observe(edit self, snapshot: Snapshot, now: MonotonicTime) -> Lis
     identical(
       kept.get(id),
       if (old self).ongoing_case(blocker) is some(earlier) {
-        Case { ..earlier, is_quiet: false }
+        Case {
+          ..earlier,
+          is_quiet: false,
+          due_at: (old self).next_due_at(earlier, not blocker.is_at_front, now),
+        }
       } else {
         none
       },
@@ -361,6 +391,7 @@ pub fn Breaker.observe(edit self, snapshot: Snapshot, now: MonotonicTime) -> Lis
     })
 
     case.blocker = blocker
+    if blocker.session.is_root() { case.has_been_root = true }
     case.seen_at = snapshot.taken_at
     case.forget_at = forget_at
     case.tally.add_pileup(chains, blocker.position)
@@ -379,7 +410,7 @@ pub fn Breaker.observe(edit self, snapshot: Snapshot, now: MonotonicTime) -> Lis
 
 fn Breaker.find_quiet(
   self,
-  snapshot: Snapshot,
+  chains: Chains,
   blocking: Map<SessionId, Blocker>,
   now: MonotonicTime,
 ) -> Set<SessionId> {
@@ -388,19 +419,51 @@ fn Breaker.find_quiet(
       == (@cases.get(id) is some(case)
         and not blocking.has(id)
         and now < case.forget_at
-        and any session in snapshot.sessions { session.id == id and case.may_be_quiet(session) })
+        and any session in chains.snapshot.sessions {
+          session.id == id and case.may_be_quiet(session, chains.snapshot, @policy.protected)
+        })
   }
 
-  Set.of(snapshot.sessions.filter_map(session => {
+  Set.of(chains.snapshot.sessions.filter_map(session => {
     case = try @cases.get(session.id)
-
-    // A root that's back in line will need a chance to finish once it's had its turn.
-    is_back_in_line = case.blocker.session.is_root() and not session.is_root()
-    if is_back_in_line and not case.is_reported() { return none }
-
-    is_quiet = not blocking.has(session.id) and now < case.forget_at and case.keeps_locks(session)
+    is_quiet = not blocking.has(session.id)
+      and now < case.forget_at
+      and case.keeps_locks(session)
+      and not case.waits_its_turn(session, chains, @policy.protected)
     if is_quiet { session.id } else { none }
   }))
+}
+
+// An unreported root that's back in line, with nobody behind it, will need a chance to finish once
+// it's had its turn. But one that had taken a protected root's place may still be in that place.
+fn Case.waits_its_turn(self, later: Session, chains: Chains, protected: Protected) -> Bool {
+  if @is_reported() or not @has_been_root or later.is_root() { return false }
+
+  stood_in = @blocker.is_at_front and not @blocker.session.is_root()
+  not (stood_in and fronts.could_be_front(later, chains, protected))
+}
+
+// Gives the time since the previous poll back to each unreported blocker that was stuck behind the
+// front of its chain then, or is now.
+fn Breaker.pause_patience(edit self, blocking: Map<SessionId, Blocker>, now: MonotonicTime) {
+  claim @policy == old @policy and @observed_at == now
+  claim every id: SessionId {
+    if (old @cases).get(id) is some(earlier) {
+      due_at = (old self).next_due_at(earlier, blocking.get(id)?.is_at_front == false, now)
+      @cases.get(id) is some(case) and identical(case, Case { ..earlier, due_at })
+    } else {
+      not @cases.has(id)
+    }
+  }
+
+  elapsed = now - @observed_at
+  for id, edit case in @cases {
+    was_behind = not case.is_quiet and not case.blocker.is_at_front
+    is_behind = blocking.get(id) is some(blocker) and not blocker.is_at_front
+    if not case.is_reported() and (was_behind or is_behind) { case.due_at += elapsed }
+  }
+
+  @observed_at = now
 }
 
 // Forgets those who have let go, and returns the ends of the jams that were reported.
@@ -442,8 +505,9 @@ fn Case.holds_on(self, blocking: Map<SessionId, Blocker>, quiet: Set<SessionId>)
 // Whether this later sighting of the same session shows that it never let go. A pooled connection
 // may have gone on to another request's work, which deserves a fresh start.
 fn Case.is_continued_by(self, later: Blocker) -> Bool {
-  // One that's back in line will need a chance to finish when it reaches the front again.
-  if not @is_reported() and not later.is_at_front { return false }
+  // One that's back in line will need a chance to finish when it reaches the front again. A
+  // root gets that from the pause in its patience.
+  if not @is_reported() and not @has_been_root and not later.is_at_front { return false }
 
   if @is_quiet { return @keeps_locks(later.session) }
 
@@ -469,7 +533,7 @@ fn Case.keeps_locks(self, later: Session) -> Bool {
 
 // Returns what there is to report of this case, once.
 fn Case.review(edit self, policy: Policy, now: MonotonicTime) -> Event? {
-  if not @is_reported() and @is_due(policy, now) {
+  if not @is_reported() and @blocker.is_at_front and @is_due(policy, now) {
     @report = Report {
       query: @blocker.session.query,
       work_start: @blocker.session.work_started_at(),

@@ -291,7 +291,7 @@ const stuck_too: List<Session> = [waiter(1, [9]), waiter(2, [1])]
 test "a root that often waits briefly is reported, canceled and disconnected" {
   var run = Run.new(default_times), happened = List<Text>()
   for _ in 0..5 { happened += run.poll(3, jam) + run.poll(1, stuck_too) }
-  expect happened == ["9 jam 1", "9 canceled 1", "14 disconnected 1"]
+  expect happened == ["9 jam 1", "9 canceled 1", "14 disconnected 1", "19 lingering 1"]
 }
 
 test "its patience is paused from the last poll at the front to the next" {

@@ -47,6 +47,25 @@ spec fn is_immovable(number: Int, depth: Int, snapshot: Snapshot, protected: Pro
   }
 }
 
+pub spec fn has_only_immovable_ahead(
+  session: Session,
+  snapshot: Snapshot,
+  protected: Protected,
+) -> Bool {
+  opaque
+  any depth: Size {
+    every ahead in session.blocked_by { is_immovable(ahead, depth, snapshot, protected) }
+  }
+}
+
+// Whether the session would be at the front of its chain, if it held somebody up.
+pub fn could_be_front(session: Session, chains: Chains, protected: Protected) -> Bool {
+  claim result == has_only_immovable_ahead(session, chains.snapshot, protected)
+
+  immovable = find_immovable(chains, protected, find_bottlenecks(chains.snapshot, protected))
+  session.blocked_by.all(ahead => immovable.has(ahead))
+}
+
 // Returns whether each of the snapshot's sessions is at the front of its chain.
 pub fn find(chains: Chains, protected: Protected) -> List<Bool> {
   spec snapshot = chains.snapshot

@@ -11,7 +11,9 @@ spec fn Breaker.leads_to(
 ) -> Bool {
   case.blocker == blocker
     and not case.is_quiet
-    and (blocker.is_at_front or case.is_reported())
+    and (blocker.is_at_front or case.has_been_root or case.is_reported())
+    and case.has_been_root
+      == (blocker.session.is_root() or @ongoing_case(blocker)?.has_been_root == true)
     and case.seen_at == snapshot.taken_at
     and case.forget_at == now + @policy.forget_after
     and (if @ongoing_report(blocker) is some(report) {
@@ -24,11 +26,11 @@ spec fn Breaker.leads_to(
     and @tally_for(blocker, snapshot) is some(tally)
     and identical(case.tally, tally)
     and if @ongoing_case(blocker) is some(earlier) {
-      case.due_at == earlier.due_at
+      case.due_at == @next_due_at(earlier, not blocker.is_at_front, now)
         and case.warning == earlier.warning
         and (case.stage == earlier.stage
           or (earlier.stage is :disconnected and case.stage is :lingering))
     } else {
-      case.stage is :watched and case.due_at == now + @policy.patience
+      blocker.is_at_front and case.stage is :watched and case.due_at == now + @policy.patience
     }
 }
