@@ -111,6 +111,48 @@ test "a blocker, a waiter or a bystander keeps its transaction just until it beg
   expect (transactions[0] == transactions[1]) == (earlier == later)
 }
 
+// Postgres 18 lists a session that's connecting with no database. Earlier ones leave it out.
+type Listing = left_out | without_database | here | elsewhere
+type Locked = our_table | our_database | other_table | other_database | shared_table
+
+test "every wait in this database is listed, and nobody who is connecting can be signaled" {
+  (listing, locked) = (each(Listing.all), each(Locked.all))
+  _ = list_after("""
+    update pg_locks
+    set
+      database = case {locked.name} when 'our_table' then oid when 'other_table' then 1 else 0 end,
+      objid = case {locked.name} when 'our_database' then oid when 'other_database' then 1 end,
+      classid = case when {locked is :our_database | :other_database} then 'pg_database'::regclass end
+    from pg_database
+    where datname = current_database() and not granted
+    """)
+  listed = list_after(match listing {
+    :left_out => "delete from pg_stat_activity where pid = 2"
+    :without_database => "update pg_stat_activity set datname = null where pid = 2"
+    :here => "update pg_stat_activity set datname = current_database() where pid = 2"
+    :elsewhere => "update pg_stat_activity set datname = 'another' where pid = 2"
+  })
+
+  is_connecting = listing is :left_out | :without_database and locked is :our_table | :our_database
+  found = listed.sessions.filter(session => session.id.number == 2)
+  expect found.size == if is_connecting or listing is :here { 1 } else { 0 }
+  for session in found {
+    expect session.blocked_by == [1, 5] and session.waiting_since == moment(-1m)
+    expect (session.kind is :client) == not is_connecting
+  }
+}
+
+test "a waiter that has gone since the locks were read isn't taken to be connecting" {
+  _ = list_after(
+    "update pg_locks set database = oid from pg_database where datname = current_database()"
+  )
+  _ = list_after("""
+    create or replace function pg_blocking_pids(int) returns int[] language sql
+      as 'select array[]::int[]'
+    """)
+  expect list_after("delete from pg_stat_activity where pid = 2").sessions == [holder(3)]
+}
+
 const aborted = "idle in transaction (aborted)"
 
 // Returns the query that's read for session 1, if Postgres shows this state and this text.

@@ -45,3 +45,30 @@ test "a waiter with neither time has one query, which doesn't count again once i
   expect harm_of([(untimed, 0s)]) == Harm { waiters: 1, delay: 0s, held_up: 1 }
   expect harm_of([(untimed, 0s), (timed, 1s)]) == Harm { waiters: 1, delay: 1s, held_up: 1 }
 }
+
+fn connecting(session: Session) -> Session {
+  Session { ..untracked(session), id: SessionId { ..session.id, started_at: none } }
+}
+
+// Each poll comes a second after the last, and may show a new wait.
+test "a session does the same harm, however long it was connecting for" (
+  begins_wait: List<Bool>,
+  connected_at: u8,
+) {
+  var plain = List<(Session, Duration)>(), late = List<(Session, Duration)>(), since = 0s
+  for poll, is_new in begins_wait {
+    if is_new { since = 1s * poll }
+    session = untracked(stuck(since, since))
+    plain.push((session, 1s * (poll + 1)))
+    late.push((if poll < connected_at { connecting(session) } else { session }, 1s * (poll + 1)))
+  }
+
+  expect harm_of(late) == harm_of(plain)
+}
+
+test "a session is the one that was connecting just if it had begun by then" {
+  (began, waiters) = each((-1s, 1), (2s, 1), (2s + 1us, 2))
+  later = Session { ..stuck(3s, 3s), id: SessionId { number: 2, started_at: moment(began) } }
+  expect harm_of([(connecting(stuck(0s, 0s)), 2s), (later, 4s), (later, 5s)])
+    == Harm { waiters, delay: 4s, held_up: 2 }
+}
