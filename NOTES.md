@@ -22,7 +22,8 @@
 9. What a session shows while idle in an aborted transaction is never printed or saved as its query.
 10. One transaction never counts twice in one row of the digest, if its `session_start` and its
     `work_start` are both known.
-11. No moment of one session's waiting counts twice toward a blocker's harm.
+11. No moment of one session's waiting counts twice toward a blocker's harm, even if it was connecting
+    for some of it.
 12. Remembered harm never passes to another session, or survives a fresh start.
 13. A session is only signaled if the latest poll shows it blocking somebody.
 14. An unreported root that a poll then shows waiting and blocking nobody gets the whole
@@ -53,6 +54,12 @@
     overlap, that time counts once.
   - `held_up` counts different queries. A query is known by its session and when it began, or when
     its wait began if Postgres doesn't say. A waiter that has never shown either time counts as one.
+- A session that waits for a lock of the watched database while it connects is a waiter like any
+  other, and the same waiter once it's in. It's protected until then, and if it blocks somebody, its
+  standing is `still connecting`.
+  - Postgres gives only its number. So one of its own workers that's starting up counts too, and two
+    sessions with one number that both wait while connecting are one of a blocker's `waiters`.
+  - Its wait isn't counted if it's for a table that all databases share, such as `pg_authid`.
 - A waiting session is in a protected root's place, at any depth, if all of these hold. It's then
   reported like a root, and is eligible unless it's protected.
   - Every chain ahead of it ends at a protected root. None reaches a deadlock or an unlisted session.

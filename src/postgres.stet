@@ -67,6 +67,9 @@ data SessionRow is sql.Row {
 // The workers of a parallel query are folded into their leader, as pg_blocking_pids does. That
 // function locks all of the server's lock tables, so it's called only for sessions that wait.
 //
+// A session that's connecting has no row in pg_stat_activity, or none with a database, so it goes
+// by its lock's. Nor has one that ended since the locks were read, but by now nobody blocks that.
+//
 // A query that failed may be mistyped, so that a value in it looks like a name. So an aborted
 // transaction's is never read. The label that takes its place is its own shape.
 fn read_snapshot(followed: [Int]) -> Snapshot {
@@ -79,13 +82,17 @@ fn read_snapshot(followed: [Int]) -> Snapshot {
       select pid, min(virtualtransaction) as virtual_id from lock where granted group by pid
     ), wait as materialized (
       select
-        coalesce(activity.leader_pid, activity.pid) as pid,
-        pg_blocking_pids(coalesce(activity.leader_pid, activity.pid)) as blocked_by,
+        coalesce(activity.leader_pid, lock.pid) as pid,
+        pg_blocking_pids(coalesce(activity.leader_pid, lock.pid)) as blocked_by,
         min(lock.waitstart) as since,
-        bool_or(lock.locktype = 'tuple') as is_in_line_for_row
-      from lock join pg_stat_activity activity using (pid)
-      where not lock.granted and activity.datname = current_database()
-      group by coalesce(activity.leader_pid, activity.pid)
+        bool_or(lock.locktype = 'tuple') as is_in_line_for_row,
+        bool_and(activity.datname is null) as is_connecting
+      from lock
+        left join pg_stat_activity activity using (pid)
+        left join pg_database locked on locked.oid
+          = case when lock.classid = 'pg_database'::regclass then lock.objid else lock.database end
+      where not lock.granted and coalesce(activity.datname, locked.datname) = current_database()
+      group by coalesce(activity.leader_pid, lock.pid)
     ), involved as (
       select pid from wait
       union select unnest(blocked_by) from wait
@@ -97,6 +104,7 @@ fn read_snapshot(followed: [Int]) -> Snapshot {
       case
         when pid = 0 then 'prepared_transaction'
         when activity.backend_type <> 'client backend' then 'system'
+        when wait.is_connecting then 'connecting'
         when activity.datname <> current_database() then 'other_database'
         when activity.backend_start is null then 'out_of_reach'
         when current_setting('is_superuser')::bool then 'client'
@@ -126,7 +134,7 @@ fn read_snapshot(followed: [Int]) -> Snapshot {
       left join transaction using (pid)
       left join pg_stat_activity activity using (pid)
       left join pg_roles role on role.oid = activity.usesysid
-    where (activity.pid is not null or pid = 0)
+    where (activity.pid is not null or pid = 0 or wait.blocked_by[1] is not null)
     order by pid
     """))
 

@@ -16,6 +16,7 @@ pub table Reason       | description: Str {
   other_database       | "in another database"
   prepared_transaction | "prepared transaction"
   out_of_reach         | "our role lacks the rights"
+  connecting           | "still connecting"
 }
 
 pub spec fn Protected.covers(self, session: Session) -> Bool {
@@ -34,6 +35,7 @@ pub fn Protected.reason(self, session: Session) -> Reason? {
     :other_database => :other_database
     :prepared_transaction => :prepared_transaction
     :out_of_reach => :out_of_reach
+    :connecting => :connecting
     :client if @users.has(session.user) => :user
     :client if @applications.has(session.application) => :application
     :client if backup_tools.has(session.application) => :backup

@@ -3,7 +3,7 @@ import sql
 import ./queries { Query }
 
 // Postgres reuses a session's number, so it takes the start time as well to tell sessions apart.
-// That time is hidden for a session that our role may not see.
+// That time is hidden for a session that our role may not see, or that's still connecting.
 pub data SessionId { number: Int, started_at: Moment? }
 
 // Tells one session's transactions apart. Those that are sent in one message all have the same
@@ -17,6 +17,7 @@ pub type Kind =
   | other_database
   | prepared_transaction  // holds locks, but has no process to signal
   | out_of_reach          // our role may not see it, or may not signal it
+  | connecting            // waiting for a lock before it can run its first query
 
 pub Kind is sql.Row
 

@@ -4,7 +4,11 @@ import ./sessions { Session, SessionId, Snapshot }
 import ./timelines { Timeline }
 
 // A query is known by when it began, or else by when its wait did.
-data Waiter { waited: Timeline, queries: Set<Moment> = Set() }
+data Waiter {
+  waited: Timeline,
+  queries: Set<Moment> = Set(),
+  seen_at: Moment,  // the latest time at which it's known to have had its number
+}
 
 // A session that's waiting has a query, even if Postgres hasn't given either time yet.
 fn Waiter.held_up(self) -> Size { max(@queries.size, 1) }
@@ -28,8 +32,8 @@ spec fn Tally.counts(self, id: SessionId, fact: Fact) -> Bool {
   }
 }
 
-spec fn shows(session: Session, now: Moment, id: SessionId, fact: Fact) -> Bool {
-  session.id == id and match fact {
+spec fn shows(session: Session, now: Moment, fact: Fact) -> Bool {
+  match fact {
     :was_behind => true
     :waited_at(moment) => session.waiting_since is some(since) and since <= moment < now
     :began_query_at(moment) => session.query_started_at == moment
@@ -51,23 +55,25 @@ pub fn Tally.add_pileup(edit self, chains: Chains, blocker: Size) {
     every fact: Fact {
       @counts(id, fact)
         == ((old self).counts(id, fact) or any at in chains.pileup(blocker)[1..] {
-          shows(snapshot.sessions[at], snapshot.taken_at, id, fact)
+          (old self).counted_id(snapshot.sessions[at]) == id
+            and shows(snapshot.sessions[at], snapshot.taken_at, fact)
         })
     }
   }
 
   behind = chains.pileup(blocker)[1..]
+  ids = behind.map(at => @counted_id(chains.snapshot.sessions[at]))
   for done, at in behind {
     invariant every id: SessionId {
       every fact: Fact {
         @counts(id, fact)
           == ((old self).counts(id, fact) or any i in 0..done {
-            shows(snapshot.sessions[behind[i]], snapshot.taken_at, id, fact)
+            ids[i] == id and shows(snapshot.sessions[behind[i]], snapshot.taken_at, fact)
           })
       }
     }
 
-    @add(chains.snapshot.sessions[at], chains.snapshot.taken_at)
+    @add(ids[done], chains.snapshot.sessions[at], chains.snapshot.taken_at)
   }
 }
 
@@ -80,15 +86,30 @@ pub fn with_pileup(earlier: Tally?, snapshot: Snapshot, blocker: Size) -> Tally?
   tally
 }
 
-fn Tally.add(edit self, session: Session, now: Moment) {
-  claim every id: SessionId {
+// A session that was seen while it connected, with no start time, goes on being counted that way.
+// If this one had begun by then, it's the same, since two sessions never have one number at once.
+fn Tally.counted_id(self, session: Session) -> SessionId {
+  connecting = SessionId { number: session.id.number, started_at: none }
+  earlier = @waiters.get(connecting) else return session.id
+  had_begun = (session.id.started_at is some(start) and start <= earlier.seen_at)
+    or (session.waiting_since is some(since) and since <= earlier.seen_at)
+  if had_begun { connecting } else { session.id }
+}
+
+fn Tally.add(edit self, id: SessionId, session: Session, now: Moment) {
+  claim every other: SessionId {
     every fact: Fact {
-      @counts(id, fact) == ((old self).counts(id, fact) or shows(session, now, id, fact))
+      @counts(other, fact)
+        == ((old self).counts(other, fact) or (other == id and shows(session, now, fact)))
     }
   }
 
-  counted = @waiters.get(session.id)?.held_up() else 0
-  edit waiter = @waiters.get_or_insert_by(session.id, () => Waiter { waited: Timeline.new() })
+  // A session can begin, and begin to wait, while the snapshot is being taken.
+  seen_at = max(now, session.waiting_since else now)
+
+  counted = @waiters.get(id)?.held_up() else 0
+  edit waiter = @waiters.get_or_insert_by(id, () => Waiter { waited: Timeline.new(), seen_at })
+  waiter.seen_at = max(waiter.seen_at, seen_at)
   if session.waiting_since is some(since) { @harm.delay += waiter.waited.add(since, now) }
   if (session.query_started_at else session.waiting_since) is some(start) {
     waiter.queries.add(start)

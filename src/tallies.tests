@@ -8,7 +8,7 @@ fn stuck(query: Duration, since: Duration) -> Session {
 // Each session comes with the time of the poll that showed it.
 fn harm_of(sightings: [(Session, Duration)]) -> Harm {
   var tally = Tally.new()
-  for (session, now) in sightings { tally.add(session, moment(now)) }
+  for (session, now) in sightings { tally.add(tally.counted_id(session), session, moment(now)) }
   tally.harm
 }
 
