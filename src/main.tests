@@ -265,9 +265,10 @@ fn journal_of(lines: [Line]) -> Text {
     at = "2027-01-{line.day.zero_pad(2)}T03:00:{(index + 1).zero_pad(2)}Z"
     held_up = line.held_up.map(count => ",\"held_up\":{count}") else ""
     source = line.source.map(name => ",\"source\":{name}") else ""
+    shape = line.shape.replace(`"`, `\"`)
     journal += "\{\"at\":\"{at}\",\"event\":\"{line.event}\",\"session\":{line.session},"
       + "\"user\":\"app\",\"application\":\"web\",\"waiters\":{line.waiters},"
-      + "\"delay_ms\":{line.delay_ms},\"shape\":\"{line.shape}\"{held_up}{line.starts}{source}}\n"
+      + "\"delay_ms\":{line.delay_ms},\"shape\":\"{shape}\"{held_up}{line.starts}{source}}\n"
   }
 
   journal
@@ -607,4 +608,19 @@ test "a source that isn't a string damages its line" with scenarios {
       stderr: "pileup: damaged lines were left out: 2\n",
     }
   })
+}
+
+test "long shapes are grouped just as they were saved" with scenarios {
+  whole = "select " + List.filled_by(60, n => "\"works\".\"column_number_{n}\"").join(", ")
+  (earlier, shortened) = (whole[..955], whole[..500] + " ...")
+  sources = ["works#show", "works#index", "bookmarks#create", "Search::ReindexJob"]
+  lines = [Line { shape: earlier, source: `"works#show"` }]
+    + List.filled_by(4, at => Line { session: at, shape: shortened, source: "\"{sources[at]}\"" })
+  by_source = "Search::ReindexJob (1), bookmarks#create (1), works#index (1), works#show (1)"
+  expect_digest("--min-jams 1", lines, """
+    JAMS  CANCELS  DISCONNECTS  HELD UP  WORST DELAY  LAST SEEN   QUERY
+       4        0            0        8          30s  2027-01-07  {shortened} -- {by_source}
+       1        0            0        2          30s  2027-01-07  {earlier} -- works#show (1)
+
+    """)
 }

@@ -23,6 +23,7 @@ const stand_ins: Sql = """
     select pid, 'virtualxid', true, '3/1', '3/1' from unnest(array[1, 2, 3]) pid;
   insert into public.pg_locks (pid, locktype, granted, virtualtransaction, waitstart)
     values (2, 'relation', false, '3/1', to_timestamp(1800000000 - 60));
+  create table public.pg_settings as select name, setting from pg_settings;
   create function public.clock_timestamp() returns timestamptz language sql
     as 'select to_timestamp(1800000000)';
   create function public.pg_blocking_pids(int) returns int[] language sql as 'select array[1, 5]';
@@ -172,4 +173,17 @@ test "nothing is read of an aborted transaction's query, and all of any other" (
   for state in ["active", "idle", "idle in transaction", "fastpath function call", "disabled"] {
     expect query_read(state, text) == Query(text)
   }
+}
+
+// Returns what's read of this query, from a server whose `track_activity_query_size` is `size`.
+fn query_cut_to(size: Size, text: Str) -> Query {
+  _ = list_after(
+    "update pg_settings set setting = {size}::int where name = 'track_activity_query_size'"
+  )
+  query_read("active", text.first_bytes(size - 1))
+}
+
+test "a value isn't shown if the server cuts it off early" {
+  query = query_cut_to(100, `select 'it\'s /*job:secret*/ ` + "secret ".repeat(20) + "'")
+  expect query.shape() == "select ?" and query.source() is none
 }
