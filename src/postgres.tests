@@ -187,3 +187,22 @@ test "a value isn't shown if the server cuts it off early" {
   query = query_cut_to(100, `select 'it\'s /*job:secret*/ ` + "secret ".repeat(20) + "'")
   expect query.shape() == "select ?" and query.source() is none
 }
+
+type QuerySize = Int where 100 <= it <= 4096
+
+test "at any size, a long shape is shortened just if its query comes within 4 bytes" (
+  size: QuerySize,
+) {
+  for room in [1, 4, 5] {
+    name = "a".repeat(size - room)
+    expected = if room <= 4 and name.size > 500 { "{name[..500]} ..." } else { name }
+    expect query_cut_to(size, name).shape() == expected
+  }
+}
+
+test "at any size, nothing is shown of a value that's cut off" (size: QuerySize) {
+  for quote in ["''", `\'`] {
+    query = query_cut_to(size, "select 'it{quote}s " + "secret /*job:secret*/ ".repeat(size))
+    expect query.shape() == "select ?" and query.source() is none
+  }
+}
