@@ -1,12 +1,8 @@
 # Notes
 ## Open questions about the spec
-- After a restart, or with a second watcher, one transaction can be reported again with the same
-  shape and another source. Which should the digest list it under? For now it's that of the first
-  `jam` entry, even if that has none.
-- Rule 16 can't be kept for a query's row in two cases. Is that acceptable?
-  - Postgres cuts a long query off before we see it, and a tag takes up some of the room.
-  - After a string with `\'` in it, rule 7 comes first. The query is shown only as far as that
-    string if a tag brings it to 1,020 bytes, or has an odd quote that could end the string.
+- An unreported root may take a protected root's place, and then wait with nobody behind it. Should
+  it be forgotten like any other root? For now it's remembered while only the protected root is to
+  blame, and otherwise forgotten, so that rule 19 holds.
 
 ## Rules that must always hold
 1. A protected session is never canceled or disconnected.
@@ -30,8 +26,10 @@
     `--patience` again, before it's reported or signaled. One that has taken a protected root's place
     is the exception, as below.
 15. All the entries of one jam have the same `work_start`.
-16. A tag never changes a query's row in the digest, or who is signaled. The open questions give
-    the limits.
+16. A tag never changes a query's row in the digest, or who is signaled. There are two limits for the
+    row. README.md gives the one for a query that's cut off. And after a string with `\'` in it,
+    rule 7 comes first. The query may be shown only as far as that string if a tag brings it to
+    1,020 bytes, has an odd quote that could end the string, or has `--` in a name.
 17. All the entries of one jam have the same `source`.
 18. A cancel only counts as a second if the first reached the very same session, in the very same
     transaction.
@@ -133,8 +131,7 @@
   transaction is listed under its last query, though an earlier one may have taken the lock.
 - Queries are grouped regardless of their values, comments, spacing, case and the length of their
   lists, where a list is items of one form between commas. So a chain of `or` or `when` gets a row
-  of the digest for each length. Postgres keeps only the first 1,024 bytes by default
-  (`track_activity_query_size`), so a query that's longer may be split over several rows too.
+  of the digest for each length.
 - What a `SET` statement assigns counts as a value, even if it's a bare word or in double quotes.
   That includes `SET ROLE`, and a setting that's stored by `ALTER ROLE`, `DATABASE` or `SYSTEM`.
 - A query is shown only as far as a string with `\'` in it, if that string might go on, as it would
@@ -149,15 +146,16 @@
   - A controller and an action give the source `works#update`. Otherwise a job gives its name. A
     query's source comes from its last tag that gives one. `(failed query)` has none.
   - What might be part of a value isn't a tag, by rule 7. That takes in a comment that would be in
-    quotes with `standard_conforming_strings` off, unless the query is under 1,020 bytes and would
-    then be left unclosed, so that Postgres couldn't have run it that way.
+    quotes with `standard_conforming_strings` off, unless the query is under 1,020 bytes, isn't
+    cut off, and would then be left unclosed, so that Postgres couldn't have run it that way.
 - In `status`, QUERY ends with ` -- works#update` if the query has a source. The log's `jam` line
   ends with ` source="works#update"`, always in quotes.
 - Each new entry has the `source` of the query that its jam was reported with, or leaves it out if
   there's none. On reading, a missing, null or empty one is none, and any other that isn't a string
   makes the line damaged.
 - In the digest, QUERY ends with the row's jams by source, as in ` -- works#update (2), Sweep (1)`.
-  They're counted as for JAMS. The most come first, and ties go in byte order. Jams without a source
-  aren't listed, and nor is a source that has no jam in that row.
+  They're counted as for JAMS, and a transaction counts under its first `jam` entry's source, even if
+  that has none. The most come first, and ties go in byte order. Jams without a source aren't
+  listed, and nor is a source that has no jam in that row.
 - The digest lists the most jams first, and then the worst delay. Its dates are in UTC. A jam's peak
   is saved when the jam ends.

@@ -64,6 +64,13 @@ query is shown as `(failed query)`, whatever it was. **Any other session's misty
 show a value,** as when it's waiting for a lock and hasn't failed yet, or when it failed outside a
 transaction in a session that holds an advisory lock.
 
+Postgres cuts a long query off. One counts as cut off if it fills the server's
+`track_activity_query_size` to within 4 bytes, which is 1,020 or more by default. If it's still over
+500 bytes without its values, only the first 500 are kept, less any split character or final space,
+and then ` ...`. So **queries that begin alike can share a row of the digest, and one that's only
+sometimes cut off can have several.** So can one that's cut off before it has 500 bytes to show.
+Entries that are already in a journal stay as they are.
+
 ## Which page or job it was
 Have the site tag each query with a comment that gives a `controller` and an `action`, or a `job`:
 

@@ -8,6 +8,7 @@ import server/db
 import ./breaker { Order }
 import ./database { Database }
 import ./queries { Query }
+import ./query_limits { QueryLimit }
 import ./sessions { Kind, Session, SessionId, Snapshot, TransactionId }
 
 pub type Postgres { pool: db.Database }
@@ -46,6 +47,8 @@ pub Postgres is Database {
   }
 }
 
+data ServerRow is sql.Row { now: Moment, query_size: Size }
+
 data SessionRow is sql.Row {
   number: Int,
   started_at: Moment?,
@@ -73,8 +76,12 @@ data SessionRow is sql.Row {
 // A query that failed may be mistyped, so that a value in it looks like a name. So an aborted
 // transaction's is never read. The label that takes its place is its own shape.
 fn read_snapshot(followed: [Int]) -> Snapshot {
-  taken_at =
-    db.one<Moment>(db.unchecked("select clock_timestamp()")) else panic("it selects one row")
+  server = db.one<ServerRow>(db.unchecked("""
+    select clock_timestamp() as now, setting::int as query_size
+    from pg_settings
+    where name = 'track_activity_query_size'
+    """))
+    else panic("every role can see that setting")
   rows = db.all<SessionRow>(db.unchecked("""
     with lock as materialized (
       select * from pg_locks where (not granted or locktype = 'virtualxid')
@@ -138,16 +145,17 @@ fn read_snapshot(followed: [Int]) -> Snapshot {
     order by pid
     """))
 
-  Snapshot { taken_at, sessions: rows.map(row => row.session()) }
+  limit = QueryLimit { size: server.query_size }
+  Snapshot { taken_at: server.now, sessions: rows.map(row => row.session(limit)) }
 }
 
-fn SessionRow.session(self) -> Session {
+fn SessionRow.session(self, limit: QueryLimit) -> Session {
   Session {
     id: SessionId { number: @number, started_at: @started_at },
     kind: @kind,
     user: @user_name,
     application: @application,
-    query: Query(@query),
+    query: Query(@query, limit),
     query_started_at: @query_started_at,
     transaction: @transaction_started_at.map(started_at => {
       TransactionId { started_at, virtual_id: @virtual_transaction }

@@ -2,6 +2,7 @@
 // comments, spacing, case or the length of a list have the same shape.
 import sql
 import ./comments
+import ./query_limits { QueryLimit }
 
 type Part = value | name(Text) | operator(Text) | punctuation(Text)
 
@@ -21,9 +22,9 @@ const keywords = Set.of([
   "when", "where",
 ])
 
-pub fn of(query: Str) -> Text {
+pub fn of(query: Str, limit: QueryLimit = QueryLimit {}) -> Text {
   // The quotes in a comment mustn't pass for the end of a string.
-  uncommented = comments.blank_out(query)
+  uncommented = comments.blank_out(query, limit)
   var shape = Shape {}, is_adjacent = false, rest = uncommented[..]
   for token in sql.tokens(query) {
     rest = rest[token.text.size..]
@@ -38,7 +39,7 @@ pub fn of(query: Str) -> Text {
     }
 
     shape.drop_repeated_item()
-    if token.kind is :string and may_end_later(token.text, rest, query) { break }
+    if token.kind is :string and may_end_later(token.text, rest, limit.may_cut_off(query)) { break }
     is_adjacent = token.kind is not (:space | :line_comment | :block_comment | :hint)
   }
 
@@ -49,10 +50,8 @@ pub fn of(query: Str) -> Text {
 
 // Where standard_conforming_strings is off, \' doesn't end a string. We can't see another session's
 // setting, so what looks like the rest of the query may be more of the value.
-fn may_end_later(string: Str, rest: Str, query: Str) -> Bool {
-  string.starts_with("'")
-    and string.contains(`\'`)
-    and (rest.contains("'") or comments.may_be_cut_off(query))
+fn may_end_later(string: Str, rest: Str, may_be_cut_off: Bool) -> Bool {
+  string.starts_with("'") and string.contains(`\'`) and (rest.contains("'") or may_be_cut_off)
 }
 
 // Returns the last part if `distance` is 1, the one before it if it's 2, and so on.
