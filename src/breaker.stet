@@ -90,6 +90,9 @@ pub type Breaker {
     case.blocker.is_at_front or case.has_been_root or case.is_reported()
   }
 
+  // Nobody is signaled unreported, so a pause in patience never moves another deadline.
+  claim every _, case in @cases { case.stage is :watched or case.is_reported() }
+
 // Whether every case that isn't quiet is of a session that this snapshot shows blocking somebody.
 pub spec fn Breaker.reflects(self, snapshot: Snapshot) -> Bool {
   every _, case in @cases {
@@ -117,6 +120,7 @@ spec fn Case.is_undisturbed(self, later: Session) -> Bool {
 spec fn Case.is_unreported_root(self) -> Bool { @report is none and @has_been_root }
 
 spec fn Case.may_be_quiet(self, later: Session, snapshot: Snapshot, protected: Protected) -> Bool {
+  opaque
   keeps_protected_roots_place = @blocker.is_at_front
     and @blocker.session.blocked_by.size > 0
     and fronts.has_only_immovable_ahead(later, snapshot, protected)
@@ -176,16 +180,24 @@ pub spec fn Breaker.has_ignored_cancel(self, blocker: Blocker) -> Bool {
   @ongoing_case(blocker) is some(case) and case.stage is :canceled
 }
 
-// Whether a blocker in the next snapshot will be due a signal, if that's asked for at `asked_at`.
+// Whether a blocker in the next snapshot will be due a signal, if that's asked for at `asked_at`
+// and arrives at `now`.
 pub spec fn Breaker.owes_signal(
   self,
   blocker: Blocker,
   snapshot: Snapshot,
   asked_at: MonotonicTime,
+  now: MonotonicTime,
 ) -> Bool {
   @ongoing_case(blocker) is some(case)
     and @tally_for(blocker, snapshot) is some(tally)
-    and Case { ..case, blocker, is_quiet: false, tally }.is_ready(@policy, asked_at)
+    and Case {
+      ..case,
+      blocker,
+      is_quiet: false,
+      tally,
+      due_at: @next_due_at(case, not blocker.is_at_front, now),
+    }.is_ready(@policy, asked_at)
 }
 
 pub fn Breaker.new(take policy: Policy) -> Breaker {
@@ -355,6 +367,19 @@ pub fn Breaker.observe(edit self, snapshot: Snapshot, now: MonotonicTime) -> Lis
     )
   }
 
+  // Any other has been kept just if it's quiet.
+  prove every id: SessionId {
+    blocking.has(id)
+      or identical(
+        kept.get(id),
+        if quiet.has(id) and (old @cases).get(id) is some(earlier) {
+          Case { ..earlier, is_quiet: true, due_at: (old self).next_due_at(earlier, false, now) }
+        } else {
+          none
+        },
+      )
+  }
+
   for id, blocker in blocking {
     invariant @policy == old @policy
     invariant every other: SessionId {
@@ -398,6 +423,7 @@ pub fn Breaker.observe(edit self, snapshot: Snapshot, now: MonotonicTime) -> Lis
     if case.review(@policy, now) is some(event) { notices.push(case.notice(event)) }
   }
 
+  prove every id: SessionId { blocking.has(id) or identical(@cases.get(id), kept.get(id)) }
   prove every id, case in kept { case.is_quiet or blocking.has(id) }
   prove every id, case in @cases {
     case.is_quiet

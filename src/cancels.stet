@@ -27,6 +27,12 @@ pub fn Cancels.observe(
   now: MonotonicTime,
   forget_after: Duration,
 ) {
+  claim every id: SessionId {
+    every transaction: TransactionId {
+      if @has_reached(id, transaction) { (old self).has_reached(id, transaction) }
+    }
+  }
+
   var kept = Map<SessionId, Canceled>()
   for session in snapshot.sessions {
     canceled = @by_session.get(session.id) else continue

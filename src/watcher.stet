@@ -102,19 +102,25 @@ pub fn run(policy: Policy, interval: Duration, is_dry_run: Bool, record: fn(Noti
 
 // Whether the blocker was due a signal at each reading of the clock so far.
 spec fn is_due_throughout(breaker: Breaker, blocker: Blocker, snapshot: Snapshot) -> Bool {
-  read_clock called
-    and every read_clock returned time { breaker.owes_signal(blocker, snapshot, time) }
+  read_clock called and every read_clock returned asked_at {
+    every read_clock returned now { breaker.owes_signal(blocker, snapshot, asked_at, now) }
+  }
 }
 
 // Sends at most one signal, since that may change who blocks whom.
 fn poll(edit breaker: Breaker, is_dry_run: Bool, report: fn(Notice)) {
   spec protected = (old breaker).policy.protected
 
-  // Nobody in the snapshot who is due a signal does more harm than the one who gets it.
+  // The order is for one of the snapshot's blockers, with all the harm that it has done.
   claim before Database.send(order) {
     last Database.list_sessions returned :listed(snapshot)
       and blockers.find(snapshot, protected).has(order.blocker)
       and (old breaker).tally_for(order.blocker, snapshot)?.harm == order.harm
+  } except [report]
+
+  // Nobody in the snapshot who is due a signal does more harm than the one who gets it.
+  claim before Database.send(order) {
+    last Database.list_sessions returned :listed(snapshot)
       and every rival in blockers.find(snapshot, protected) {
         if snapshot.lists_each_once() and is_due_throughout(old breaker, rival, snapshot) {
           (old breaker).tally_for(rival, snapshot) is some(tally)
