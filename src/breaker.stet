@@ -107,6 +107,10 @@ pub spec fn Breaker.warned_until(self, id: SessionId) -> MonotonicTime? {
 
 pub spec fn Breaker.warning_of(self, id: SessionId) -> Warning? { @cases.get(id)?.warning }
 
+pub spec fn Breaker.remembers_cancel(self, id: SessionId, transaction: TransactionId) -> Bool {
+  @cancels.has_reached(id, transaction)
+}
+
 // Whether it's in the same open transaction, and has begun no other query since any first cancel.
 spec fn Case.is_undisturbed(self, later: Session) -> Bool {
   has_moved_on = @stage is :canceled | :disconnected | :lingering
@@ -328,6 +332,13 @@ pub fn Breaker.observe(edit self, snapshot: Snapshot, now: MonotonicTime) -> Lis
     }
   }
 
+  // Nor does a poll ever make up a cancel, or move one to another session or transaction.
+  claim every id: SessionId {
+    every transaction: TransactionId {
+      if @remembers_cancel(id, transaction) { (old self).remembers_cancel(id, transaction) }
+    }
+  }
+
   // A jam is never blamed on a session that's only stuck in it, whether or not that's protected.
   claim every notice in result {
     if notice.event is :jam {
@@ -428,6 +439,12 @@ pub fn Breaker.observe(edit self, snapshot: Snapshot, now: MonotonicTime) -> Lis
   prove every id, case in @cases {
     case.is_quiet
       or (blocking.get(id) is some(seen) and (old self).leads_to(case, seen, snapshot, now))
+  }
+
+  prove every id, case in @cases {
+    if case.is_quiet and case.stage is :canceled {
+      snapshot.shows_id_holding_on(id, case.warning.query_start, case.warning.repeated_in)
+    }
   }
 
   prove every _, case in @cases { case.is_quiet or found.has(case.blocker) }
@@ -615,6 +632,12 @@ pub fn Breaker.next_order(self, asked_at: MonotonicTime) -> Order? {
       and (order.signal is :disconnect) == (case.stage is :canceled)
   }
 
+  claim if result is some(order) {
+    session = order.blocker.session
+    order.follows_cancel
+      == (session.transaction is some(transaction) and @remembers_cancel(session.id, transaction))
+  }
+
   // No blocker that's ready is passed over, except for one that has done at least as much harm.
   claim every _, case in @cases {
     if case.is_ready(@policy, asked_at) {
@@ -653,6 +676,17 @@ pub fn Breaker.record_sent(edit self, order: Order, now: MonotonicTime) -> Notic
     and case.due_at == now + @policy.grace
     and case.stage == if order.signal is :cancel { Stage.canceled } else { Stage.disconnected }
   claim if order.signal is :cancel { @warning_of(order.blocker.session.id) == order.warning() }
+  claim every id: SessionId {
+    every transaction: TransactionId {
+      session = order.blocker.session
+      @remembers_cancel(id, transaction)
+        == if order.signal is :cancel and session.id == id and session.transaction is not none {
+          session.transaction == transaction
+        } else {
+          (old self).remembers_cancel(id, transaction)
+        }
+    }
+  }
 
   edit case = @cases.get(order.blocker.session.id) else panic("an order comes from a case")
   case.due_at = now + @policy.grace
@@ -677,6 +711,8 @@ pub fn Breaker.record_unsent(edit self, order: Order, now: MonotonicTime) {
   claim @cases.get(order.blocker.session.id)?.stage
     == (old @cases).get(order.blocker.session.id)?.stage
   claim @warning_of(order.blocker.session.id) == (old self).warning_of(order.blocker.session.id)
+
+  claim identical(@cancels, old @cancels)
 
   // It never cuts a waiting period short.
   claim @cases.get(order.blocker.session.id) is some(case)

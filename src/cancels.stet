@@ -29,7 +29,13 @@ pub fn Cancels.observe(
 ) {
   claim every id: SessionId {
     every transaction: TransactionId {
-      if @has_reached(id, transaction) { (old self).has_reached(id, transaction) }
+      @has_reached(id, transaction)
+        == ((old @by_session).get(id) is some(earlier)
+          and earlier.transaction == transaction
+          and (blocking.has(id) or now < earlier.forget_at)
+          and any session in snapshot.sessions {
+            session.id == id and session.transaction == transaction
+          })
     }
   }
 

@@ -5,15 +5,21 @@ import ./blockers { Blocker }
 import ./breaker { Breaker, Notice, Order, Policy }
 import ./database { Database }
 import ./queries { Query }
-import ./sessions { SessionId, Snapshot }
+import ./sessions { SessionId, Snapshot, TransactionId }
 
 spec fn confirms_cancel(order: Order, answer: Database.send, id: SessionId) -> Bool {
   order.signal is :cancel and order.blocker.session.id == id and answer is :sent | :cut_short(:sent)
 }
 
-// Inside an `after`, these three only see the calls that were made since.
+// Inside an `after`, these four only see the calls that were made since.
 spec fn was_canceled(id: SessionId) -> Bool {
   any Database.send(order) returned answer { confirms_cancel(order, answer, id) }
+}
+
+spec fn was_canceled_in(id: SessionId, transaction: TransactionId) -> Bool {
+  any Database.send(order) returned answer {
+    confirms_cancel(order, answer, id) and order.blocker.session.transaction == transaction
+  }
 }
 
 spec fn has_held_on(id: SessionId, cancel: Order) -> Bool {
@@ -57,6 +63,15 @@ pub fn run(policy: Policy, interval: Duration, is_dry_run: Bool, record: fn(Noti
         })
   } except [record]
 
+  // A cancel only counts as a second if the database confirmed an earlier one of that very session,
+  // in that very transaction.
+  claim before Database.send(order) {
+    session = order.blocker.session
+    if order.follows_cancel {
+      session.transaction is some(transaction) and was_canceled_in(session.id, transaction)
+    }
+  } except [record]
+
   claim if is_dry_run { Database.send never called } except [record]
 
   // The claims on `poll` are in terms of its arguments, so those have to be the ones given here.
@@ -76,6 +91,12 @@ pub fn run(policy: Policy, interval: Duration, is_dry_run: Bool, record: fn(Noti
                 and any read_clock returned start { start + policy.grace <= deadline }
             }
           }
+      }
+    }
+
+    invariant every id: SessionId {
+      every transaction: TransactionId {
+        if breaker.remembers_cancel(id, transaction) { was_canceled_in(id, transaction) }
       }
     }
 
