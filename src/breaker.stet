@@ -219,7 +219,7 @@ pub fn Breaker.followed_numbers(self) -> List<Int> {
 
 // Brings the cases up to date with a snapshot that arrived at `now`.
 pub fn Breaker.observe(edit self, snapshot: Snapshot, now: MonotonicTime) -> List<Notice> {
-  claim @policy == old @policy and @reflects(snapshot)
+  claim @policy == old @policy and @observed_at == now and @reflects(snapshot)
 
   // Every blocker at the front has a case, with this snapshot's standing, and so has every jam that
   // goes on. Any other is quiet.
@@ -270,6 +270,28 @@ pub fn Breaker.observe(edit self, snapshot: Snapshot, now: MonotonicTime) -> Lis
             or fronts.has_only_immovable_ahead(session, snapshot, @policy.protected))
       }
     }
+  }
+
+  // So none of it is used up behind somebody eligible, however far behind.
+  claim every session in snapshot.sessions {
+    every ahead in found {
+      if snapshot.uses_each_number_once()
+          and ahead.standing() is :eligible
+          and any through: Size { snapshot.shows_behind(session, ahead.session, through) }
+          and (old @cases).get(session.id) is some(earlier)
+          and earlier.is_unreported_root()
+          and @cases.get(session.id) is some(case) {
+        case.is_unreported_root() and case.due_at == earlier.due_at + (now - old @observed_at)
+      }
+    }
+  }
+
+  // It counts as a root from the first poll that shows it as one, for as long as its jam goes on.
+  claim every _, case in @cases {
+    case.is_quiet
+      or case.has_been_root
+        == (case.blocker.session.blocked_by.size == 0
+          or (old self).ongoing_case(case.blocker)?.has_been_root == true)
   }
 
   // Nobody is reported before their patience has run out.

@@ -21,6 +21,12 @@ pub type Tally { waiters: Map<SessionId, Waiter>, pub readonly harm: Harm }
   claim @harm.delay.micros()
     == min(@waiters.values().sum(waiter => waiter.waited.micros()), 1 << 60)
 
+  claim every _, waiter in @waiters {
+    every moment: Moment {
+      if waiter.waited.covers(moment) { moment < waiter.seen_at }
+    }
+  }
+
 // One thing that a poll can show of a waiter.
 type Fact = was_behind | waited_at(Moment) | began_query_at(Moment)
 
@@ -86,10 +92,24 @@ pub fn with_pileup(earlier: Tally?, snapshot: Snapshot, blocker: Size) -> Tally?
   tally
 }
 
+fn while_connecting(id: SessionId) -> SessionId { SessionId { ..id, started_at: none } }
+
 // A session that was seen while it connected, with no start time, goes on being counted that way.
 // If this one had begun by then, it's the same, since two sessions never have one number at once.
 fn Tally.counted_id(self, session: Session) -> SessionId {
-  connecting = SessionId { number: session.id.number, started_at: none }
+  claim result == session.id
+    or (result == while_connecting(session.id) and @counts(result, :was_behind))
+
+  // No moment that was counted while it connected can be counted again under its full id.
+  claim every moment: Moment {
+    if session.waiting_since is some(since)
+        and since <= moment
+        and @counts(while_connecting(session.id), :waited_at(moment)) {
+      @counts(result, :waited_at(moment))
+    }
+  }
+
+  connecting = while_connecting(session.id)
   earlier = @waiters.get(connecting) else return session.id
   had_begun = (session.id.started_at is some(start) and start <= earlier.seen_at)
     or (session.waiting_since is some(since) and since <= earlier.seen_at)

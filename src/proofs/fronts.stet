@@ -49,6 +49,26 @@ pub proof fn none_ahead_is_eligible(
 
   claim protected.covers(ahead) or not is_front_of_chain(ahead, snapshot, protected)
 
+  none_immovable_is_eligible(session, ahead, through, snapshot, protected)
+}
+
+// Nor is whoever is ahead of a session that could be at the front.
+pub proof fn none_immovable_is_eligible(
+  session: Session,
+  ahead: Session,
+  through: Int,
+  snapshot: Snapshot,
+  protected: Protected,
+) {
+  about snapshot.shows_behind(session, ahead, through),
+    has_only_immovable_ahead(session, snapshot, protected)
+
+  require snapshot.uses_each_number_once(), snapshot.sessions.has(ahead)
+  require has_only_immovable_ahead(session, snapshot, protected),
+    snapshot.shows_behind(session, ahead, through)
+
+  claim protected.covers(ahead) or not is_front_of_chain(ahead, snapshot, protected)
+
   prove every depth: Size {
     if every number in session.blocked_by { is_immovable(number, depth, snapshot, protected) } {
       is_spared(ahead, snapshot, protected)
