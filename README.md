@@ -31,8 +31,17 @@ others. In `watch` that adds up from poll to poll, so it takes in waiters that h
 `waiters` counts the different sessions and `held_up` their different queries, which the digest
 totals as HELD UP. `status` is one look, and shows only the present waits.
 
-Transactions that are sent in one message are judged one by one. But Postgres gives them all the same
-start time, so **if several of them cause jams, the digest counts those as one.**
+A session that gets stuck while it connects is a waiter too, and is never signaled. That takes a
+lock on one of Postgres's own tables, which **can keep `status` or a new `watch` from connecting as
+well.** One on `pg_proc`, `pg_operator` or `pg_amop` can even hold up a `watch` that's running.
+
+Transactions that are sent in one message are judged one by one. But Postgres gives them all the
+same start time, so **if several of them cause jams, the digest counts those as one.**
+
+If a root waits for a lock itself, with others still behind it, its harm goes on adding up and its
+`--patience` is paused. A transaction that begins another query after a cancel is taken to have let
+go once it has no waiters. That's only so for its first cancel, so a job whose cancels fall between
+its queries is disconnected after the second.
 
 A blocker that has no waiters for now, but is still in the same transaction, is quiet. It's left
 alone, but keeps its harm and any cancel, and the same jam goes on if it blocks again. But a root
@@ -104,21 +113,32 @@ the limits that the next section gives.
 - **Who is blamed.** A jam is only reported against a blocker at the front, protected or not.
 - **Harm.** Each poll adds to a blocker's harm everyone who is behind it, and nobody else. Each
   waiter, and each moment that it was seen to have waited, counts exactly once, however many polls
-  or chains show it. Counting the waiters' queries for `held_up` is only tested.
+  or chains show it. A moment that was counted while it was connecting isn't counted again once it's
+  in. That it's then still one waiter is only tested, and so is counting queries for `held_up`.
 - **Who goes first.** If anybody is due a signal as a poll begins, it sends one, except in a dry run
   or a shutdown. Nobody else who was due one has caused more delay, or as much delay to more
   waiters. That counts all the harm so far, including this poll's.
-- **Quiet blockers.** One that was at the front or was reported, and now blocks nobody, is
-  remembered exactly while it's in the same open transaction, has begun no other query since any
-  cancel, and has blocked within `--forget-after`. Its harm, any cancel, its deadline and its
-  reported query stay as they were, and nothing is reported for it.
+- **Quiet blockers.** One that was at the front, has been a root or was reported, and now blocks
+  nobody, is remembered exactly while it's in the same open transaction, has begun no other query
+  since any cancel that wasn't its second there, and has blocked within `--forget-after`. Its harm,
+  any cancel and its reported query stay as they were, and so does its deadline but for the pause
+  below. Nothing is reported for it.
 - **Waiting its turn.** The exception is a root that hasn't been reported. If a poll shows it
-  waiting and blocking nobody, it's forgotten, with nothing reported. When it next blocks, it has
-  the whole `--patience` before it's reported or signaled.
+  waiting and blocking nobody, it's forgotten, with nothing reported, unless it has taken a
+  protected root's place and keeps it. When it next blocks, it has the whole `--patience` before
+  it's reported or signaled.
+- **Paused patience.** If such a root leaves the front with somebody behind it, and hasn't let go,
+  it keeps its harm. Its deadline moves by just the time from the last poll before it left to the
+  first that shows it back, or quiet. A poll that shows it behind somebody eligible, directly or
+  through others, uses up none of its patience.
 - **Disconnects.** A session is only disconnected after the database confirmed a cancel of that very
   session, with the same number and start time. Since the latest such cancel, every poll that got an
-  answer has shown it blocking somebody, or else in an open transaction with no new query. One of
-  those polls began at least `--grace` after the cancel.
+  answer has shown it blocking somebody, or in an open transaction with no new query, or still in
+  the transaction where that cancel was a second one. One of those polls began at least `--grace`
+  after the cancel.
+- **Second cancels.** A cancel only counts as a second if the database confirmed an earlier one of
+  that very session, and the polls before both showed the same transaction. That a first cancel is
+  remembered for just as long as NOTES.md says is only tested.
 - **Fresh starts.** A blocker keeps its harm and any cancel only if it's the same session and hasn't
   let go, as NOTES.md defines that. Any other, such as a newcomer with a reused number, starts again
   with only its present waiters and the whole `--patience`, and gets a cancel before a disconnect.
@@ -143,11 +163,10 @@ out. That they're free of values is only tested, and a mistyped query's may not 
 - Those about `watch` start from the parsed command line and the list of sessions, and end at asking
   the database for a signal, or at making an entry. They say nothing of what the SQL does, or of
   what happens in the database between two polls.
-- Harm, the ranking and quiet blockers are proved for one poll, given what's remembered from the
+- Harm, the ranking, pauses and quiet blockers are proved for one poll, given what's remembered from
   earlier ones. That `watch` keeps that memory from poll to poll, even in an outage, is only tested.
-- The ranking, that nobody eligible is ahead, and that a root that waits its turn is forgotten, are
-  proved for a list that has each session number once. That the SQL gives such a list is only
-  tested.
+- The ranking, that nobody eligible is ahead, and what becomes of a root that waits, are proved for
+  a list that has each session number once. That the SQL gives such a list is only tested.
 - Each poll is proved to ask about every blocker that's remembered. That the SQL then lists the
   quiet ones is only tested.
 - Finding a query's source, writing and reading the journal, and printing the counts are only
@@ -158,20 +177,22 @@ out. That they're free of values is only tested, and a mistyped query's may not 
 ## What's only tested
 - The SQL that lists and signals sessions. It runs on a real Postgres with real locks, also with
   every connection taken. Other roles, other databases, autovacuum, parallel workers, prepared
-  transactions and a reused number are tested with stand-ins for Postgres's views.
+  transactions, a reused number and other settings of `track_activity_query_size` are tested with
+  stand-ins for Postgres's views.
+- That the SQL tells one message's transactions apart, and finds the sessions that are connecting.
 - That an aborted transaction's query is never read.
 - Reading tags, and that one doesn't change a query's row in the digest, within NOTES.md's limits.
 - That the site's functions aren't run in place of Postgres's own.
 - That jams do get cleared, the default times, the pause between polls and before a retry, and that
   each jam and its end are reported once in a run, the end with all its harm.
 - The harm that the log and the journal show.
-- Removing the values from a query, the journal, the rest of the digest and the table that `status`
-  prints.
+- Removing the values from a query, shortening one that's cut off, the journal, the rest of the
+  digest and the table that `status` prints.
 - Size: `status` is right about a line of 2,000 sessions, whether or not its root is protected, and
   `digest` about half a million jams. The scripts print how long those take, but don't fail if
   they're slow. A test runs one jam through 100,000 ended waits, within its time limit. `watch`
   keeps each blocker's waits apart, so 1,000 blockers that all hold up the same 1,000 sessions take
-  about 260 MB, as measured by hand.
+  about 300 MB, as measured by hand.
 
 ## What's checked at run time
 The statement that sends a signal first checks the session's start time and application, and that
