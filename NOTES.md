@@ -18,16 +18,16 @@
 9. What a session shows while idle in an aborted transaction is never printed or saved as its query.
 10. One transaction never counts twice in one row of the digest, if its `session_start` and its
     `work_start` are both known.
-11. No moment of one session's waiting counts twice toward a blocker's harm, even if it was connecting
-    for some of it.
+11. No moment of one session's waiting counts twice toward a blocker's harm, even if it was
+    connecting for some of it.
 12. Remembered harm never passes to another session, or survives a fresh start.
 13. A session is only signaled if the latest poll shows it blocking somebody.
 14. An unreported root that a poll then shows waiting and blocking nobody gets the whole
-    `--patience` again, before it's reported or signaled. One that has taken a protected root's place
-    is the exception, as below.
+    `--patience` again, before it's reported or signaled. One that has taken a protected root's
+    place is the exception, as below.
 15. All the entries of one jam have the same `work_start`.
-16. A tag never changes a query's row in the digest, or who is signaled. There are two limits for the
-    row. README.md gives the one for a query that's cut off. And after a string with `\'` in it,
+16. A tag never changes a query's row in the digest, or who is signaled. There are two limits for
+    the row. README.md gives the one for a query that's cut off. And after a string with `\'` in it,
     rule 7 comes first. The query may be shown only as far as that string if a tag brings it to
     1,020 bytes, has an odd quote that could end the string, or has `--` in a name.
 17. All the entries of one jam have the same `source`.
@@ -60,7 +60,8 @@
   - Its wait isn't counted if it's for a table that all databases share, such as `pg_authid`.
 - A waiting session is in a protected root's place, at any depth, if all of these hold. It's then
   reported like a root, and is eligible unless it's protected.
-  - Every chain ahead of it ends at a protected root. None reaches a deadlock or an unlisted session.
+  - Every chain ahead of it ends at a protected root. None reaches a deadlock or an unlisted
+    session.
   - Nobody ahead of it is eligible.
   - Somebody waits directly for it who is neither just in line for a row, nor also waiting directly
     for another protected session. So a plain line for one row or one lock is left alone.
@@ -68,18 +69,19 @@
   Those further back aren't reported, even if they're protected.
 - A blocker that was waiting itself, and hasn't yet been a root, starts afresh once it reaches the
   front, with the whole `--patience` and only its present waiters. But a reported blocker that waits
-  and returns to the front keeps its harm, its stage and its deadline, so it may be signaled at once.
-  So does one that was in a protected root's place at the last poll that showed it blocking.
+  and returns to the front keeps its harm, its stage and its deadline, so it may be signaled at
+  once. So does one that was in a protected root's place at the last poll that showed it blocking.
 - An unreported root is an unreported blocker that a poll has shown blocking and waiting for nobody,
   since it last started afresh. If it leaves the front while it blocks somebody, and hasn't let go,
   its harm goes on adding up, but it isn't reported or signaled. Its patience is paused, from the
   last poll before it left to the first that shows it at the front again, or quiet.
-- A transaction is known by when it began and by Postgres's virtual id for it. So those that are sent
-  in one message, or that one command such as `vacuum` goes through, are each judged by themselves.
-- A session that blocks somebody at two polls in a row hasn't let go if it's in the same transaction,
-  or a wait from before the previous poll is still stuck on it. Otherwise it starts afresh. If
-  Postgres doesn't say when its transaction began (`track_activities` is off), a disconnect needs
-  that wait.
+- A transaction is known by when it began and by Postgres's virtual id for it. So those that are
+  sent in one message, or that one command such as `vacuum` goes through, are each judged by
+  themselves.
+- A session that blocks somebody at two polls in a row hasn't let go if it's in the same
+  transaction, or a wait from before the previous poll is still stuck on it. Otherwise it starts
+  afresh. If Postgres doesn't say when its transaction began (`track_activities` is off), a
+  disconnect needs that wait.
 - A blocker that was at the front, or was reported, is quiet when a poll shows it blocking nobody
   but still in the same open transaction, even if it's waiting itself. It keeps its harm, stage,
   deadline and reported query, and its patience or grace runs on. Nothing is logged, saved or
@@ -91,12 +93,12 @@
   - It's gone. Or it blocks nobody, or was quiet at the previous poll, and Postgres doesn't show it
     in that transaction.
   - It's quiet, and no poll has shown it blocking for `--forget-after`.
-  - It was canceled, is quiet now or was at the previous poll, and has begun another query since
-    the cancel. That's any but the one which the last poll before the cancel showed. This doesn't apply
+  - It was canceled, is quiet now or was at the previous poll, and has begun another query since the
+    cancel. That's any but the one which the last poll before the cancel showed. This doesn't apply
     after a second confirmed cancel in that transaction, so the usual disconnect follows.
-- A first cancel is remembered until its transaction ends, or no poll has shown the session blocking,
-  at the front or not, for `--forget-after`. It carries over no harm or patience. One that's sent
-  while Postgres shows no open transaction isn't remembered.
+- A first cancel is remembered until its transaction ends, or no poll has shown the session
+  blocking, at the front or not, for `--forget-after`. It carries over no harm or patience. One
+  that's sent while Postgres shows no open transaction isn't remembered.
 - A failed poll changes nothing, though the time until the next one counts toward every deadline
   that isn't paused.
 - A cancel always comes first, even for an idle transaction, where it has no effect.
@@ -154,8 +156,8 @@
   there's none. On reading, a missing, null or empty one is none, and any other that isn't a string
   makes the line damaged.
 - In the digest, QUERY ends with the row's jams by source, as in ` -- works#update (2), Sweep (1)`.
-  They're counted as for JAMS, and a transaction counts under its first `jam` entry's source, even if
-  that has none. The most come first, and ties go in byte order. Jams without a source aren't
+  They're counted as for JAMS, and a transaction counts under its first `jam` entry's source, even
+  if that has none. The most come first, and ties go in byte order. Jams without a source aren't
   listed, and nor is a source that has no jam in that row.
 - The digest lists the most jams first, and then the worst delay. Its dates are in UTC. A jam's peak
   is saved when the jam ends.

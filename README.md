@@ -114,7 +114,8 @@ the limits that the next section gives.
 - **Harm.** Each poll adds to a blocker's harm everyone who is behind it, and nobody else. Each
   waiter, and each moment that it was seen to have waited, counts exactly once, however many polls
   or chains show it. A moment that was counted while it was connecting isn't counted again once it's
-  in. That it's then still one waiter is only tested, and so is counting queries for `held_up`.
+  in. Telling that waiter from a newcomer with its number is only tested, and so is counting the
+  waiters' queries for `held_up`.
 - **Who goes first.** If anybody is due a signal as a poll begins, it sends one, except in a dry run
   or a shutdown. Nobody else who was due one has caused more delay, or as much delay to more
   waiters. That counts all the harm so far, including this poll's.
