@@ -48,14 +48,16 @@ test "watch refuses a time that isn't positive" with scenarios {
 
 test "a name that Postgres would change is refused, since it would protect nobody" with scenarios {
   command = each("status", "watch --journal journal")
-  option = each(
-    "--protect-app importé",
-    "--protect-app web --protect-app {"a".repeat(64)}",
-    "--protect-user {"é".repeat(32)}",
+  (option, limit) = each(
+    ("--protect-app importé", "ASCII"),
+    ("--protect-app web --protect-app {"a".repeat(64)}", "63"),
+    ("--protect-user {"a".repeat(64)}", "63"),
+    ("--protect-user {"é".repeat(32)}", "63"),
   )
   with_database(() => {
     ran = run_command("{command} {option}")
-    expect ran.exit_code == 2 and ran.stderr.contains("has to be as Postgres shows it")
+    expect ran.exit_code == 2 and ran.stdout == ""
+    expect ran.stderr.contains("has to be as Postgres shows it") and ran.stderr.contains(limit)
   })
 }
 
@@ -257,12 +259,13 @@ data Line {
   starts: Text = both_starts,
   source: Text? = none,  // as it's written in JSON
   day: Int = 7,
+  at: Text? = none,  // in place of that time
 }
 
 fn journal_of(lines: [Line]) -> Text {
   var journal = ""
   for index, line in lines {
-    at = "2027-01-{line.day.zero_pad(2)}T03:00:{(index + 1).zero_pad(2)}Z"
+    at = line.at else "2027-01-{line.day.zero_pad(2)}T03:00:{(index + 1).zero_pad(2)}Z"
     held_up = line.held_up.map(count => ",\"held_up\":{count}") else ""
     source = line.source.map(name => ",\"source\":{name}") else ""
     shape = line.shape.replace(`"`, `\"`)
@@ -274,11 +277,75 @@ fn journal_of(lines: [Line]) -> Text {
   journal
 }
 
-fn expect_digest(options: Str, lines: [Line], stdout: Str) {
+fn expect_digest(options: Str, lines: [Line], stdout: Str, damaged: Size = 0) {
+  expect_digest_of_text(options, journal_of(lines), stdout, damaged)
+}
+
+fn expect_digest_of_text(options: Str, journal: Str, stdout: Str, damaged: Size) {
+  var expected = CommandResult { stdout }
+  if damaged > 0 {
+    expected.exit_code = 1
+    expected.stderr = "pileup: damaged lines were left out: {damaged}\n"
+  }
+
   with_database(() => {
-    write_file("journal", journal_of(lines))
-    expect run_command("digest --journal journal {options}") == CommandResult { stdout }
+    write_file("journal", journal)
+    expect run_command("digest --journal journal {options}") == expected
   })
+}
+
+test "an empty journal has no repeat offenders" with scenarios {
+  expect_digest("--min-jams 3", [], "No query has caused 3 or more jams.\n")
+}
+
+const three_held_up = Line { waiters: 3, held_up: "3" }
+
+test "a line that's repeated exactly counts once" with scenarios {
+  cancel = Line { ..three_held_up, event: "canceled", at: "2027-01-08T05:00:02Z" }
+  lines = [
+    Line { ..three_held_up, day: 8 },
+    cancel,
+    Line { ..three_held_up, session: 8, day: 8 },
+    cancel,
+  ]
+  expect_digest("", lines, """
+    JAMS  CANCELS  DISCONNECTS  HELD UP  WORST DELAY  LAST SEEN   QUERY
+       2        1            0        6          30s  2027-01-08  lock works
+
+    """)
+}
+
+test "a torn line costs the entries around it nothing" with scenarios {
+  line = Line { ..three_held_up, day: 8 }
+  torn = `{"at":"2027-01-08T05:00:02Z","event":"ja`
+  journal = "{journal_of([line])}{torn}\n{journal_of([Line { ..line, session: 8 }])}"
+  printed = """
+    JAMS  CANCELS  DISCONNECTS  HELD UP  WORST DELAY  LAST SEEN   QUERY
+       2        0            0        6          30s  2027-01-08  lock works
+
+    """
+  expect_digest_of_text("", journal, printed, damaged: 1)
+}
+
+test "jams whose queries couldn't be seen share a row" with scenarios {
+  line = Line { ..three_held_up, shape: "", day: 8 }
+  expect_digest("", [line, Line { ..line, session: 8 }], """
+    JAMS  CANCELS  DISCONNECTS  HELD UP  WORST DELAY  LAST SEEN   QUERY
+       2        0            0        6          30s  2027-01-08  (not visible)
+
+    """)
+}
+
+test "a row has its latest date in UTC, and its worst delay rounded down" with scenarios {
+  lines = [
+    Line { ..three_held_up, at: "2027-01-07T23:30:00-05:00", delay_ms: 59_999 },
+    Line { ..three_held_up, at: "2027-01-07T12:00:00Z", session: 8 },
+  ]
+  expect_digest("", lines, """
+    JAMS  CANCELS  DISCONNECTS  HELD UP  WORST DELAY  LAST SEEN   QUERY
+       2        0            0        6          59s  2027-01-08  lock works
+
+    """)
 }
 
 test "a jam that's reported twice isn't a repeat offender" with scenarios {
@@ -481,18 +548,12 @@ test "a held_up that isn't a whole number from 0 up damages its line" with scena
     Line { session: 10, held_up: "2.5" },
     Line { session: 11, held_up: "12345678" },
   ]
-  with_database(() => {
-    write_file("journal", journal_of(lines))
-    expect run_command("digest --journal journal") == CommandResult {
-      exit_code: 1,
-      stdout: """
-        JAMS  CANCELS  DISCONNECTS   HELD UP  WORST DELAY  LAST SEEN   QUERY
-           2        0            0  12345702          30s  2027-01-07  lock works
+  printed = """
+    JAMS  CANCELS  DISCONNECTS   HELD UP  WORST DELAY  LAST SEEN   QUERY
+       2        0            0  12345702          30s  2027-01-07  lock works
 
-        """,
-      stderr: "pileup: damaged lines were left out: 3\n",
-    }
-  })
+    """
+  expect_digest("", lines, printed, damaged: 3)
 }
 
 test "huge counts add up exactly" with scenarios {
@@ -596,18 +657,12 @@ test "a source that isn't a string damages its line" with scenarios {
     Line { session: 9, source: "[{update_page}]" },
     Line { session: 10, source: update_page },
   ]
-  with_database(() => {
-    write_file("journal", journal_of(lines))
-    expect run_command("digest --journal journal") == CommandResult {
-      exit_code: 1,
-      stdout: """
-        JAMS  CANCELS  DISCONNECTS  HELD UP  WORST DELAY  LAST SEEN   QUERY
-           2        0            0        4          30s  2027-01-07  lock works -- works#update (2)
+  printed = """
+    JAMS  CANCELS  DISCONNECTS  HELD UP  WORST DELAY  LAST SEEN   QUERY
+       2        0            0        4          30s  2027-01-07  lock works -- works#update (2)
 
-        """,
-      stderr: "pileup: damaged lines were left out: 2\n",
-    }
-  })
+    """
+  expect_digest("", lines, printed, damaged: 2)
 }
 
 test "long shapes are grouped just as they were saved" with scenarios {
