@@ -1,5 +1,8 @@
 // Follows each blocker from one poll to the next, and decides whom to cancel or disconnect.
-part proofs/breaker
+//
+// This file takes in each poll. In breaker/, cases.stet has the life of one blocker, orders.stet
+// chooses the signals, and rules.stet defines what the claims say.
+part breaker/cases, breaker/orders, breaker/rules, proofs/breaker
 
 import ./blockers { Blocker }
 import ./cancels { Cancels }
@@ -19,30 +22,6 @@ pub data Policy {
   forget_after: Duration,  // how long a quiet blocker is remembered
 }
 
-pub type Signal = cancel | disconnect
-
-// `blocker` is from the snapshot that the order rests on, which was taken at `seen_at`. `harm` is
-// what all the polls have shown.
-pub data Order {
-  signal: Signal,
-  blocker: Blocker,
-  harm: Harm,
-  seen_at: Moment,
-  follows_cancel: Bool = false,  // A cancel has already reached this session in this transaction.
-}
-
-// What a session was doing when it was canceled.
-pub data Warning {
-  query_start: Moment? = none,
-  repeated_in: TransactionId? = none,  // its transaction, if this wasn't the first cancel there
-}
-
-pub fn Order.warning(self) -> Warning {
-  session = @blocker.session
-  repeated_in = if @follows_cancel { session.transaction } else { none }
-  Warning { query_start: session.query_started_at, repeated_in }
-}
-
 pub type Event =
   | jam  // A blocker has done enough harm for long enough.
   | canceled
@@ -56,22 +35,6 @@ pub data Report { query: Query, work_start: Moment? }
 
 // `harm` is what all the polls have shown.
 pub data Notice { event: Event, blocker: Blocker, harm: Harm, report: Report }
-
-type Stage = watched | canceled | disconnected | lingering
-
-// One spell of blocking by one session, from when it's at the front of its chain.
-data Case {
-  blocker: Blocker,  // as it was in the latest snapshot that showed it blocking
-  seen_at: Moment,
-  is_quiet: Bool = false,       // It blocks nobody now, but is still in that transaction.
-  has_been_root: Bool = false,  // A poll has shown it blocking, and waiting for nobody.
-  forget_at: MonotonicTime,
-  tally: Tally,
-  stage: Stage = :watched,
-  due_at: MonotonicTime,  // when it may go on to the next stage
-  report: Report? = none,
-  warning: Warning = Warning {},  // empty until it's canceled
-}
 
 pub type Breaker {
   pub readonly policy: Policy,
@@ -92,117 +55,6 @@ pub type Breaker {
 
   // Nobody is signaled unreported, so a pause in patience never moves another deadline.
   claim every _, case in @cases { case.stage is :watched or case.is_reported() }
-
-// Whether every case that isn't quiet is of a session that this snapshot shows blocking somebody.
-pub spec fn Breaker.reflects(self, snapshot: Snapshot) -> Bool {
-  every _, case in @cases {
-    case.is_quiet or snapshot.shows_blocking(case.blocker.session)
-  }
-}
-
-// When this session may be disconnected, if that would be its next signal.
-pub spec fn Breaker.warned_until(self, id: SessionId) -> MonotonicTime? {
-  if @cases.get(id) is some(case) and case.stage is :canceled { case.due_at } else { none }
-}
-
-pub spec fn Breaker.warning_of(self, id: SessionId) -> Warning? { @cases.get(id)?.warning }
-
-pub spec fn Breaker.remembers_cancel(self, id: SessionId, transaction: TransactionId) -> Bool {
-  @cancels.has_reached(id, transaction)
-}
-
-// Whether it's in the same open transaction, and has begun no other query since any first cancel.
-spec fn Case.is_undisturbed(self, later: Session) -> Bool {
-  has_moved_on = @stage is :canceled | :disconnected | :lingering
-    and later.query_started_at != @warning.query_start
-    and later.transaction != @warning.repeated_in
-  @blocker.session.transaction is some(transaction)
-    and later.transaction == transaction
-    and not has_moved_on
-}
-
-spec fn Case.is_unreported_root(self) -> Bool { @report is none and @has_been_root }
-
-spec fn Case.may_be_quiet(self, later: Session, snapshot: Snapshot, protected: Protected) -> Bool {
-  opaque
-  keeps_protected_roots_place = @blocker.is_at_front
-    and @blocker.session.blocked_by.size > 0
-    and fronts.has_only_immovable_ahead(later, snapshot, protected)
-  @is_undisturbed(later)
-    and (later.blocked_by.size == 0 or not @is_unreported_root() or keeps_protected_roots_place)
-}
-
-// A case's deadline after a snapshot that arrives at `now`. `is_behind` is whether that shows it
-// blocking, but not at the front. The time between two polls is patience only if neither does.
-spec fn Breaker.next_due_at(
-  self,
-  case: Case,
-  is_behind: Bool,
-  now: MonotonicTime,
-) -> MonotonicTime {
-  runs_on =
-    case.report is not none or (not is_behind and (case.is_quiet or case.blocker.is_at_front))
-  if runs_on { case.due_at } else { case.due_at + (now - @observed_at) }
-}
-
-// The case of the jam that this sighting carries on, if it's the very same session and it hasn't
-// let go since the previous poll.
-spec fn Breaker.ongoing_case(self, later: Blocker) -> Case? {
-  earlier = try @cases.get(later.session.id)
-  was = earlier.blocker.session
-  is_same_session =
-    was.id.number == later.session.id.number and was.id.started_at == later.session.id.started_at
-  is_new_transaction =
-    was.transaction is some(first) and later.session.transaction is some(second) and first != second
-  is_same_work = was.work_started_at() == later.session.work_started_at()
-    and not is_new_transaction
-    and (was.work_started_at() is not none or earlier.stage is not :canceled)
-  has_lasting_wait = later.oldest_wait is some(since) and since < earlier.seen_at
-  holds_on = if earlier.is_quiet {
-    earlier.is_undisturbed(later.session)
-  } else {
-    is_same_work or has_lasting_wait
-  }
-
-  is_back_in_line = not later.is_at_front and earlier.report is none and not earlier.has_been_root
-  if is_same_session and holds_on and not is_back_in_line { earlier } else { none }
-}
-
-spec fn Breaker.report_of(self, id: SessionId) -> Report? { (try @cases.get(id)).report }
-
-spec fn Breaker.ongoing_report(self, later: Blocker) -> Report? {
-  (try @ongoing_case(later)).report
-}
-
-// All that will have been seen behind a blocker in the next snapshot. A fresh start keeps nothing.
-pub spec fn Breaker.tally_for(self, blocker: Blocker, snapshot: Snapshot) -> Tally? {
-  tallies.with_pileup(@ongoing_case(blocker)?.tally, snapshot, blocker.position)
-}
-
-// Whether a blocker in the next snapshot was canceled in this same jam, and hasn't let go.
-pub spec fn Breaker.has_ignored_cancel(self, blocker: Blocker) -> Bool {
-  @ongoing_case(blocker) is some(case) and case.stage is :canceled
-}
-
-// Whether a blocker in the next snapshot will be due a signal, if that's asked for at `asked_at`
-// and arrives at `now`.
-pub spec fn Breaker.owes_signal(
-  self,
-  blocker: Blocker,
-  snapshot: Snapshot,
-  asked_at: MonotonicTime,
-  now: MonotonicTime,
-) -> Bool {
-  @ongoing_case(blocker) is some(case)
-    and @tally_for(blocker, snapshot) is some(tally)
-    and Case {
-      ..case,
-      blocker,
-      is_quiet: false,
-      tally,
-      due_at: @next_due_at(case, not blocker.is_at_front, now),
-    }.is_ready(@policy, asked_at)
-}
 
 pub fn Breaker.new(take policy: Policy) -> Breaker {
   claim result.policy == old policy and result.cases.is_empty()
@@ -499,15 +351,6 @@ fn Breaker.find_quiet(
   }))
 }
 
-// An unreported root that's back in line, with nobody behind it, will need a chance to finish once
-// it's had its turn. But one that had taken a protected root's place may still be in that place.
-fn Case.waits_its_turn(self, later: Session, chains: Chains, protected: Protected) -> Bool {
-  if @is_reported() or not @has_been_root or later.is_root() { return false }
-
-  stood_in = @blocker.is_at_front and not @blocker.session.is_root()
-  not (stood_in and fronts.could_be_front(later, chains, protected))
-}
-
 // Gives the time since the previous poll back to each unreported blocker that was stuck behind the
 // front of its chain then, or is now.
 fn Breaker.pause_patience(edit self, blocking: Map<SessionId, Blocker>, now: MonotonicTime) {
@@ -560,187 +403,4 @@ fn Breaker.close_cases(
   @cases.retain((_, case) => case.holds_on(blocking, quiet))
   for id, edit case in @cases { case.is_quiet = quiet.has(id) }
   endings
-}
-
-fn Case.holds_on(self, blocking: Map<SessionId, Blocker>, quiet: Set<SessionId>) -> Bool {
-  id = @blocker.session.id
-  if blocking.get(id) is some(blocker) { @is_continued_by(blocker) } else { quiet.has(id) }
-}
-
-// Whether this later sighting of the same session shows that it never let go. A pooled connection
-// may have gone on to another request's work, which deserves a fresh start.
-fn Case.is_continued_by(self, later: Blocker) -> Bool {
-  // One that's back in line will need a chance to finish when it reaches the front again. A
-  // root gets that from the pause in its patience.
-  if not @is_reported() and not @has_been_root and not later.is_at_front { return false }
-
-  if @is_quiet { return @keeps_locks(later.session) }
-
-  // An advisory lock can outlast a transaction, so a wait that has lasted is evidence too.
-  if later.oldest_wait is some(since) and since < @seen_at { return true }
-
-  // With track_activities off, all transactions look alike, which is no ground for a disconnect.
-  if @stage is :canceled and later.session.work_started_at() is none { return false }
-
-  later.session.has_same_work(@blocker.session)
-}
-
-// Whether the session is taken to have its locks still, when there's no waiter to show that. With
-// a query after the cancel, it may have released them and taken new ones. But the cancel may also
-// have fallen between two queries, so a transaction only gets the benefit of that doubt once.
-fn Case.keeps_locks(self, later: Session) -> Bool {
-  later.transaction is not none
-    and later.transaction == @blocker.session.transaction
-    and (@stage is :watched
-      or later.query_started_at == @warning.query_start
-      or later.transaction == @warning.repeated_in)
-}
-
-// Returns what there is to report of this case, once.
-fn Case.review(edit self, policy: Policy, now: MonotonicTime) -> Event? {
-  if not @is_reported() and @blocker.is_at_front and @is_due(policy, now) {
-    @report = Report {
-      query: @blocker.session.query,
-      work_start: @blocker.session.work_started_at(),
-    }
-
-    return :jam
-  }
-
-  if @stage is :disconnected and now >= @due_at {
-    @stage = :lingering
-    return :lingering
-  }
-
-  none
-}
-
-fn Case.is_reported(self) -> Bool { @report is not none }
-
-fn Case.is_due(self, policy: Policy, now: MonotonicTime) -> Bool {
-  now >= @due_at and @tally.harm.delay >= policy.min_delay
-}
-
-fn Case.notice(self, event: Event) -> Notice {
-  report = @report else panic("a jam is reported before anything else happens to it")
-  Notice { event, blocker: @blocker, harm: @tally.harm, report }
-}
-
-fn Case.next_signal(self, policy: Policy, now: MonotonicTime) -> Signal? {
-  if @is_quiet or @blocker.standing() is not :eligible or not @is_due(policy, now) { return none }
-  match @stage {
-    :watched => :cancel
-    :canceled => :disconnect
-    :disconnected | :lingering => none
-  }
-}
-
-spec fn Case.is_ready(self, policy: Policy, now: MonotonicTime) -> Bool {
-  not @is_quiet
-    and @blocker.standing() is :eligible
-    and @stage is :watched | :canceled
-    and @due_at <= now
-    and policy.min_delay <= @tally.harm.delay
-}
-
-// Chooses the most harmful blocker that's due a signal. Pass the time when the latest snapshot was
-// asked for, so that a slow reply can't pass for a look that was taken after the grace period.
-pub fn Breaker.next_order(self, asked_at: MonotonicTime) -> Order? {
-  claim if result is some(order) {
-    @cases.get(order.blocker.session.id) is some(case)
-      and order.blocker == case.blocker
-      and order.harm == case.tally.harm
-      and case.is_ready(@policy, asked_at)
-      and (order.signal is :disconnect) == (case.stage is :canceled)
-  }
-
-  claim if result is some(order) {
-    session = order.blocker.session
-    order.follows_cancel
-      == (session.transaction is some(transaction) and @remembers_cancel(session.id, transaction))
-  }
-
-  // No blocker that's ready is passed over, except for one that has done at least as much harm.
-  claim every _, case in @cases {
-    if case.is_ready(@policy, asked_at) {
-      result is some(order) and not case.tally.harm.exceeds(order.harm)
-    }
-  }
-
-  orders = @cases.filter_map((_, case) => {
-    signal = try case.next_signal(@policy, asked_at)
-    Case { blocker, seen_at, .. } = case
-    follows_cancel = @cancels.has_reached(blocker.session.id, blocker.session.transaction)
-    Order { signal, blocker, harm: case.tally.harm, seen_at, follows_cancel }
-  })
-
-  orders.max_by(order => (order.harm.delay, order.harm.waiters))
-}
-
-spec fn Breaker.changes_only(self, id: SessionId, before: Breaker) -> Bool {
-  @policy == before.policy and every other: SessionId {
-    other == id or identical(@cases.get(other), before.cases.get(other))
-  }
-}
-
-spec fn Breaker.keeps_harm_and_reports(self, before: Breaker) -> Bool {
-  every id: SessionId {
-    identical(@cases.get(id)?.tally, before.cases.get(id)?.tally)
-      and @report_of(id) == before.report_of(id)
-  }
-}
-
-// Records that the database confirmed this order, which has to be the latest one.
-pub fn Breaker.record_sent(edit self, order: Order, now: MonotonicTime) -> Notice {
-  claim @changes_only(order.blocker.session.id, old self) and @keeps_harm_and_reports(old self)
-  claim @report_of(order.blocker.session.id) == result.report
-  claim @cases.get(order.blocker.session.id) is some(case)
-    and case.due_at == now + @policy.grace
-    and case.stage == if order.signal is :cancel { Stage.canceled } else { Stage.disconnected }
-  claim if order.signal is :cancel { @warning_of(order.blocker.session.id) == order.warning() }
-  claim every id: SessionId {
-    every transaction: TransactionId {
-      session = order.blocker.session
-      @remembers_cancel(id, transaction)
-        == if order.signal is :cancel and session.id == id and session.transaction is not none {
-          session.transaction == transaction
-        } else {
-          (old self).remembers_cancel(id, transaction)
-        }
-    }
-  }
-
-  edit case = @cases.get(order.blocker.session.id) else panic("an order comes from a case")
-  case.due_at = now + @policy.grace
-  (stage, event): (Stage, Event) = match order.signal {
-    :cancel => (:canceled, :canceled)
-    :disconnect => (:disconnected, :disconnected)
-  }
-
-  case.stage = stage
-  if order.signal is :cancel {
-    case.warning = order.warning()
-    @cancels.add(order.blocker.session, case.forget_at)
-  }
-
-  case.notice(event)
-}
-
-// Has the same signal tried again later. A cancel that may have been lost never counts as a
-// warning.
-pub fn Breaker.record_unsent(edit self, order: Order, now: MonotonicTime) {
-  claim @changes_only(order.blocker.session.id, old self) and @keeps_harm_and_reports(old self)
-  claim @cases.get(order.blocker.session.id)?.stage
-    == (old @cases).get(order.blocker.session.id)?.stage
-  claim @warning_of(order.blocker.session.id) == (old self).warning_of(order.blocker.session.id)
-
-  claim identical(@cancels, old @cancels)
-
-  // It never cuts a waiting period short.
-  claim @cases.get(order.blocker.session.id) is some(case)
-    and (old @cases).get(order.blocker.session.id) is some(earlier)
-    and case.due_at == max(earlier.due_at, now + @policy.retry_after)
-
-  edit case = @cases.get(order.blocker.session.id) else panic("an order comes from a case")
-  case.due_at = max(case.due_at, now + @policy.retry_after)
 }

@@ -1,0 +1,100 @@
+// The life of one blocker: whether it has let go, and what's due to happen to it next.
+part of breaker
+
+type Stage = watched | canceled | disconnected | lingering
+
+// One spell of blocking by one session, from when it's at the front of its chain.
+data Case {
+  blocker: Blocker,  // as it was in the latest snapshot that showed it blocking
+  seen_at: Moment,
+  is_quiet: Bool = false,       // It blocks nobody now, but is still in that transaction.
+  has_been_root: Bool = false,  // A poll has shown it blocking, and waiting for nobody.
+  forget_at: MonotonicTime,
+  tally: Tally,
+  stage: Stage = :watched,
+  due_at: MonotonicTime,  // when it may go on to the next stage
+  report: Report? = none,
+  warning: Warning = Warning {},  // empty until it's canceled
+}
+
+fn Case.is_reported(self) -> Bool { @report is not none }
+
+fn Case.is_due(self, policy: Policy, now: MonotonicTime) -> Bool {
+  now >= @due_at and @tally.harm.delay >= policy.min_delay
+}
+
+fn Case.notice(self, event: Event) -> Notice {
+  report = @report else panic("a jam is reported before anything else happens to it")
+  Notice { event, blocker: @blocker, harm: @tally.harm, report }
+}
+
+fn Case.holds_on(self, blocking: Map<SessionId, Blocker>, quiet: Set<SessionId>) -> Bool {
+  id = @blocker.session.id
+  if blocking.get(id) is some(blocker) { @is_continued_by(blocker) } else { quiet.has(id) }
+}
+
+// Whether this later sighting of the same session shows that it never let go. A pooled connection
+// may have gone on to another request's work, which deserves a fresh start.
+fn Case.is_continued_by(self, later: Blocker) -> Bool {
+  // One that's back in line will need a chance to finish when it reaches the front again. A
+  // root gets that from the pause in its patience.
+  if not @is_reported() and not @has_been_root and not later.is_at_front { return false }
+
+  if @is_quiet { return @keeps_locks(later.session) }
+
+  // An advisory lock can outlast a transaction, so a wait that has lasted is evidence too.
+  if later.oldest_wait is some(since) and since < @seen_at { return true }
+
+  // With track_activities off, all transactions look alike, which is no ground for a disconnect.
+  if @stage is :canceled and later.session.work_started_at() is none { return false }
+
+  later.session.has_same_work(@blocker.session)
+}
+
+// Whether the session is taken to have its locks still, when there's no waiter to show that. With
+// a query after the cancel, it may have released them and taken new ones. But the cancel may also
+// have fallen between two queries, so a transaction only gets the benefit of that doubt once.
+fn Case.keeps_locks(self, later: Session) -> Bool {
+  later.transaction is not none
+    and later.transaction == @blocker.session.transaction
+    and (@stage is :watched
+      or later.query_started_at == @warning.query_start
+      or later.transaction == @warning.repeated_in)
+}
+
+// An unreported root that's back in line, with nobody behind it, will need a chance to finish once
+// it's had its turn. But one that had taken a protected root's place may still be in that place.
+fn Case.waits_its_turn(self, later: Session, chains: Chains, protected: Protected) -> Bool {
+  if @is_reported() or not @has_been_root or later.is_root() { return false }
+
+  stood_in = @blocker.is_at_front and not @blocker.session.is_root()
+  not (stood_in and fronts.could_be_front(later, chains, protected))
+}
+
+// Returns what there is to report of this case, once.
+fn Case.review(edit self, policy: Policy, now: MonotonicTime) -> Event? {
+  if not @is_reported() and @blocker.is_at_front and @is_due(policy, now) {
+    @report = Report {
+      query: @blocker.session.query,
+      work_start: @blocker.session.work_started_at(),
+    }
+
+    return :jam
+  }
+
+  if @stage is :disconnected and now >= @due_at {
+    @stage = :lingering
+    return :lingering
+  }
+
+  none
+}
+
+fn Case.next_signal(self, policy: Policy, now: MonotonicTime) -> Signal? {
+  if @is_quiet or @blocker.standing() is not :eligible or not @is_due(policy, now) { return none }
+  match @stage {
+    :watched => :cancel
+    :canceled => :disconnect
+    :disconnected | :lingering => none
+  }
+}
