@@ -5,7 +5,7 @@
 part breaker/cases, breaker/orders, breaker/rules, proofs/breaker
 
 import ./blockers { Blocker }
-import ./cancels { Cancels }
+import ./cancels { Cancel, CanceledTransactions }
 import ./chains { Chains, Harm }
 import ./fronts
 import ./protection { Protected }
@@ -39,7 +39,7 @@ pub data Notice { event: Event, blocker: Blocker, harm: Harm, report: Report }
 pub type Breaker {
   pub readonly policy: Policy,
   cases: Map<SessionId, Case>,
-  cancels: Cancels,
+  canceled: CanceledTransactions,
   observed_at: MonotonicTime = MonotonicTime.distant_past(),  // when the latest snapshot arrived
 }
   // A case belongs to one session, and a protected session's is never eligible.
@@ -59,14 +59,14 @@ pub type Breaker {
 pub fn Breaker.new(take policy: Policy) -> Breaker {
   claim result.policy == old policy and result.cases.is_empty()
 
-  Breaker { policy, cases: Map(), cancels: Cancels.new() }
+  Breaker { policy, cases: Map(), canceled: CanceledTransactions.new() }
 }
 
 // The next snapshot has to list these sessions, even if they block nobody by then.
 pub fn Breaker.followed_numbers(self) -> List<Int> {
   claim every id, _ in @cases { result.has(id.number) }
 
-  @cases.map((id, _) => id.number) + @cancels.session_numbers()
+  @cases.map((id, _) => id.number) + @canceled.session_numbers()
 }
 
 // Brings the cases up to date with a snapshot that arrived at `now`.
@@ -195,14 +195,14 @@ pub fn Breaker.observe(edit self, snapshot: Snapshot, now: MonotonicTime) -> Lis
         and identical(case.tally, tally))
   }
 
-  // So a warning only lasts while that very session blocks somebody or stays in the query that was
-  // canceled, or in a transaction that was canceled twice. A poll never starts one.
+  // So a disconnect only stays pending while that very session blocks somebody, or stays in the
+  // query that was canceled, or in the transaction of a second cancel. A poll never adds one.
   claim every id: SessionId {
-    if @warned_until(id) is some(deadline) {
-      (old self).warned_until(id) == deadline
-        and @warning_of(id) is some(warning)
-        and (old self).warning_of(id) == warning
-        and snapshot.shows_id_holding_on(id, warning.query_start, warning.repeated_in)
+    if @disconnect_due_at(id) is some(deadline) {
+      (old self).disconnect_due_at(id) == deadline
+        and @cancel_of(id) is some(cancel)
+        and (old self).cancel_of(id) == cancel
+        and cancel.is_ignored_by(id, snapshot)
     }
   }
 
@@ -226,7 +226,7 @@ pub fn Breaker.observe(edit self, snapshot: Snapshot, now: MonotonicTime) -> Lis
   quiet = @find_quiet(chains, blocking, now)
   @pause_patience(blocking, now)
   endings = @close_cases(blocking, quiet)
-  @cancels.observe(snapshot, blocking, now, @policy.forget_after)
+  @canceled.observe(snapshot, blocking, now, @policy.forget_after)
 
   var notices = List<Notice>()
   spec kept = @cases
@@ -317,7 +317,7 @@ pub fn Breaker.observe(edit self, snapshot: Snapshot, now: MonotonicTime) -> Lis
 
   prove every id, case in @cases {
     if case.is_quiet and case.stage is :canceled {
-      snapshot.shows_id_holding_on(id, case.warning.query_start, case.warning.repeated_in)
+      case.cancel is some(cancel) and cancel.is_ignored_by(id, snapshot)
     }
   }
 

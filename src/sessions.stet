@@ -51,21 +51,6 @@ pub spec fn Snapshot.shows_id_blocking(self, id: SessionId) -> Bool {
   any session in @sessions { session.id == id and @shows_blocking(session) }
 }
 
-// Whether it's blocking, or else is in an open transaction and has begun no query after that one.
-// In the transaction `canceled_twice`, any query will do.
-pub spec fn Snapshot.shows_id_holding_on(
-  self,
-  id: SessionId,
-  query_start: Moment?,
-  canceled_twice: TransactionId?,
-) -> Bool {
-  @shows_id_blocking(id) or any session in @sessions {
-    session.id == id
-      and session.transaction is not none
-      and (session.query_started_at == query_start or session.transaction == canceled_twice)
-  }
-}
-
 // Whether `waiter` waits for `ahead`, directly or through at most `through` others.
 pub spec fn Snapshot.shows_behind(self, waiter: Session, ahead: Session, through: Int) -> Bool {
   waiter.waits_for(ahead)

@@ -3,6 +3,7 @@ import system
 import tasks
 import ./blockers { Blocker }
 import ./breaker { Breaker, Notice, Order, Policy }
+import ./cancels { Cancel }
 import ./database { Database }
 import ./queries { Query }
 import ./sessions { SessionId, Snapshot, TransactionId }
@@ -22,13 +23,16 @@ spec fn was_canceled_in(id: SessionId, transaction: TransactionId) -> Bool {
   }
 }
 
-spec fn has_held_on(id: SessionId, cancel: Order) -> Bool {
-  was = cancel.blocker.session
-  canceled_twice = if cancel.follows_cancel { was.transaction } else { none }
+spec fn has_held_on(id: SessionId, order: Order) -> Bool {
+  was = order.blocker.session
+  cancel = Cancel {
+    query_start: was.query_started_at,
+    transaction: was.transaction,
+    is_second: order.is_second_cancel,
+  }
+
   every Database.list_sessions returned answer {
-    if answer is :listed(snapshot) {
-      snapshot.shows_id_holding_on(id, was.query_started_at, canceled_twice)
-    }
+    if answer is :listed(snapshot) { cancel.is_ignored_by(id, snapshot) }
   }
 }
 
@@ -67,7 +71,7 @@ pub fn run(policy: Policy, interval: Duration, is_dry_run: Bool, record: fn(Noti
   // in that very transaction.
   claim before Database.send(order) {
     session = order.blocker.session
-    if order.follows_cancel {
+    if order.is_second_cancel {
       session.transaction is some(transaction) and was_canceled_in(session.id, transaction)
     }
   } except [record]
@@ -82,12 +86,12 @@ pub fn run(policy: Policy, interval: Duration, is_dry_run: Bool, record: fn(Noti
   var breaker = Breaker.new(policy), was_reachable: Bool? = none
   loop {
     invariant every id: SessionId {
-      if breaker.warned_until(id) is some(deadline) {
+      if breaker.disconnect_due_at(id) is some(deadline) {
         was_canceled(id)
           and after Database.send(earlier) returned answer {
             if confirms_cancel(earlier, answer, id) and not was_canceled(id) {
               has_held_on(id, earlier)
-                and breaker.warning_of(id) == earlier.warning()
+                and breaker.cancel_of(id) == earlier.as_cancel()
                 and any read_clock returned start { start + policy.grace <= deadline }
             }
           }
@@ -214,8 +218,8 @@ fn poll(edit breaker: Breaker, is_dry_run: Bool, report: fn(Notice)) {
   match answer {
     :sent | :cut_short(:sent) => return report(breaker.record_sent(order, read_clock()))
     :moved_on | :cut_short(:moved_on) => {}
-    :failed(reason) | :cut_short(:failed(reason)) => warn_unconfirmed(order, reason)
-    :timed_out | :canceled | :malformed => warn_unconfirmed(order, "no answer")
+    :failed(reason) | :cut_short(:failed(reason)) => log_unconfirmed(order, reason)
+    :timed_out | :canceled | :malformed => log_unconfirmed(order, "no answer")
   }
 
   breaker.record_unsent(order, read_clock())
@@ -226,7 +230,7 @@ fn poll(edit breaker: Breaker, is_dry_run: Bool, report: fn(Notice)) {
 fn read_clock() -> MonotonicTime { Clock.monotonic() }
 fn is_stopping() -> Bool { tasks.is_canceled() }
 
-fn warn_unconfirmed(order: Order, reason: Str) {
+fn log_unconfirmed(order: Order, reason: Str) {
   number = order.blocker.session.id.number
   Log.line("session {number}: the {order.signal} wasn't confirmed: {system.unquoted_line(reason)}")
 }

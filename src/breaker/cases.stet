@@ -14,7 +14,7 @@ data Case {
   stage: Stage = :watched,
   due_at: MonotonicTime,  // when it may go on to the next stage
   report: Report? = none,
-  warning: Warning = Warning {},  // empty until it's canceled
+  cancel: Cancel? = none,
 }
 
 fn Case.is_reported(self) -> Bool { @report is not none }
@@ -51,15 +51,11 @@ fn Case.is_continued_by(self, later: Blocker) -> Bool {
   later.session.has_same_work(@blocker.session)
 }
 
-// Whether the session is taken to have its locks still, when there's no waiter to show that. With
-// a query after the cancel, it may have released them and taken new ones. But the cancel may also
-// have fallen between two queries, so a transaction only gets the benefit of that doubt once.
+// Whether the session is taken to have its locks still, when there's no waiter to show that.
 fn Case.keeps_locks(self, later: Session) -> Bool {
   later.transaction is not none
     and later.transaction == @blocker.session.transaction
-    and (@stage is :watched
-      or later.query_started_at == @warning.query_start
-      or later.transaction == @warning.repeated_in)
+    and not (@cancel is some(cancel) and cancel.has_moved_on(later))
 }
 
 // An unreported root that's back in line, with nobody behind it, will need a chance to finish once

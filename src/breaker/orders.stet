@@ -10,19 +10,12 @@ pub data Order {
   blocker: Blocker,
   harm: Harm,
   seen_at: Moment,
-  follows_cancel: Bool = false,  // A cancel has already reached this session in this transaction.
+  is_second_cancel: Bool = false,  // An earlier one reached this session in this transaction.
 }
 
-// What a session was doing when it was canceled.
-pub data Warning {
-  query_start: Moment? = none,
-  repeated_in: TransactionId? = none,  // its transaction, if this wasn't the first cancel there
-}
-
-pub fn Order.warning(self) -> Warning {
-  session = @blocker.session
-  repeated_in = if @follows_cancel { session.transaction } else { none }
-  Warning { query_start: session.query_started_at, repeated_in }
+pub fn Order.as_cancel(self) -> Cancel {
+  Session { query_started_at, transaction, .. } = @blocker.session
+  Cancel { query_start: query_started_at, transaction, is_second: @is_second_cancel }
 }
 
 // Chooses the most harmful blocker that's due a signal. Pass the time when the latest snapshot was
@@ -38,8 +31,10 @@ pub fn Breaker.next_order(self, asked_at: MonotonicTime) -> Order? {
 
   claim if result is some(order) {
     session = order.blocker.session
-    order.follows_cancel
-      == (session.transaction is some(transaction) and @remembers_cancel(session.id, transaction))
+    order.is_second_cancel
+      == (order.signal is :cancel
+        and session.transaction is some(transaction)
+        and @remembers_cancel(session.id, transaction))
   }
 
   // No blocker that's ready is passed over, except for one that has done at least as much harm.
@@ -52,8 +47,9 @@ pub fn Breaker.next_order(self, asked_at: MonotonicTime) -> Order? {
   orders = @cases.filter_map((_, case) => {
     signal = try case.next_signal(@policy, asked_at)
     Case { blocker, seen_at, .. } = case
-    follows_cancel = @cancels.has_reached(blocker.session.id, blocker.session.transaction)
-    Order { signal, blocker, harm: case.tally.harm, seen_at, follows_cancel }
+    is_second_cancel =
+      signal is :cancel and @canceled.has_reached(blocker.session.id, blocker.session.transaction)
+    Order { signal, blocker, harm: case.tally.harm, seen_at, is_second_cancel }
   })
 
   orders.max_by(order => (order.harm.delay, order.harm.waiters))
@@ -66,7 +62,7 @@ pub fn Breaker.record_sent(edit self, order: Order, now: MonotonicTime) -> Notic
   claim @cases.get(order.blocker.session.id) is some(case)
     and case.due_at == now + @policy.grace
     and case.stage == if order.signal is :cancel { Stage.canceled } else { Stage.disconnected }
-  claim if order.signal is :cancel { @warning_of(order.blocker.session.id) == order.warning() }
+  claim if order.signal is :cancel { @cancel_of(order.blocker.session.id) == order.as_cancel() }
   claim every id: SessionId {
     every transaction: TransactionId {
       session = order.blocker.session
@@ -88,22 +84,22 @@ pub fn Breaker.record_sent(edit self, order: Order, now: MonotonicTime) -> Notic
 
   case.stage = stage
   if order.signal is :cancel {
-    case.warning = order.warning()
-    @cancels.add(order.blocker.session, case.forget_at)
+    case.cancel = order.as_cancel()
+    @canceled.add(order.blocker.session, case.forget_at)
   }
 
   case.notice(event)
 }
 
-// Has the same signal tried again later. A cancel that may have been lost never counts as a
-// warning.
+// Has the same signal tried again later. A cancel that may have been lost never counts toward a
+// disconnect.
 pub fn Breaker.record_unsent(edit self, order: Order, now: MonotonicTime) {
   claim @changes_only(order.blocker.session.id, old self) and @keeps_harm_and_reports(old self)
   claim @cases.get(order.blocker.session.id)?.stage
     == (old @cases).get(order.blocker.session.id)?.stage
-  claim @warning_of(order.blocker.session.id) == (old self).warning_of(order.blocker.session.id)
+  claim @cancel_of(order.blocker.session.id) == (old self).cancel_of(order.blocker.session.id)
 
-  claim identical(@cancels, old @cancels)
+  claim identical(@canceled, old @canceled)
 
   // It never cuts a waiting period short.
   claim @cases.get(order.blocker.session.id) is some(case)

@@ -10,21 +10,21 @@ pub spec fn Breaker.reflects(self, snapshot: Snapshot) -> Bool {
 }
 
 // When this session may be disconnected, if that would be its next signal.
-pub spec fn Breaker.warned_until(self, id: SessionId) -> MonotonicTime? {
+pub spec fn Breaker.disconnect_due_at(self, id: SessionId) -> MonotonicTime? {
   if @cases.get(id) is some(case) and case.stage is :canceled { case.due_at } else { none }
 }
 
-pub spec fn Breaker.warning_of(self, id: SessionId) -> Warning? { @cases.get(id)?.warning }
+pub spec fn Breaker.cancel_of(self, id: SessionId) -> Cancel? { (try @cases.get(id)).cancel }
 
 pub spec fn Breaker.remembers_cancel(self, id: SessionId, transaction: TransactionId) -> Bool {
-  @cancels.has_reached(id, transaction)
+  @canceled.has_reached(id, transaction)
 }
 
 // Whether it's in the same open transaction, and has begun no other query since any first cancel.
 spec fn Case.is_undisturbed(self, later: Session) -> Bool {
-  has_moved_on = @stage is :canceled | :disconnected | :lingering
-    and later.query_started_at != @warning.query_start
-    and later.transaction != @warning.repeated_in
+  has_moved_on = @cancel is some(cancel)
+    and later.query_started_at != cancel.query_start
+    and (not cancel.is_second or later.transaction != cancel.transaction)
   @blocker.session.transaction is some(transaction)
     and later.transaction == transaction
     and not has_moved_on

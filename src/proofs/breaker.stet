@@ -27,7 +27,7 @@ spec fn Breaker.leads_to(
     and identical(case.tally, tally)
     and if @ongoing_case(blocker) is some(earlier) {
       case.due_at == @next_due_at(earlier, not blocker.is_at_front, now)
-        and case.warning == earlier.warning
+        and case.cancel == earlier.cancel
         and (case.stage == earlier.stage
           or (earlier.stage is :disconnected and case.stage is :lingering))
     } else {
