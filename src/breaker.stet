@@ -53,9 +53,6 @@ pub type Breaker {
     case.blocker.is_at_front or case.has_been_root or case.is_reported()
   }
 
-  // Nobody is signaled unreported, so a pause in patience never moves another deadline.
-  claim every _, case in @cases { case.stage is :watched or case.is_reported() }
-
 pub fn Breaker.new(take policy: Policy) -> Breaker {
   claim result.policy == old policy and result.cases.is_empty()
 
@@ -153,6 +150,9 @@ pub fn Breaker.observe(edit self, snapshot: Snapshot, now: MonotonicTime) -> Lis
     }
   }
 
+  // Nor is anybody left unreported who is due a signal.
+  claim every _, case in @cases { case.is_reported() or not case.is_ready(@policy, now) }
+
   // A jam is reported with the query and the work that this poll shows, and its later notices
   // repeat those.
   claim every notice in result {
@@ -170,7 +170,7 @@ pub fn Breaker.observe(edit self, snapshot: Snapshot, now: MonotonicTime) -> Lis
   // It keeps its report for as long as it goes on, and only gets one by being reported.
   claim every _, case in @cases {
     case.is_quiet
-      or case.report == (old self).ongoing_report(case.blocker)
+      or case.stage.report() == (old self).ongoing_report(case.blocker)
       or any notice in result { notice.event is :jam and notice.blocker == case.blocker }
   }
 
@@ -180,10 +180,9 @@ pub fn Breaker.observe(edit self, snapshot: Snapshot, now: MonotonicTime) -> Lis
     if not case.is_quiet {
       if (old self).ongoing_case(case.blocker) is some(earlier) {
         case.due_at == (old self).next_due_at(earlier, not case.blocker.is_at_front, now)
-          and (case.stage == earlier.stage
-            or (earlier.stage is :disconnected and case.stage is :lingering))
+          and case.stage.follows_unsignaled(earlier.stage)
       } else {
-        case.stage is :watched and case.due_at == now + @policy.patience
+        case.stage.follows_unsignaled(:watched) and case.due_at == now + @policy.patience
       }
     }
   }
@@ -283,12 +282,12 @@ pub fn Breaker.observe(edit self, snapshot: Snapshot, now: MonotonicTime) -> Lis
         and not _rest.has(notice.blocker.session.id)
         and @cases.get(notice.blocker.session.id) is some(case)
         and case.due_at <= now
-        and case.report == notice.report
+        and case.stage.report() == notice.report
         and (notice.event is :jam) == ((old self).ongoing_report(notice.blocker) is none)
     }
 
     invariant every other, case in @cases {
-      case.report == kept.get(other)?.report
+      case.stage.report() == kept.get(other)?.stage.report()
         or any notice in notices { notice.event is :jam and notice.blocker == case.blocker }
     }
 
@@ -305,7 +304,7 @@ pub fn Breaker.observe(edit self, snapshot: Snapshot, now: MonotonicTime) -> Lis
     case.seen_at = snapshot.taken_at
     case.forget_at = forget_at
     case.tally.add_pileup(chains, blocker.position)
-    if case.review(@policy, now) is some(event) { notices.push(case.notice(event)) }
+    if case.advance(@policy, now) is some(notice) { notices.push(notice) }
   }
 
   prove every id: SessionId { blocking.has(id) or identical(@cases.get(id), kept.get(id)) }
@@ -316,8 +315,8 @@ pub fn Breaker.observe(edit self, snapshot: Snapshot, now: MonotonicTime) -> Lis
   }
 
   prove every id, case in @cases {
-    if case.is_quiet and case.stage is :canceled {
-      case.cancel is some(cancel) and cancel.is_ignored_by(id, snapshot)
+    if case.is_quiet and case.stage is :canceled(_, _) {
+      case.stage.cancel() is some(cancel) and cancel.is_ignored_by(id, snapshot)
     }
   }
 
@@ -396,8 +395,11 @@ fn Breaker.close_cases(
   }
 
   endings = @cases.filter_map((_, case) => {
-    has_ended = case.is_reported() and not case.holds_on(blocking, quiet)
-    if has_ended { case.notice(:let_go) } else { none }
+    if case.holds_on(blocking, quiet) {
+      none
+    } else {
+      case.notice(:let_go, try case.stage.report())
+    }
   })
 
   @cases.retain((_, case) => case.holds_on(blocking, quiet))

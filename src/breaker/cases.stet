@@ -1,7 +1,36 @@
 // The life of one blocker: whether it has let go, and what's due to happen to it next.
 part of breaker
 
-type Stage = watched | canceled | disconnected | lingering
+// A case goes through these in order, until its blocker lets go.
+type Stage =
+  | watched
+  | reported(Report)
+  | canceled(Report, Cancel)
+  | disconnected(Report, Cancel)
+  | lingering(Report, Cancel)
+
+fn Stage.report(self) -> Report? {
+  match self {
+    :watched => none
+    :reported(report) | :canceled(report, _) | :disconnected(report, _) | :lingering(report, _) =>
+      report
+  }
+}
+
+fn Stage.cancel(self) -> read Cancel? {
+  match self {
+    :watched | :reported(_) => none
+    :canceled(_, cancel) | :disconnected(_, cancel) | :lingering(_, cancel) => cancel
+  }
+}
+
+fn Stage.next_signal(self) -> Signal? {
+  match self {
+    :reported(_) => :cancel
+    :canceled(_, _) => :disconnect
+    :watched | :disconnected(_, _) | :lingering(_, _) => none
+  }
+}
 
 // One spell of blocking by one session, from when it's at the front of its chain.
 data Case {
@@ -13,18 +42,15 @@ data Case {
   tally: Tally,
   stage: Stage = :watched,
   due_at: MonotonicTime,  // when it may go on to the next stage
-  report: Report? = none,
-  cancel: Cancel? = none,
 }
 
-fn Case.is_reported(self) -> Bool { @report is not none }
+fn Case.is_reported(self) -> Bool { @stage is not :watched }
 
 fn Case.is_due(self, policy: Policy, now: MonotonicTime) -> Bool {
   now >= @due_at and @tally.harm.delay >= policy.min_delay
 }
 
-fn Case.notice(self, event: Event) -> Notice {
-  report = @report else panic("a jam is reported before anything else happens to it")
+fn Case.notice(self, event: Event, take report: Report) -> Notice {
   Notice { event, blocker: @blocker, harm: @tally.harm, report }
 }
 
@@ -46,7 +72,7 @@ fn Case.is_continued_by(self, later: Blocker) -> Bool {
   if later.oldest_wait is some(since) and since < @seen_at { return true }
 
   // With track_activities off, all transactions look alike, which is no ground for a disconnect.
-  if @stage is :canceled and later.session.work_started_at() is none { return false }
+  if @stage is :canceled(_, _) and later.session.work_started_at() is none { return false }
 
   later.session.has_same_work(@blocker.session)
 }
@@ -55,7 +81,7 @@ fn Case.is_continued_by(self, later: Blocker) -> Bool {
 fn Case.keeps_locks(self, later: Session) -> Bool {
   later.transaction is not none
     and later.transaction == @blocker.session.transaction
-    and not (@cancel is some(cancel) and cancel.has_moved_on(later))
+    and not (@stage.cancel() is some(cancel) and cancel.has_moved_on(later))
 }
 
 // An unreported root that's back in line, with nobody behind it, will need a chance to finish once
@@ -67,30 +93,42 @@ fn Case.waits_its_turn(self, later: Session, chains: Chains, protected: Protecte
   not (stood_in and fronts.could_be_front(later, chains, protected))
 }
 
-// Returns what there is to report of this case, once.
-fn Case.review(edit self, policy: Policy, now: MonotonicTime) -> Event? {
-  if not @is_reported() and @blocker.is_at_front and @is_due(policy, now) {
-    @report = Report {
-      query: @blocker.session.query,
-      work_start: @blocker.session.work_started_at(),
+// Takes the next step if it's due and needs no signal: a jam is reported, or is given up on.
+fn Case.advance(edit self, policy: Policy, now: MonotonicTime) -> Notice? {
+  match @stage {
+    :watched if @blocker.is_at_front and @is_due(policy, now) => {
+      session = @blocker.session
+      report = Report { query: session.query, work_start: session.work_started_at() }
+      @stage = :reported(report)
+      @notice(:jam, report)
     }
-
-    return :jam
+    :disconnected(report, cancel) if now >= @due_at => {
+      notice = @notice(:lingering, report)
+      @stage = :lingering(report, cancel)
+      notice
+    }
+    else => none
   }
-
-  if @stage is :disconnected and now >= @due_at {
-    @stage = :lingering
-    return :lingering
-  }
-
-  none
 }
 
 fn Case.next_signal(self, policy: Policy, now: MonotonicTime) -> Signal? {
   if @is_quiet or @blocker.standing() is not :eligible or not @is_due(policy, now) { return none }
-  match @stage {
-    :watched => :cancel
-    :canceled => :disconnect
-    :disconnected | :lingering => none
+  @stage.next_signal()
+}
+
+// Takes the step that follows a confirmed signal.
+fn Case.escalate(edit self, order: Order) -> Notice {
+  proved require @stage.next_signal() == order.signal
+
+  match copy @stage {
+    :reported(report) => {
+      @stage = :canceled(report, order.as_cancel())
+      @notice(:canceled, report)
+    }
+    :canceled(report, cancel) => {
+      @stage = :disconnected(report, cancel)
+      @notice(:disconnected, report)
+    }
+    else => never
   }
 }

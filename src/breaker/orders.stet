@@ -26,7 +26,7 @@ pub fn Breaker.next_order(self, asked_at: MonotonicTime) -> Order? {
       and order.blocker == case.blocker
       and order.harm == case.tally.harm
       and case.is_ready(@policy, asked_at)
-      and (order.signal is :disconnect) == (case.stage is :canceled)
+      and (order.signal is :disconnect) == (case.stage is :canceled(_, _))
   }
 
   claim if result is some(order) {
@@ -37,9 +37,9 @@ pub fn Breaker.next_order(self, asked_at: MonotonicTime) -> Order? {
         and @remembers_cancel(session.id, transaction))
   }
 
-  // No blocker that's ready is passed over, except for one that has done at least as much harm.
+  // No jam that's ready is passed over, except for one that has done at least as much harm.
   claim every _, case in @cases {
-    if case.is_ready(@policy, asked_at) {
+    if case.is_reported() and case.is_ready(@policy, asked_at) {
       result is some(order) and not case.tally.harm.exceeds(order.harm)
     }
   }
@@ -57,11 +57,18 @@ pub fn Breaker.next_order(self, asked_at: MonotonicTime) -> Order? {
 
 // Records that the database confirmed this order, which has to be the latest one.
 pub fn Breaker.record_sent(edit self, order: Order, now: MonotonicTime) -> Notice {
+  proved require @cases.get(order.blocker.session.id) is some(case)
+    and case.stage.next_signal() == order.signal
   claim @changes_only(order.blocker.session.id, old self) and @keeps_harm_and_reports(old self)
   claim @report_of(order.blocker.session.id) == result.report
   claim @cases.get(order.blocker.session.id) is some(case)
     and case.due_at == now + @policy.grace
-    and case.stage == if order.signal is :cancel { Stage.canceled } else { Stage.disconnected }
+    and if order.signal is :cancel {
+      case.stage is :canceled(_, _)
+    } else {
+      case.stage is :disconnected(_, _)
+    }
+
   claim if order.signal is :cancel { @cancel_of(order.blocker.session.id) == order.as_cancel() }
   claim every id: SessionId {
     every transaction: TransactionId {
@@ -77,18 +84,8 @@ pub fn Breaker.record_sent(edit self, order: Order, now: MonotonicTime) -> Notic
 
   edit case = @cases.get(order.blocker.session.id) else panic("an order comes from a case")
   case.due_at = now + @policy.grace
-  (stage, event): (Stage, Event) = match order.signal {
-    :cancel => (:canceled, :canceled)
-    :disconnect => (:disconnected, :disconnected)
-  }
-
-  case.stage = stage
-  if order.signal is :cancel {
-    case.cancel = order.as_cancel()
-    @canceled.add(order.blocker.session, case.forget_at)
-  }
-
-  case.notice(event)
+  if order.signal is :cancel { @canceled.add(order.blocker.session, case.forget_at) }
+  case.escalate(order)
 }
 
 // Has the same signal tried again later. A cancel that may have been lost never counts toward a

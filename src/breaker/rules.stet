@@ -11,10 +11,12 @@ pub spec fn Breaker.reflects(self, snapshot: Snapshot) -> Bool {
 
 // When this session may be disconnected, if that would be its next signal.
 pub spec fn Breaker.disconnect_due_at(self, id: SessionId) -> MonotonicTime? {
-  if @cases.get(id) is some(case) and case.stage is :canceled { case.due_at } else { none }
+  if @cases.get(id) is some(case) and case.stage is :canceled(_, _) { case.due_at } else { none }
 }
 
-pub spec fn Breaker.cancel_of(self, id: SessionId) -> Cancel? { (try @cases.get(id)).cancel }
+pub spec fn Breaker.cancel_of(self, id: SessionId) -> Cancel? {
+  (try @cases.get(id)).stage.cancel()
+}
 
 pub spec fn Breaker.remembers_cancel(self, id: SessionId, transaction: TransactionId) -> Bool {
   @canceled.has_reached(id, transaction)
@@ -22,7 +24,7 @@ pub spec fn Breaker.remembers_cancel(self, id: SessionId, transaction: Transacti
 
 // Whether it's in the same open transaction, and has begun no other query since any first cancel.
 spec fn Case.is_undisturbed(self, later: Session) -> Bool {
-  has_moved_on = @cancel is some(cancel)
+  has_moved_on = @stage.cancel() is some(cancel)
     and later.query_started_at != cancel.query_start
     and (not cancel.is_second or later.transaction != cancel.transaction)
   @blocker.session.transaction is some(transaction)
@@ -30,7 +32,14 @@ spec fn Case.is_undisturbed(self, later: Session) -> Bool {
     and not has_moved_on
 }
 
-spec fn Case.is_unreported_root(self) -> Bool { @report is none and @has_been_root }
+// Whether a poll alone could lead to this stage from that one.
+spec fn Stage.follows_unsignaled(self, earlier: Stage) -> Bool {
+  self == earlier
+    or (earlier is :watched and self is :reported(_))
+    or (earlier is :disconnected(report, cancel) and self == :lingering(report, cancel))
+}
+
+spec fn Case.is_unreported_root(self) -> Bool { @stage is :watched and @has_been_root }
 
 spec fn Case.may_be_quiet(self, later: Session, snapshot: Snapshot, protected: Protected) -> Bool {
   opaque
@@ -44,7 +53,7 @@ spec fn Case.may_be_quiet(self, later: Session, snapshot: Snapshot, protected: P
 spec fn Case.is_ready(self, policy: Policy, now: MonotonicTime) -> Bool {
   not @is_quiet
     and @blocker.standing() is :eligible
-    and @stage is :watched | :canceled
+    and @stage is :watched | :reported(_) | :canceled(_, _)
     and @due_at <= now
     and policy.min_delay <= @tally.harm.delay
 }
@@ -58,7 +67,7 @@ spec fn Breaker.next_due_at(
   now: MonotonicTime,
 ) -> MonotonicTime {
   runs_on =
-    case.report is not none or (not is_behind and (case.is_quiet or case.blocker.is_at_front))
+    case.stage is not :watched or (not is_behind and (case.is_quiet or case.blocker.is_at_front))
   if runs_on { case.due_at } else { case.due_at + (now - @observed_at) }
 }
 
@@ -73,7 +82,7 @@ spec fn Breaker.ongoing_case(self, later: Blocker) -> Case? {
     was.transaction is some(first) and later.session.transaction is some(second) and first != second
   is_same_work = was.work_started_at() == later.session.work_started_at()
     and not is_new_transaction
-    and (was.work_started_at() is not none or earlier.stage is not :canceled)
+    and (was.work_started_at() is not none or earlier.stage is not :canceled(_, _))
   has_lasting_wait = later.oldest_wait is some(since) and since < earlier.seen_at
   holds_on = if earlier.is_quiet {
     earlier.is_undisturbed(later.session)
@@ -81,14 +90,15 @@ spec fn Breaker.ongoing_case(self, later: Blocker) -> Case? {
     is_same_work or has_lasting_wait
   }
 
-  is_back_in_line = not later.is_at_front and earlier.report is none and not earlier.has_been_root
+  is_back_in_line =
+    not later.is_at_front and earlier.stage is :watched and not earlier.has_been_root
   if is_same_session and holds_on and not is_back_in_line { earlier } else { none }
 }
 
-spec fn Breaker.report_of(self, id: SessionId) -> Report? { (try @cases.get(id)).report }
+spec fn Breaker.report_of(self, id: SessionId) -> Report? { (try @cases.get(id)).stage.report() }
 
 spec fn Breaker.ongoing_report(self, later: Blocker) -> Report? {
-  (try @ongoing_case(later)).report
+  (try @ongoing_case(later)).stage.report()
 }
 
 // All that will have been seen behind a blocker in the next snapshot. A fresh start keeps nothing.
@@ -98,7 +108,7 @@ pub spec fn Breaker.tally_for(self, blocker: Blocker, snapshot: Snapshot) -> Tal
 
 // Whether a blocker in the next snapshot was canceled in this same jam, and hasn't let go.
 pub spec fn Breaker.has_ignored_cancel(self, blocker: Blocker) -> Bool {
-  @ongoing_case(blocker) is some(case) and case.stage is :canceled
+  @ongoing_case(blocker) is some(case) and case.stage is :canceled(_, _)
 }
 
 // Whether a blocker in the next snapshot will be due a signal, if that's asked for at `asked_at`

@@ -14,23 +14,24 @@ spec fn Breaker.leads_to(
     and (blocker.is_at_front or case.has_been_root or case.is_reported())
     and case.has_been_root
       == (blocker.session.is_root() or @ongoing_case(blocker)?.has_been_root == true)
+    and (case.is_reported() or not case.is_ready(@policy, now))
     and case.seen_at == snapshot.taken_at
     and case.forget_at == now + @policy.forget_after
     and (if @ongoing_report(blocker) is some(report) {
-      case.report == report
+      case.stage.report() == report
     } else {
-      case.report is none
-        or (case.report?.work_start == blocker.session.work_started_at()
-          and case.report?.query == blocker.session.query)
+      case.stage.report() is none
+        or (case.stage.report()?.work_start == blocker.session.work_started_at()
+          and case.stage.report()?.query == blocker.session.query)
     })
     and @tally_for(blocker, snapshot) is some(tally)
     and identical(case.tally, tally)
     and if @ongoing_case(blocker) is some(earlier) {
       case.due_at == @next_due_at(earlier, not blocker.is_at_front, now)
-        and case.cancel == earlier.cancel
-        and (case.stage == earlier.stage
-          or (earlier.stage is :disconnected and case.stage is :lingering))
+        and case.stage.follows_unsignaled(earlier.stage)
     } else {
-      blocker.is_at_front and case.stage is :watched and case.due_at == now + @policy.patience
+      blocker.is_at_front
+        and case.stage.follows_unsignaled(:watched)
+        and case.due_at == now + @policy.patience
     }
 }
