@@ -226,104 +226,21 @@ pub fn Breaker.observe(edit self, snapshot: Snapshot, now: MonotonicTime) -> Lis
   @pause_patience(blocking, now)
   endings = @close_cases(blocking, quiet)
   @canceled.observe(snapshot, blocking, now, @policy.forget_after)
+  spec kept = self
+  notices = @update_cases(chains, blocking, now)
 
-  var notices = List<Notice>()
-  spec kept = @cases
-  prove every id, blocker in blocking { found.has(blocker) and blocker.session.id == id }
-  prove every blocker in found { blocking.has(blocker.session.id) }
-  prove every blocker in found {
-    if snapshot.lists_each_once() { blocking.get(blocker.session.id) == blocker }
-  }
-
-  // A blocker's case has been kept just if its jam goes on.
-  prove every id, blocker in blocking {
-    identical(
-      kept.get(id),
-      if (old self).ongoing_case(blocker) is some(earlier) {
-        Case {
-          ..earlier,
-          is_quiet: false,
-          due_at: (old self).next_due_at(earlier, not blocker.is_at_front, now),
-        }
-      } else {
-        none
-      },
-    )
-  }
-
-  // Any other has been kept just if it's quiet.
-  prove every id: SessionId {
-    blocking.has(id)
-      or identical(
-        kept.get(id),
-        if quiet.has(id) and (old @cases).get(id) is some(earlier) {
-          Case { ..earlier, is_quiet: true, due_at: (old self).next_due_at(earlier, false, now) }
-        } else {
-          none
-        },
-      )
-  }
-
-  for id, blocker in blocking {
-    invariant @policy == old @policy
-    invariant every other: SessionId {
-      if blocking.get(other) is some(seen)
-          and not _rest.has(other)
-          and (seen.is_at_front or kept.has(other)) {
-        @cases.get(other) is some(case) and (old self).leads_to(case, seen, snapshot, now)
-      } else {
-        identical(@cases.get(other), kept.get(other))
-      }
-    }
-
-    invariant every notice in notices {
-      blocking.get(notice.blocker.session.id) == notice.blocker
-        and (notice.event is not :jam or notice.blocker.is_at_front)
-        and not _rest.has(notice.blocker.session.id)
-        and @cases.get(notice.blocker.session.id) is some(case)
-        and case.due_at <= now
-        and case.stage.report() == notice.report
-        and (notice.event is :jam) == ((old self).ongoing_report(notice.blocker) is none)
-    }
-
-    invariant every other, case in @cases {
-      case.stage.report() == kept.get(other)?.stage.report()
-        or any notice in notices { notice.event is :jam and notice.blocker == case.blocker }
-    }
-
-    if not blocker.is_at_front and not @cases.has(id) { continue }
-
-    due_at = now + @policy.patience
-    forget_at = now + @policy.forget_after
-    edit case = @cases.get_or_insert_by(id, () => {
-      Case { blocker, seen_at: snapshot.taken_at, forget_at, tally: Tally.new(), due_at }
-    })
-
-    case.blocker = blocker
-    if blocker.session.is_root() { case.has_been_root = true }
-    case.seen_at = snapshot.taken_at
-    case.forget_at = forget_at
-    case.tally.add_pileup(chains, blocker.position)
-    if case.advance(@policy, now) is some(notice) { notices.push(notice) }
-  }
-
-  prove every id: SessionId { blocking.has(id) or identical(@cases.get(id), kept.get(id)) }
-  prove every id, case in kept { case.is_quiet or blocking.has(id) }
+  prove is_index_of(blocking, found, snapshot)
+  prove (old self).keeps_ongoing_cases(kept, blocking, now)
+  prove (old self).keeps_quiet_cases(self, blocking, quiet, now)
   prove every id, case in @cases {
     case.is_quiet
-      or (blocking.get(id) is some(seen) and (old self).leads_to(case, seen, snapshot, now))
+      or (blocking.get(id) is some(seen) and (old self).leads_to(case, seen, chains, now))
   }
 
-  prove every id, case in @cases {
-    if case.is_quiet and case.stage is :canceled(_, _) {
-      case.stage.cancel() is some(cancel) and cancel.is_ignored_by(id, snapshot)
-    }
-  }
-
-  prove every _, case in @cases { case.is_quiet or found.has(case.blocker) }
   notices + endings
 }
 
+// Returns those who block nobody now, but are taken to have their locks still.
 fn Breaker.find_quiet(
   self,
   chains: Chains,
@@ -405,4 +322,46 @@ fn Breaker.close_cases(
   @cases.retain((_, case) => case.holds_on(blocking, quiet))
   for id, edit case in @cases { case.is_quiet = quiet.has(id) }
   endings
+}
+
+// Adds this poll's sighting of each blocker to its case, and opens one for any that's new at the
+// front. Returns what there is to report of them.
+fn Breaker.update_cases(
+  edit self,
+  chains: Chains,
+  blocking: Map<SessionId, Blocker>,
+  now: MonotonicTime,
+) -> List<Notice> {
+  proved require every id, blocker in blocking { @may_follow(id, blocker) }
+  claim identical(self, Breaker { ..old self, cases: @cases })
+  claim every id: SessionId {
+    (old self).updates_to(@cases.get(id), id, blocking.get(id), chains, now)
+  }
+
+  claim (old self).reports_changes(result, @cases, blocking, now)
+
+  var notices = List<Notice>()
+  for id, blocker in blocking {
+    invariant identical(self, Breaker { ..old self, cases: @cases })
+    invariant every other: SessionId {
+      seen = if _rest.has(other) { none } else { blocking.get(other) }
+      (old self).updates_to(@cases.get(other), other, seen, chains, now)
+    }
+
+    invariant every notice in notices { not _rest.has(notice.blocker.session.id) }
+    invariant (old self).reports_changes(notices, @cases, blocking, now)
+
+    if not blocker.is_at_front and not @cases.has(id) { continue }
+
+    forget_at = now + @policy.forget_after
+    edit case = @cases.get_or_insert_by(id, () => {
+      due_at = now + @policy.patience
+      Case { blocker, seen_at: chains.snapshot.taken_at, forget_at, tally: Tally.new(), due_at }
+    })
+
+    case.add_sighting(blocker, chains, forget_at)
+    if case.advance(@policy, now) is some(notice) { notices.push(notice) }
+  }
+
+  notices
 }

@@ -93,8 +93,29 @@ fn Case.waits_its_turn(self, later: Session, chains: Chains, protected: Protecte
   not (stood_in and fronts.could_be_front(later, chains, protected))
 }
 
+// Takes in a poll that shows it blocking.
+fn Case.add_sighting(edit self, blocker: Blocker, chains: Chains, forget_at: MonotonicTime) {
+  @blocker = blocker
+  if blocker.session.is_root() { @has_been_root = true }
+  @seen_at = chains.snapshot.taken_at
+  @forget_at = forget_at
+  @tally.add_pileup(chains, blocker.position)
+}
+
 // Takes the next step if it's due and needs no signal: a jam is reported, or is given up on.
 fn Case.advance(edit self, policy: Policy, now: MonotonicTime) -> Notice? {
+  claim identical(self, Case { ..old self, stage: @stage })
+  claim @has_advanced_from(old @stage, policy, now)
+  claim if result is some(notice) {
+    notice.blocker == @blocker
+      and @stage.report() == notice.report
+      and @due_at <= now
+      and (notice.event is :jam) == (old @stage is :watched)
+      and (notice.event is not :jam or @blocker.is_at_front)
+  } else {
+    @stage == old @stage
+  }
+
   match @stage {
     :watched if @blocker.is_at_front and @is_due(policy, now) => {
       session = @blocker.session
