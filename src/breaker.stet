@@ -1,8 +1,8 @@
 // Follows each blocker from one poll to the next, and decides whom to cancel or disconnect.
 //
-// This file takes in each poll. In breaker/, cases.stet has the life of one blocker, orders.stet
-// chooses the signals, and rules.stet defines what the claims say.
-part breaker/cases, breaker/orders, breaker/rules, proofs/breaker
+// This file takes in each poll. In breaker/, cases.stet has the life of one blocker, and
+// orders.stet chooses the signals. The other parts only serve the claims.
+part breaker/cases, breaker/orders, breaker/rules, breaker/poll_rules, proofs/breaker
 
 import ./blockers { Blocker }
 import ./cancels { Cancel, CanceledTransactions }
@@ -68,156 +68,33 @@ pub fn Breaker.followed_numbers(self) -> List<Int> {
 
 // Brings the cases up to date with a snapshot that arrived at `now`.
 pub fn Breaker.observe(edit self, snapshot: Snapshot, now: MonotonicTime) -> List<Notice> {
+  spec found = blockers.find(snapshot, (old @policy).protected)
+  spec poll = Poll { start: old self, snapshot, now }
   claim @policy == old @policy and @observed_at == now and @reflects(snapshot)
 
-  // Every blocker at the front has a case, with this snapshot's standing, and so has every jam that
-  // goes on. Any other is quiet.
-  spec found = blockers.find(snapshot, (old @policy).protected)
-  claim every blocker in found {
-    if snapshot.lists_each_once()
-        and (blocker.is_at_front or (old self).ongoing_case(blocker) is not none) {
-      @cases.get(blocker.session.id) is some(case) and case.blocker == blocker and not case.is_quiet
-    }
-  }
+  // Who has a case.
+  claim poll.follows_every_front(self, found)
+  claim poll.has_no_stale_case(self, found)
+  claim poll.keeps_just_the_quiet(self, found)
+  claim poll.remembers_roots(self)
 
-  claim every id, case in @cases {
-    if case.is_quiet {
-      (old @cases).has(id) and every blocker in found { blocker.session.id != id }
-    } else {
-      found.has(case.blocker)
-        and case.seen_at == snapshot.taken_at
-        and case.forget_at == now + @policy.forget_after
-    }
-  }
+  // What a case carries over.
+  claim poll.pauses_waiting_roots(self)
+  claim poll.spares_roots_behind_eligible(self, found)
+  claim poll.keeps_stage_or_starts_afresh(self)
+  claim poll.keeps_harm_or_starts_afresh(self)
 
-  // One that blocks nobody now has let go, or else is quiet. That ends any pause in its patience,
-  // and leaves all else as it was.
-  claim every id, earlier in old @cases {
-    if every blocker in found { blocker.session.id != id } {
-      if now < earlier.forget_at and any session in snapshot.sessions {
-        session.id == id and earlier.may_be_quiet(session, snapshot, @policy.protected)
-      } {
-        due_at = (old self).next_due_at(earlier, false, now)
-        @cases.get(id) is some(case) and identical(case, Case { ..earlier, is_quiet: true, due_at })
-      } else {
-        not @cases.has(id)
-      }
-    }
-  }
+  // What's reported.
+  claim poll.reports_nobody_quiet(self, result)
+  claim poll.reports_nobody_early(self, result)
+  claim poll.reports_all_who_are_due(self)
+  claim poll.reports_what_was_shown(self, result)
+  claim poll.keeps_reports(self, result)
+  claim poll.blames_only_fronts(result)
 
-  claim every notice in result {
-    not (@cases.get(notice.blocker.session.id) is some(case) and case.is_quiet)
-  }
-
-  // An unreported root's patience never runs on while it waits its turn, unless only a protected
-  // root is to blame. It has as much left as it had at the previous poll.
-  claim every id, earlier in old @cases {
-    if earlier.is_unreported_root() and @cases.get(id) is some(case) {
-      case.due_at == earlier.due_at + (now - old @observed_at) or any session in snapshot.sessions {
-        session.id == id
-          and (fronts.is_front_of_chain(session, snapshot, @policy.protected)
-            or fronts.has_only_immovable_ahead(session, snapshot, @policy.protected))
-      }
-    }
-  }
-
-  // So none of it is used up behind somebody eligible, however far behind.
-  claim every session in snapshot.sessions {
-    every ahead in found {
-      if snapshot.uses_each_number_once()
-          and ahead.standing() is :eligible
-          and any through: Size { snapshot.shows_behind(session, ahead.session, through) }
-          and (old @cases).get(session.id) is some(earlier)
-          and earlier.is_unreported_root()
-          and @cases.get(session.id) is some(case) {
-        case.is_unreported_root() and case.due_at == earlier.due_at + (now - old @observed_at)
-      }
-    }
-  }
-
-  // It counts as a root from the first poll that shows it as one, for as long as its jam goes on.
-  claim every _, case in @cases {
-    case.is_quiet
-      or case.has_been_root
-        == (case.blocker.session.blocked_by.size == 0
-          or (old self).ongoing_case(case.blocker)?.has_been_root == true)
-  }
-
-  // Nobody is reported before their patience has run out.
-  claim every notice in result {
-    if notice.event is :jam {
-      @cases.get(notice.blocker.session.id) is some(case) and case.due_at <= now
-    }
-  }
-
-  // Nor is anybody left unreported who is due a signal.
-  claim every _, case in @cases { case.is_reported() or not case.is_ready(@policy, now) }
-
-  // A jam is reported with the query and the work that this poll shows, and its later notices
-  // repeat those.
-  claim every notice in result {
-    session = notice.blocker.session
-    if notice.event is :jam {
-      notice.report.work_start == (session.transaction?.started_at else session.query_started_at)
-        and notice.report.query == session.query
-        and @report_of(session.id) == notice.report
-        and (old self).ongoing_report(notice.blocker) is none
-    } else {
-      (old self).report_of(session.id) == notice.report
-    }
-  }
-
-  // It keeps its report for as long as it goes on, and only gets one by being reported.
-  claim every _, case in @cases {
-    case.is_quiet
-      or case.stage.report() == (old self).ongoing_report(case.blocker)
-      or any notice in result { notice.event is :jam and notice.blocker == case.blocker }
-  }
-
-  // A jam that goes on keeps its stage, and its deadline but for any pause. Any other starts with a
-  // clean slate.
-  claim every _, case in @cases {
-    if not case.is_quiet {
-      if (old self).ongoing_case(case.blocker) is some(earlier) {
-        case.due_at == (old self).next_due_at(earlier, not case.blocker.is_at_front, now)
-          and case.stage.follows_unsignaled(earlier.stage)
-      } else {
-        case.stage.follows_unsignaled(:watched) and case.due_at == now + @policy.patience
-      }
-    }
-  }
-
-  // The same goes for its harm, so that never passes to another session or survives a fresh start.
-  claim every _, case in @cases {
-    case.is_quiet
-      or ((old self).tally_for(case.blocker, snapshot) is some(tally)
-        and identical(case.tally, tally))
-  }
-
-  // So a disconnect only stays pending while that very session blocks somebody, or stays in the
-  // query that was canceled, or in the transaction of a second cancel. A poll never adds one.
-  claim every id: SessionId {
-    if @disconnect_due_at(id) is some(deadline) {
-      (old self).disconnect_due_at(id) == deadline
-        and @cancel_of(id) is some(cancel)
-        and (old self).cancel_of(id) == cancel
-        and cancel.is_ignored_by(id, snapshot)
-    }
-  }
-
-  // Nor does a poll ever make up a cancel, or move one to another session or transaction.
-  claim every id: SessionId {
-    every transaction: TransactionId {
-      if @remembers_cancel(id, transaction) { (old self).remembers_cancel(id, transaction) }
-    }
-  }
-
-  // A jam is never blamed on a session that's only stuck in it, whether or not that's protected.
-  claim every notice in result {
-    if notice.event is :jam {
-      fronts.is_front_of_chain(notice.blocker.session, snapshot, @policy.protected)
-    }
-  }
+  // What's remembered of cancels.
+  claim poll.keeps_only_ignored_cancels(self)
+  claim poll.invents_no_cancel(self)
 
   blocking =
     Map.of(blockers.find(snapshot, @policy.protected), blocker => (blocker.session.id, blocker))
@@ -233,8 +110,7 @@ pub fn Breaker.observe(edit self, snapshot: Snapshot, now: MonotonicTime) -> Lis
   prove (old self).keeps_ongoing_cases(kept, blocking, now)
   prove (old self).keeps_quiet_cases(self, blocking, quiet, now)
   prove every id, case in @cases {
-    case.is_quiet
-      or (blocking.get(id) is some(seen) and (old self).leads_to(case, seen, chains, now))
+    case.is_quiet or (blocking.get(id) == case.blocker and (old self).leads_to(case, chains, now))
   }
 
   notices + endings

@@ -72,7 +72,8 @@ spec fn Breaker.updates_to(
   kept = @cases.get(id)
   if seen is some(blocker) and (blocker.is_at_front or kept is not none) {
     updated is some(case)
-      and case.continues(kept, blocker, chains, @policy, now)
+      and case.blocker == blocker
+      and case.continues(kept, chains, @policy, now)
       and case.due_at == (kept?.due_at else (now + @policy.patience))
   } else {
     identical(updated, kept)
@@ -102,19 +103,13 @@ spec fn Breaker.reports_changes(
     }
 }
 
-// Whether `case` is what the next snapshot makes of a blocker that it shows.
-spec fn Breaker.leads_to(
-  self,
-  case: Case,
-  blocker: Blocker,
-  chains: Chains,
-  now: MonotonicTime,
-) -> Bool {
-  case.continues(@ongoing_case(blocker), blocker, chains, @policy, now)
-    and if @ongoing_case(blocker) is some(earlier) {
-      case.due_at == @next_due_at(earlier, not blocker.is_at_front, now)
+// Whether `case` is what the next snapshot makes of its blocker.
+spec fn Breaker.leads_to(self, case: Case, chains: Chains, now: MonotonicTime) -> Bool {
+  case.continues(@ongoing_case(case.blocker), chains, @policy, now)
+    and if @ongoing_case(case.blocker) is some(earlier) {
+      case.due_at == @next_due_at(earlier, not case.blocker.is_at_front, now)
     } else {
-      blocker.is_at_front and case.due_at == now + @policy.patience
+      case.blocker.is_at_front and case.due_at == now + @policy.patience
     }
 }
 
@@ -122,17 +117,15 @@ spec fn Breaker.leads_to(
 spec fn Case.continues(
   self,
   earlier: Case?,
-  blocker: Blocker,
   chains: Chains,
   policy: Policy,
   now: MonotonicTime,
 ) -> Bool {
-  @blocker == blocker
-    and not @is_quiet
-    and @has_been_root == (blocker.session.is_root() or earlier?.has_been_root == true)
+  not @is_quiet
+    and @has_been_root == (@blocker.session.is_root() or earlier?.has_been_root == true)
     and @seen_at == chains.snapshot.taken_at
     and @forget_at == now + policy.forget_after
-    and tallies.with_pileup(earlier?.tally, chains, blocker.position) is some(tally)
+    and tallies.with_pileup(earlier?.tally, chains, @blocker.position) is some(tally)
     and identical(@tally, tally)
     and @has_advanced_from(earlier?.stage else Stage.watched, policy, now)
 }
