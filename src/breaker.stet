@@ -92,9 +92,10 @@ pub fn Breaker.observe(edit self, snapshot: Snapshot, now: MonotonicTime) -> Lis
   claim poll.keeps_reports(self, result)
   claim poll.blames_only_fronts(result)
 
-  // What's remembered of cancels.
+  // What the next signal rests on.
   claim poll.keeps_only_ignored_cancels(self)
   claim poll.invents_no_cancel(self)
+  claim poll.readies_owed_signals(self, found)
 
   blocking =
     Map.of(blockers.find(snapshot, @policy.protected), blocker => (blocker.session.id, blocker))
@@ -109,10 +110,10 @@ pub fn Breaker.observe(edit self, snapshot: Snapshot, now: MonotonicTime) -> Lis
   prove is_index_of(blocking, found, snapshot)
   prove (old self).keeps_ongoing_cases(kept, blocking, now)
   prove (old self).keeps_quiet_cases(self, blocking, quiet, now)
-  prove every id, case in @cases {
-    case.is_quiet or (blocking.get(id) == case.blocker and (old self).leads_to(case, chains, now))
-  }
-
+  prove (old self).leads_to_all(@cases, blocking, chains, now)
+  prove poll.reports_what_was_shown(self, notices)
+  proof further_rules_follow(poll, self, found, blocking, chains)
+  proof owed_signals_follow(poll, self, found)
   notices + endings
 }
 
@@ -208,6 +209,8 @@ fn Breaker.update_cases(
   blocking: Map<SessionId, Blocker>,
   now: MonotonicTime,
 ) -> List<Notice> {
+  proved require Chains.new(chains.snapshot) returns _
+  proved require identical(chains, Chains.new(chains.snapshot))
   proved require every id, blocker in blocking { @may_follow(id, blocker) }
   claim identical(self, Breaker { ..old self, cases: @cases })
   claim every id: SessionId {

@@ -84,11 +84,11 @@ pub fn Tally.add_pileup(edit self, chains: Chains, blocker: Size) {
 }
 
 // `add_pileup` as a value, for other modules' claims. To a proof, it's none if memory runs out.
-pub fn with_pileup(earlier: Tally?, chains: Chains, blocker: Size) -> Tally? {
-  if blocker >= chains.snapshot.sessions.size { return none }
+pub fn with_pileup(earlier: Tally?, snapshot: Snapshot, blocker: Size) -> Tally? {
+  if blocker >= snapshot.sessions.size { return none }
 
   var tally = earlier else Tally.new()
-  tally.add_pileup(chains, blocker)
+  tally.add_pileup(Chains.new(snapshot), blocker)
   tally
 }
 

@@ -139,7 +139,7 @@ fn Case.next_signal(self, policy: Policy, now: MonotonicTime) -> Signal? {
 
 // Takes the step that follows a confirmed signal.
 fn Case.escalate(edit self, order: Order) -> Notice {
-  proved require @stage.next_signal() == order.signal
+  require @stage.next_signal() == order.signal
 
   match copy @stage {
     :reported(report) => {

@@ -25,6 +25,7 @@ pub fn Breaker.next_order(self, asked_at: MonotonicTime) -> Order? {
     @cases.get(order.blocker.session.id) is some(case)
       and order.blocker == case.blocker
       and order.harm == case.tally.harm
+      and case.is_reported()
       and case.is_ready(@policy, asked_at)
       and (order.signal is :disconnect) == (case.stage is :canceled(_, _))
   }
@@ -57,8 +58,6 @@ pub fn Breaker.next_order(self, asked_at: MonotonicTime) -> Order? {
 
 // Records that the database confirmed this order, which has to be the latest one.
 pub fn Breaker.record_sent(edit self, order: Order, now: MonotonicTime) -> Notice {
-  proved require @cases.get(order.blocker.session.id) is some(case)
-    and case.stage.next_signal() == order.signal
   claim @changes_only(order.blocker.session.id, old self) and @keeps_harm_and_reports(old self)
   claim @report_of(order.blocker.session.id) == result.report
   claim @cases.get(order.blocker.session.id) is some(case)
@@ -92,15 +91,13 @@ pub fn Breaker.record_sent(edit self, order: Order, now: MonotonicTime) -> Notic
 // disconnect.
 pub fn Breaker.record_unsent(edit self, order: Order, now: MonotonicTime) {
   claim @changes_only(order.blocker.session.id, old self) and @keeps_harm_and_reports(old self)
-  claim @cases.get(order.blocker.session.id)?.stage
-    == (old @cases).get(order.blocker.session.id)?.stage
   claim @cancel_of(order.blocker.session.id) == (old self).cancel_of(order.blocker.session.id)
-
   claim identical(@canceled, old @canceled)
 
-  // It never cuts a waiting period short.
+  // It keeps the stage, and never cuts a waiting period short.
   claim @cases.get(order.blocker.session.id) is some(case)
     and (old @cases).get(order.blocker.session.id) is some(earlier)
+    and identical(case.stage, earlier.stage)
     and case.due_at == max(earlier.due_at, now + @policy.retry_after)
 
   edit case = @cases.get(order.blocker.session.id) else panic("an order comes from a case")

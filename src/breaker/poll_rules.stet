@@ -1,5 +1,6 @@
 // What `observe` is proved to do. In each rule, `end` is the breaker after the poll, `found` is the
-// snapshot's blockers, and `notices` is what the poll reported.
+// snapshot's blockers, and `notices` is what the poll reported. A rule is `opaque` if the watcher's
+// proofs don't need it, which keeps their search small.
 part of breaker
 
 // `start` is the breaker before the poll.
@@ -34,6 +35,7 @@ spec fn Poll.has_no_stale_case(self, end: Breaker, found: [Blocker]) -> Bool {
 // One that blocks nobody now has let go, or else is quiet. That ends any pause in its patience,
 // and leaves all else as it was.
 spec fn Poll.keeps_just_the_quiet(self, end: Breaker, found: [Blocker]) -> Bool {
+  opaque
   every id, earlier in @start.cases {
     if every blocker in found { blocker.session.id != id } {
       if @now < earlier.forget_at and any session in @snapshot.sessions {
@@ -51,6 +53,7 @@ spec fn Poll.keeps_just_the_quiet(self, end: Breaker, found: [Blocker]) -> Bool 
 
 // A blocker counts as a root from the first poll that shows it as one, while its jam goes on.
 spec fn Poll.remembers_roots(self, end: Breaker) -> Bool {
+  opaque
   every _, case in end.cases {
     case.is_quiet
       or case.has_been_root
@@ -62,6 +65,7 @@ spec fn Poll.remembers_roots(self, end: Breaker) -> Bool {
 // An unreported root's patience never runs on while it waits its turn, unless only a protected
 // root is to blame. It has as much left as it had at the previous poll.
 spec fn Poll.pauses_waiting_roots(self, end: Breaker) -> Bool {
+  opaque
   every id, earlier in @start.cases {
     if earlier.is_unreported_root() and end.cases.get(id) is some(case) {
       case.due_at == earlier.due_at + (@now - @start.observed_at)
@@ -76,6 +80,7 @@ spec fn Poll.pauses_waiting_roots(self, end: Breaker) -> Bool {
 
 // None of an unreported root's patience is used up behind somebody eligible, however far behind.
 spec fn Poll.spares_roots_behind_eligible(self, end: Breaker, found: [Blocker]) -> Bool {
+  opaque
   every session in @snapshot.sessions {
     every ahead in found {
       if @snapshot.uses_each_number_once()
@@ -115,6 +120,7 @@ spec fn Poll.keeps_harm_or_starts_afresh(self, end: Breaker) -> Bool {
 }
 
 spec fn Poll.reports_nobody_quiet(self, end: Breaker, notices: [Notice]) -> Bool {
+  opaque
   every notice in notices {
     not (end.cases.get(notice.blocker.session.id) is some(case) and case.is_quiet)
   }
@@ -122,6 +128,7 @@ spec fn Poll.reports_nobody_quiet(self, end: Breaker, notices: [Notice]) -> Bool
 
 // Nobody is reported before their patience has run out.
 spec fn Poll.reports_nobody_early(self, end: Breaker, notices: [Notice]) -> Bool {
+  opaque
   every notice in notices {
     if notice.event is :jam {
       end.cases.get(notice.blocker.session.id) is some(case) and case.due_at <= @now
@@ -137,6 +144,7 @@ spec fn Poll.reports_all_who_are_due(self, end: Breaker) -> Bool {
 // A jam is reported with the query and the work that this poll shows, and its later notices
 // repeat those.
 spec fn Poll.reports_what_was_shown(self, end: Breaker, notices: [Notice]) -> Bool {
+  opaque
   every notice in notices {
     session = notice.blocker.session
     if notice.event is :jam {
@@ -152,6 +160,7 @@ spec fn Poll.reports_what_was_shown(self, end: Breaker, notices: [Notice]) -> Bo
 
 // A jam keeps its report for as long as it goes on, and only gets one by being reported.
 spec fn Poll.keeps_reports(self, end: Breaker, notices: [Notice]) -> Bool {
+  opaque
   every _, case in end.cases {
     case.is_quiet
       or case.stage.report() == @start.ongoing_report(case.blocker)
@@ -161,6 +170,7 @@ spec fn Poll.keeps_reports(self, end: Breaker, notices: [Notice]) -> Bool {
 
 // A jam is never blamed on a session that's only stuck in it, whether or not that's protected.
 spec fn Poll.blames_only_fronts(self, notices: [Notice]) -> Bool {
+  opaque
   every notice in notices {
     if notice.event is :jam {
       fronts.is_front_of_chain(notice.blocker.session, @snapshot, @start.policy.protected)
@@ -186,6 +196,23 @@ spec fn Poll.invents_no_cancel(self, end: Breaker) -> Bool {
   every id: SessionId {
     every transaction: TransactionId {
       if end.remembers_cancel(id, transaction) { @start.remembers_cancel(id, transaction) }
+    }
+  }
+}
+
+// Whoever is owed a signal has a case that `next_order` will weigh, with all their harm.
+spec fn Poll.readies_owed_signals(self, end: Breaker, found: [Blocker]) -> Bool {
+  every blocker in found {
+    every asked_at: MonotonicTime {
+      if @snapshot.lists_each_once()
+          and @start.owes_signal(blocker, @snapshot, asked_at, @now)
+          and @start.owes_signal(blocker, @snapshot, @now, @now) {
+        end.cases.get(blocker.session.id) is some(case)
+          and case.is_reported()
+          and case.is_ready(@start.policy, asked_at)
+          and @start.tally_for(blocker, @snapshot) is some(tally)
+          and tally.harm == case.tally.harm
+      }
     }
   }
 }

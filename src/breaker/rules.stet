@@ -103,7 +103,7 @@ spec fn Breaker.ongoing_report(self, later: Blocker) -> Report? {
 
 // All that will have been seen behind a blocker in the next snapshot. A fresh start keeps nothing.
 pub spec fn Breaker.tally_for(self, blocker: Blocker, snapshot: Snapshot) -> Tally? {
-  tallies.with_pileup(@ongoing_case(blocker)?.tally, Chains.new(snapshot), blocker.position)
+  tallies.with_pileup(@ongoing_case(blocker)?.tally, snapshot, blocker.position)
 }
 
 // Whether a blocker in the next snapshot was canceled in this same jam, and hasn't let go.

@@ -113,6 +113,18 @@ spec fn Breaker.leads_to(self, case: Case, chains: Chains, now: MonotonicTime) -
     }
 }
 
+spec fn Breaker.leads_to_all(
+  self,
+  cases: Map<SessionId, Case>,
+  blocking: Map<SessionId, Blocker>,
+  chains: Chains,
+  now: MonotonicTime,
+) -> Bool {
+  every id, case in cases {
+    case.is_quiet or (blocking.get(id) == case.blocker and @leads_to(case, chains, now))
+  }
+}
+
 // Whether this is, but for its deadline, what a sighting makes of an earlier case or of none.
 spec fn Case.continues(
   self,
@@ -125,7 +137,7 @@ spec fn Case.continues(
     and @has_been_root == (@blocker.session.is_root() or earlier?.has_been_root == true)
     and @seen_at == chains.snapshot.taken_at
     and @forget_at == now + policy.forget_after
-    and tallies.with_pileup(earlier?.tally, chains, @blocker.position) is some(tally)
+    and tallies.with_pileup(earlier?.tally, chains.snapshot, @blocker.position) is some(tally)
     and identical(@tally, tally)
     and @has_advanced_from(earlier?.stage else Stage.watched, policy, now)
 }
@@ -140,4 +152,27 @@ spec fn Case.has_advanced_from(self, stage: Stage, policy: Policy, now: Monotoni
   } else {
     @stage is :watched
   }
+}
+
+// These rules follow from what becomes of each case, whatever code brought that about.
+proof fn further_rules_follow(
+  poll: Poll,
+  end: Breaker,
+  found: List<Blocker>,
+  blocking: Map<SessionId, Blocker>,
+  chains: Chains,
+) {
+  require identical(found, blockers.find(poll.snapshot, poll.start.policy.protected))
+  require poll.has_no_stale_case(end, found) and poll.keeps_just_the_quiet(end, found)
+  require poll.start.leads_to_all(end.cases, blocking, chains, poll.now)
+  claim poll.pauses_waiting_roots(end)
+  claim poll.spares_roots_behind_eligible(end, found)
+  claim poll.reports_all_who_are_due(end)
+  claim poll.keeps_only_ignored_cancels(end)
+}
+
+proof fn owed_signals_follow(poll: Poll, end: Breaker, found: List<Blocker>) {
+  require poll.follows_every_front(end, found) and poll.reports_all_who_are_due(end)
+  require poll.keeps_stage_or_starts_afresh(end) and poll.keeps_harm_or_starts_afresh(end)
+  claim poll.readies_owed_signals(end, found)
 }
