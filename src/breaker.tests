@@ -36,7 +36,13 @@ fn Run.poll(edit self, times: Int, sessions: [Session], lost_for: Int? = none) -
   happened
 }
 
-fn Run.poll_once(edit self, sessions: [Session], is_lost_for: fn(Int) -> Bool) -> List<Notice> {
+fn never_lost(_number: Int) -> Bool { false }
+
+fn Run.poll_once(
+  edit self,
+  sessions: [Session],
+  is_lost_for: fn(Int) -> Bool = never_lost,
+) -> List<Notice> {
   now = @start + 1s * @second
   var notices = @breaker.observe(snapshot(sessions, 1s * @second), now)
   if @breaker.next_order(now) is some(order) {
@@ -60,6 +66,9 @@ fn run_after_cancel() -> Run {
   run
 }
 
+// Another session that has taken number 1.
+const newcomer = Session { ..holder(1), id: SessionId { number: 1, started_at: moment(4.5s) } }
+
 const between_transactions = Session { ..holder(1), transaction: none }
 
 test "a blocker that lets go isn't disconnected" {
@@ -75,7 +84,6 @@ test "one that holds on is disconnected, just once" {
 
 test "a newcomer with the same number starts afresh" {
   var run = run_after_cancel()
-  newcomer = Session { ..holder(1), id: SessionId { number: 1, started_at: moment(4.5s) } }
   expect run.poll(4, [newcomer, waiter(2, [1])]) == ["5 let_go 1", "7 jam 1", "7 canceled 1"]
 }
 
@@ -142,14 +150,13 @@ test "waits that give up after two seconds add up to a jam, even behind a protec
     expect run.poll(1, [blocker] + workers(second - second % 2)) == []
   }
 
-  notices = run.poll_once([blocker] + workers(6), _ => false)
+  notices = run.poll_once([blocker] + workers(6))
   expect notices.map(notice => notice.event) == events
   expect notices.all(notice => notice.harm == Harm { waiters: 8, delay: 32s, held_up: 32 })
 }
 
 test "a fresh start leaves the earlier harm behind" {
   var run = run_after_cancel()
-  newcomer = Session { ..holder(1), id: SessionId { number: 1, started_at: moment(4.5s) } }
   expect run.poll(31, [each(newcomer, next_transaction, next_in_batch), waiter(3, [1], -5s)])
     == ["5 let_go 1", "35 jam 1", "35 canceled 1"]
 }
@@ -339,7 +346,6 @@ test "each poll that shows it blocking puts that off, even the one at which it's
 const next_query = Session { ..holder(1), query_started_at: moment(2.5s) }
 
 test "after a lull, only the same transaction and the canceled query carry the jam on" {
-  newcomer = Session { ..holder(1), id: SessionId { number: 1, started_at: moment(4.5s) } }
   later = each(
     newcomer,
     between_transactions,
@@ -407,7 +413,6 @@ test "a job that runs short queries in one transaction is disconnected after a s
 }
 
 test "another transaction or a newcomer gets two cancels of its own" {
-  newcomer = Session { ..holder(1), id: SessionId { number: 1, started_at: moment(15s) } }
   var run = Run.new(default_times)
   expect run.poll_busy_job(16, holder(1)) == ["13 jam 1", "13 canceled 1", "14 let_go 1"]
   expect run.poll_busy_job(40, each(next_transaction, next_in_batch, newcomer)) == [
@@ -510,7 +515,7 @@ test "a jam's end is reported with all its harm, even if most waiters have given
   expect run.poll(1, one_stuck + List.filled_by(9, at => waiter(at + 3, [1]))) == []
   expect run.poll(2, one_stuck) == []
 
-  ended = run.poll_once([], _ => false)
+  ended = run.poll_once([])
   expect ended.map(notice => (notice.event, notice.harm))
     == [(:let_go, Harm { waiters: 10, delay: 632s, held_up: 10 })]
 }
@@ -785,7 +790,7 @@ test "every notice and its harm are as a simple model has them" (seed: u64) {
   for now in 0..150 {
     for _ in 0..rng.below(4) { stir(edit sessions, now, edit rng) }
 
-    notices = run.poll_once(sessions, _ => false)
+    notices = run.poll_once(sessions)
     actual = notices.map(notice => {
       Outcome { event: notice.event, id: notice.blocker.session.id, harm: notice.harm }
     })
@@ -820,7 +825,7 @@ test "whatever came before, a root that has waited its turn is spared for the wh
       if has_waited.swap_remove(id) { spared_until[id] = now + policy.patience.seconds() }
     }
 
-    for notice in run.poll_once(sessions, _ => false) {
+    for notice in run.poll_once(sessions) {
       id = notice.blocker.session.id
       expect not has_waited.has(id) and now >= (spared_until.get(id) else 0)
       if notice.event is :let_go { reported.swap_remove(id) } else { reported.add(id) }
@@ -845,8 +850,7 @@ test "however a root's waits fall, it's reported just when its time at the front
     if was_at_front and is_at_front { at_front += 1s }
     was_at_front = is_at_front
 
-    events = run
-      .poll_once(sessions, _ => false)
+    events = run.poll_once(sessions)
       .filter(notice => notice.blocker.session.id.number == 1)
       .map(notice => notice.event)
     expect events == if at_front < default_times.patience { [] } else { [:jam, :canceled] }
@@ -858,10 +862,7 @@ test "a transaction that keeps blocking is disconnected, whatever queries it run
   while run.second < 150 and not signals.has(:disconnected) {
     if rng.below(3) > 0 { job.query_started_at = moment(1s * run.second) }
     is_blocking = run.second % 9 == 0 or rng.below(2) == 0
-    for notice in run.poll_once(
-      if is_blocking { [job, waiter(2, [1])] } else { [job] },
-      _ => false,
-    ) {
+    for notice in run.poll_once(if is_blocking { [job, waiter(2, [1])] } else { [job] }) {
       if notice.event is :canceled | :disconnected { signals.push(notice.event) }
     }
   }
@@ -882,7 +883,7 @@ test "every entry of a jam has the work_start and the query that it was reported
         session.query = Query("lock t{now}" + if now % 3 == 0 { "" } else { " /*job:j{now}*/" })
       }
 
-      for notice in run.poll_once(sessions, _ => false) {
+      for notice in run.poll_once(sessions) {
         number = notice.blocker.session.id.number
         if notice.event is :jam { as_reported[number] = sessions[number] }
         was = as_reported.get(number) else panic("a jam is reported first")
@@ -925,10 +926,10 @@ test "a night-long jam with 100,000 ended waits doesn't slow the polls" {
   for second in 0..100_000 {
     stuck = waiter(if has_new_sessions { 2 + second } else { 2 }, [1], 0.5s - 1s * second)
     retry = Session { ..stuck, query_started_at: stuck.waiting_since }
-    _ = run.poll_once([backup(1), retry], _ => false)
+    _ = run.poll_once([backup(1), retry])
   }
 
   waiters = if has_new_sessions { 100_000 } else { 1 }
-  expect run.poll_once([], _ => false).map(notice => notice.harm)
+  expect run.poll_once([]).map(notice => notice.harm)
     == [Harm { waiters, delay: 50_000s, held_up: 100_000 }]
 }
