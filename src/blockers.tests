@@ -91,7 +91,7 @@ test "a migration that waits for an import and for an editor behind it is eligib
     == [(1, :protected(:application)), (2, :waiting_too), (3, :eligible)]
 }
 
-test "so is the second in line for a row, if it holds a row that others want" {
+test "the second in line for a row is eligible if it holds a row that others want" {
   first_row = [importer(holder(1)), waiter(2, [1]), in_line(waiter(3, [2]))]
   second_row =
     [waiter(4, [3])] + [waiter(5, [4]), waiter(6, [4, 5]), waiter(7, [4, 5, 6])].map(in_line)

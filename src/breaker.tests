@@ -76,7 +76,7 @@ test "a blocker that lets go isn't disconnected" {
   expect run.poll(20, [between_transactions]) == ["5 let_go 1"]
 }
 
-test "one that holds on is disconnected, just once" {
+test "a blocker that holds on after its cancel is disconnected, just once" {
   var run = run_after_cancel()
   expect run.poll(20, jam) == ["5 disconnected 1", "8 lingering 1"]
   expect run.poll(1, []) == ["25 let_go 1"]
@@ -91,7 +91,7 @@ const next_transaction = Session { ..holder(1), transaction: transaction_at(mome
 
 const next_in_batch = Session { ..holder(1), transaction: transaction_at(moment(-10m), 2) }
 
-test "so does the same connection's next transaction" {
+test "the same connection's next transaction starts afresh" {
   var run = run_after_cancel()
   crowd = List.filled_by(20, at => waiter(at + 2, [1], -4.6s))
   next = each(next_transaction, next_in_batch)
@@ -103,13 +103,13 @@ test "a new transaction is no excuse if the same waiter is still stuck" {
   expect run.poll(1, [next_transaction, waiter(2, [1])]) == ["5 disconnected 1"]
 }
 
-test "nor are new waiters, if it's the same transaction" {
+test "new waiters give a blocker no fresh start in the same transaction" {
   var run = run_after_cancel()
   crowd = List.filled_by(100, at => waiter(at + 3, [1], -4.6s))
   expect run.poll(1, [holder(1)] + crowd) == ["5 disconnected 1"]
 }
 
-test "if Postgres doesn't track its transactions, only a lasting wait shows that it held on" {
+test "if Postgres doesn't track transactions, only a lasting wait shows that a blocker held on" {
   blocker = untracked(holder(1))
   (waited, expected) = each((1m, "5 disconnected 1"), (-4.6s, "5 let_go 1"))
 
@@ -128,7 +128,7 @@ test "a blocker isn't disconnected once it's protected or waiting itself" {
   expect run.poll(20, sessions) == []
 }
 
-test "but it is if those who waited long have given up, and another has only just come" {
+test "a blocker is disconnected even if its old waiters have given up, and one has just come" {
   var run = run_after_cancel()
   expect run.poll(1, [holder(1), waiter(3, [1], -4.9s)]) == ["5 disconnected 1"]
 }
@@ -161,7 +161,7 @@ test "a fresh start leaves the earlier harm behind" {
     == ["5 let_go 1", "35 jam 1", "35 canceled 1"]
 }
 
-test "one that reaches the front without having been a root has only its present waiters" {
+test "a blocker that reaches the front without having been a root has only its present waiters" {
   var run = Run.new()
   expect run.poll(each(0, 1), [backup(9), waiter(1, [9]), waiter(2, [1])]) == []
   expect run.poll(1, [waiter(1, [9]), waiter(2, [1])]) == []
@@ -206,7 +206,7 @@ test "protected sessions that are only stuck in a jam aren't blamed for it" {
   expect run.poll(4, [root] + line) == expected
 }
 
-test "one is reported once it has been at the front for the whole patience" {
+test "a protected session is reported once it has been at the front for the whole patience" {
   var run = Run.new()
   expect run.poll(3, [holder(1), importer(waiter(2, [1])), waiter(3, [2])])
     == ["2 jam 1", "2 canceled 1"]
@@ -241,13 +241,13 @@ test "a quiet blocker is left alone while its grace runs on, and disconnected wh
   expect run.poll(1, jam) == ["16 lingering 1"]
 }
 
-test "it keeps its harm, and its patience runs on, but it's only reported once it blocks" {
+test "a quiet blocker keeps its harm and uses up its patience, but isn't reported until it blocks" {
   var run = Run.new()
   expect run.poll(1, jam) == [] and run.poll(5, lull) == []
   expect run.poll(1, [holder(1), new_waiter(run)]) == ["6 jam 1", "6 canceled 1"]
 }
 
-test "one that was only in line is never quiet" {
+test "a blocker that was only in line is never quiet" {
   var run = Run.new()
   expect run.poll(1, [waiter(1, [9]), waiter(2, [1])]) == [] and run.poll(5, lull) == []
   expect run.poll(3, jam) == ["8 jam 1", "8 canceled 1"]
@@ -266,19 +266,19 @@ test "an unreported root that waits its turn gets the whole patience again" {
   expect run.poll(1, jam) == ["{due} jam 1", "{due} canceled 1"]
 }
 
-test "and it has only its present waiters" {
+test "an unreported root that has waited its turn has only its present waiters" {
   var run = Run.new()
   expect run.poll(1, jam) == [] and run.poll(1, own_turn) == []
   expect run.poll(31, [holder(1), new_waiter(run)]) == ["32 jam 1", "32 canceled 1"]
 }
 
-test "a reported one keeps its harm, stage and deadline while it waits its turn" {
+test "a reported blocker keeps its harm, stage and deadline while it waits its turn" {
   var run = run_after_cancel()
   expect run.poll(3, own_turn) == []
   expect run.poll(1, [holder(1), new_waiter(run)]) == ["8 disconnected 1"]
 }
 
-test "so does one that was in a protected root's place when it last blocked" {
+test "a blocker keeps its harm and deadline while it's quiet in a protected root's place" {
   queued = [backup(9), waiter(1, [9])]
   var run = Run.new()
   expect run.poll(1, [backup(9), waiter(8, [9]), each(holder(1), queued[1]), waiter(2, [1])]) == []
@@ -286,7 +286,7 @@ test "so does one that was in a protected root's place when it last blocked" {
   expect run.poll(1, queued + [new_waiter(run)]) == ["5 jam 1", "5 canceled 1"]
 }
 
-test "and so does a root whose next waiter finds it in a protected root's place" {
+test "a quiet root keeps its harm and deadline if it next blocks in a protected root's place" {
   var run = Run.new()
   expect run.poll(1, jam) == [] and run.poll(2, lull) == []
   expect run.poll(1, [backup(9), waiter(1, [9]), new_waiter(run)]) == ["3 jam 1", "3 canceled 1"]
@@ -301,21 +301,21 @@ test "a root that often waits briefly is reported, canceled and disconnected" {
   expect happened == ["9 jam 1", "9 canceled 1", "14 disconnected 1", "19 lingering 1"]
 }
 
-test "its patience is paused from the last poll at the front to the next" {
+test "a waiting root's patience is paused from its last poll at the front to the next" {
   var run = Run.new()
   expect run.poll(1, jam) == [] and run.poll(1, each(jam, lull, stuck_too + [backup(9)])) == []
   expect run.poll(20, stuck_too) == [] and run.poll(1, each(jam, lull)) == []
   expect run.poll(1, jam) == ["23 jam 1", "23 canceled 1"]
 }
 
-test "its harm adds up meanwhile, but it's only reported at the front" {
+test "a waiting root's harm adds up, but it's only reported at the front" {
   var run = Run.new()
   expect run.poll(5, [holder(1), waiter(2, [1], 0s)]) == []
   expect run.poll(40, [waiter(1, [9]), waiter(2, [1], 0s)]) == []
   expect run.poll(1, [holder(1), new_waiter(run)]) == ["45 jam 1", "45 canceled 1"]
 }
 
-test "it starts afresh if it's left waiting with nobody behind it, or if it lets go" {
+test "a waiting root starts afresh if it's left with nobody behind it, or if it lets go" {
   has_let_go = [Session { ..next_transaction, blocked_by: [9] }, waiter(3, [1], -3s)]
   var run = Run.new()
   expect run.poll(2, jam) == [] and run.poll(1, stuck_too) == []
@@ -323,20 +323,20 @@ test "it starts afresh if it's left waiting with nobody behind it, or if it lets
   expect run.poll(3, jam) == ["6 jam 1", "6 canceled 1"]
 }
 
-test "so does a root that took a protected one's place, and then waits for somebody eligible" {
+test "a root starts afresh if it leaves a protected one's place to wait for somebody eligible" {
   var run = Run.new()
   expect run.poll(1, jam) == [] and run.poll(1, stuck_too + [backup(9)]) == []
   expect run.poll(2, [waiter(1, [8]), holder(8)]) == []
   expect run.poll(3, jam) == ["6 jam 1", "6 canceled 1"]
 }
 
-test "it's forgotten once no poll has shown it blocking for long enough" {
+test "a quiet blocker is forgotten once no poll has shown it blocking for long enough" {
   var run = run_after_cancel()
   expect run.poll(20, lull) == ["14 let_go 1"]
   expect run.poll(3, jam) == ["27 jam 1", "27 canceled 1"]
 }
 
-test "each poll that shows it blocking puts that off, even the one at which it's due" {
+test "each poll that shows a session blocking puts off forgetting it, even at the last moment" {
   var run = Run.new()
   expect run.poll(3, [backup(1), waiter(2, [1])]) == ["2 jam 1"]
   expect run.poll(9, [backup(1)]) == [] and run.poll(1, [backup(1), new_waiter(run)]) == []
@@ -370,7 +370,7 @@ test "another query after the cancel is no excuse while it blocks, but ends the 
   expect run.poll(1, [next_query]) == ["6 let_go 1"]
 }
 
-test "a query that began before the cancel doesn't" {
+test "a query that began before the cancel doesn't end the jam at a lull" {
   var run = Run.new()
   expect run.poll(2, jam) == [] and run.poll(2, [next_query]) == []
   expect run.poll(1, [next_query, waiter(2, [1])]) == ["4 jam 1", "4 canceled 1"]
@@ -384,7 +384,7 @@ test "a lock that's held outside a transaction is forgotten at a poll without wa
   expect run.poll(1, [between_transactions]) == ["3 let_go 1"]
 }
 
-test "so is a query that was its own transaction, though both began at the same time" {
+test "a query that was its own transaction lets go when it ends, though their starts match" {
   ended = Session { ..between_transactions, query_started_at: holder(1).transaction?.started_at }
   running = Session { ..holder(1), query_started_at: holder(1).transaction?.started_at }
   var run = Run.new()
@@ -427,7 +427,7 @@ test "a first cancel carries over no harm or patience, and the next signal is a 
   expect run.poll(due - 5, [next_query, stuck]) == ["{due} jam 1", "{due} canceled 1"]
 }
 
-test "it's forgotten once no poll has shown the session blocking, at the front or not" {
+test "a first cancel is forgotten once no poll has shown its session blocking, at the front or not" {
   var run = run_after_cancel()
   expect run.poll(9, [next_query]) == ["5 let_go 1"]
 
@@ -438,7 +438,7 @@ test "it's forgotten once no poll has shown the session blocking, at the front o
   expect run.poll(1, [next_query]) == if is_remembered { [] } else { ["18 let_go 1"] }
 }
 
-test "after a second cancel, it still lets go by ending the transaction or by staying quiet" {
+test "after a second cancel, a blocker still lets go by ending its transaction or staying quiet" {
   var run = run_after_cancel()
   expect run.poll(1, [next_query]) == ["5 let_go 1"]
   expect run.poll(3, jam) == ["8 jam 1", "8 canceled 1"]

@@ -28,14 +28,14 @@ test "an entry has the query's shape, and none of its values" {
       + `"held_up":8}`
 }
 
-test "it leaves out a time that Postgres didn't give" {
+test "an entry leaves out a time that Postgres didn't give" {
   var notice = jam(7)
   notice.blocker.session.id.started_at = none
   notice.report.work_start = none
   expect not json.encode(Entry.new(notice, moment(0s))).contains("_start")
 }
 
-test "it has the source of the query that was reported, and not of a later one" {
+test "an entry has the source of the query that was reported, and not of a later one" {
   var notice = jam(7)
   notice.blocker.session.query = Query("lock tags /*job:Later*/")
   expect not json.encode(Entry.new(notice, moment(0s))).contains("source")
@@ -87,7 +87,7 @@ test "entries are kept until the journal can be written" {
   expect Log.lines.size == 2 and Log.lines[1] == "the journal is up to date again"
 }
 
-test "it says so if they never could be" {
+test "keep says so if its entries could never be written" {
   expect not keep("logs/journal", record => record(jam(1)))
 }
 

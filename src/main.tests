@@ -352,7 +352,7 @@ test "a jam that's reported twice isn't a repeat offender" with scenarios {
   expect_digest("", [Line {}, Line { delay_ms: 46_000 }], "No query has caused 2 or more jams.\n")
 }
 
-test "it counts once whatever lies between, and the other columns take it all in" with scenarios {
+test "a jam counts once whatever lies between, but other columns take it all in" with scenarios {
   lines = [
     Line {},
     Line { event: "canceled" },
@@ -429,7 +429,7 @@ test "each transaction adds the most queries that it held up" with scenarios {
     """)
 }
 
-test "that's among all its entries in the row, and doesn't change the order" with scenarios {
+test "HELD UP takes a jam's greatest entry in each row, and doesn't rank the rows" with scenarios {
   lines = [
     Line { held_up: "40", delay_ms: 50_000 },
     Line { held_up: "12" },
@@ -617,7 +617,7 @@ test "jams whose source is missing, null or empty aren't listed" with scenarios 
     """)
 }
 
-test "nor is a source that has no jam in that row" with scenarios {
+test "a source isn't listed in a row where it has no jam" with scenarios {
   lines = [
     Line { event: "let_go", session: 6, source: `"Sweep"` },
     Line { source: update_page },

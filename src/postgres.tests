@@ -45,18 +45,20 @@ fn is_sent(session: Session, seen_at: Moment = moment(0s)) -> Bool {
 
 test "a session that's still in the way is signaled" { expect is_sent(holder(1)) }
 
-test "a newcomer that has taken its number isn't" {
+test "a newcomer that has taken a blocker's number isn't signaled" {
   earlier = Session { ..holder(1), id: SessionId { number: 1, started_at: moment(-1h - 1us) } }
   expect not is_sent(earlier)
 }
 
-test "nor is one that has changed its application, which may now be protected" {
+test "a session isn't signaled once it has changed its application, which may be protected" {
   expect not is_sent(Session { ..holder(1), application: "psql" })
 }
 
-test "nor is one that blocks nobody, or has gone" { expect not is_sent(holder(each(3, 4))) }
+test "a session isn't signaled if it blocks nobody, or has gone" {
+  expect not is_sent(holder(each(3, 4)))
+}
 
-test "nor is one whose only waiter came after the snapshot" {
+test "a session isn't signaled if its only waiter came after the snapshot" {
   expect not is_sent(holder(1), seen_at: moment(-2m))
 }
 
@@ -76,7 +78,7 @@ test "a snapshot lists each session in a jam once, with the times that tell its 
     == [moment(-10m), moment(-10m), moment(-2m)]
 }
 
-test "one that's followed is listed too, once, unless it has gone" {
+test "a session that's followed is listed once, unless it has gone" {
   listed = list([1, 3, 3, 4])
   expect listed.sessions.map(session => session.id.number) == [1, 2, 3, 5]
   expect listed.sessions[2] == holder(3)

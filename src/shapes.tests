@@ -52,7 +52,7 @@ test "a list has the same shape at any length" {
     == "values (?, now(), ?) returning id"
 }
 
-test "so does a list whose values have a type or a function around them" {
+test "a list of values with a type or a function around them has one shape at any length" {
   more = each(0, 1, 50)
   expect of("in ($1::VARCHAR(255){", $2::VARCHAR(255)".repeat(more)})") == "in (?::varchar(?))"
   expect of("in (lower('a'){", lower('b')".repeat(more)})") == "in (lower(?))"
@@ -107,12 +107,12 @@ test "a value is removed even if its session lets a backslash escape a quote" {
   expect of("update t set a = {value} where b") == "update t set a = ?"
 }
 
-test "or if such a value is cut off" {
+test "a value with an escaped quote is removed even if it's cut off" {
   expect of(`set a = 'it\'s ` + "secret ".repeat(200).first_bytes(1008)) == "set a = ?"
   expect of("set a = '{`\''`.repeat(340)}' where b") == "set a = ?"
 }
 
-test "whatever such a value holds, none of it is left" (start: Text, end: Text) {
+test "whatever a value with escaped quotes holds, none of it is left" (start: Text, end: Text) {
   escaped = "{start} secret {end}".replace(`\`, `\\`).replace("'", `\'`)
   expect of("select '{escaped}' from t") is "select ?" | "select ? from t"
 }
@@ -121,12 +121,12 @@ test "a backslash loses nothing where the string can only end there" {
   expect of(`where a like 'x\_%' escape '\' order by b`) == "where a like ? escape ? order by b"
 }
 
-test "nor does it if the only later quotes are in a tag" {
+test "a backslash loses nothing if the only later quotes are in a tag" {
   query = `where a like 'x\_%' escape '\' order by b /*action='update',controller='works'*/`
   expect of(query) == "where a like ? escape ? order by b"
 }
 
-test "but a value may end in what looks like a tag" {
+test "a value that ends in what looks like a tag is removed" {
   expect of(`select 'it\'s secret /*job=' as a /* it's */`) == "select ?"
   expect of(`select 'it\'s secret /*job=''a''*/ ` + "secret ".repeat(200)) == "select ?"
 }
@@ -167,7 +167,7 @@ test "a setting's value is removed even if it's written like a name" {
     == "begin; set app.email = ?; update t set a = b"
 }
 
-test "or if the statement has no TO, or stores the setting" {
+test "a setting's value is removed if the statement has no TO, or stores the setting" {
   expect of(`SET LOCAL ROLE "ann@example.org"`) == "set local role ?"
   expect of(`ALTER ROLE site SET app.email TO "ann@example.org"`)
     == "alter role site set app.email to ?"

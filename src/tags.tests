@@ -13,7 +13,7 @@ test "the source comes from the last tag that gives one, and tags aren't combine
   expect source_of("/*controller:works*/ lock works /*action:show*/") is none
 }
 
-test "any other pair is ignored, and doesn't replace an earlier one" {
+test "a malformed or unknown pair is ignored, and doesn't replace an earlier one" {
   pair = each(
     "",
     "job",
@@ -81,7 +81,7 @@ test "a backslash before a quote loses no tag that can only be a comment" {
   expect source_of("where {condition} {tag}") == "Import"
 }
 
-test "but one that might be part of a value isn't a tag" {
+test "a comment that might be part of a value isn't a tag" {
   value = each(
     `'it\'s /*job:secret*/'`,
     `'it\'s /*job:secret*/' -- to the end`,
