@@ -1,75 +1,9 @@
 import random
-import system { FakeDisk }
-import tasks
-import ./chains { Harm }
-import ./journal
-import ./samples { backup, holder, importer, moment, snapshot, transaction_at, untracked, waiter }
-import ./sessions { Session, TransactionId }
-
-const policy = Policy {
-  protected: Protected { applications: ["importer"] },
-  min_delay: 30s,
-  patience: 2s,
-  grace: 3s,
-  retry_after: 2s,
-  forget_after: 10s,
+import ./breaker/tests/runs {
+  Run, between_transactions, default_times, jam, lull, new_waiter, newcomer, next_in_batch,
+  next_query, next_transaction, run_after_cancel, two_jams,
 }
-
-const default_times = Policy { ..policy, patience: 5s, grace: 5s, forget_after: 5m }
-
-// Polls once a second, and notes what happens as "SECOND EVENT SESSION".
-type Run { breaker: Breaker, start: MonotonicTime, second: Int = 0 }
-
-fn Run.new(times: Policy = policy) -> Run {
-  Run { breaker: Breaker.new(times), start: Clock.monotonic() }
-}
-
-fn Run.poll(edit self, times: Int, sessions: [Session], lost_for: Int? = none) -> List<Text> {
-  var happened = List<Text>()
-  for _ in 0..times {
-    second = @second
-    for notice in @poll_once(sessions, number => lost_for == number) {
-      happened.push("{second} {notice.event.name} {notice.blocker.session.id.number}")
-    }
-  }
-
-  happened
-}
-
-fn never_lost(_number: Int) -> Bool { false }
-
-fn Run.poll_once(
-  edit self,
-  sessions: [Session],
-  is_lost_for: fn(Int) -> Bool = never_lost,
-) -> List<Notice> {
-  now = @start + 1s * @second
-  var notices = @breaker.observe(snapshot(sessions, 1s * @second), now)
-  if @breaker.next_order(now) is some(order) {
-    if is_lost_for(order.blocker.session.id.number) {
-      @breaker.record_unsent(order, now)
-    } else {
-      notices.push(@breaker.record_sent(order, now))
-    }
-  }
-
-  @second += 1
-  notices
-}
-
-const jam: List<Session> = [holder(1), waiter(2, [1])]
-
-// A run in which session 1 was canceled at second 2, and is due a disconnect at the next poll.
-fn run_after_cancel() -> Run {
-  var run = Run.new()
-  expect run.poll(5, jam) == ["2 jam 1", "2 canceled 1"]
-  run
-}
-
-// Another session that has taken number 1.
-const newcomer = Session { ..holder(1), id: SessionId { number: 1, started_at: moment(4.5s) } }
-
-const between_transactions = Session { ..holder(1), transaction: none }
+import ./samples { backup, holder, importer, moment, snapshot, untracked, waiter }
 
 test "a blocker that lets go isn't disconnected" {
   var run = run_after_cancel()
@@ -86,10 +20,6 @@ test "a newcomer with the same number starts afresh" {
   var run = run_after_cancel()
   expect run.poll(4, [newcomer, waiter(2, [1])]) == ["5 let_go 1", "7 jam 1", "7 canceled 1"]
 }
-
-const next_transaction = Session { ..holder(1), transaction: transaction_at(moment(4.5s)) }
-
-const next_in_batch = Session { ..holder(1), transaction: transaction_at(moment(-10m), 2) }
 
 test "the same connection's next transaction starts afresh" {
   var run = run_after_cancel()
@@ -226,11 +156,6 @@ test "a migration deep behind the backup gets the whole patience once nobody ahe
   expect run.poll(3, line) == ["11 jam 3", "11 canceled 3"]
 }
 
-// Session 1 blocks nobody, but is still in its transaction.
-const lull: List<Session> = [holder(1)]
-
-fn new_waiter(run: Run) -> Session { waiter(3, [1], -1s * run.second) }
-
 test "a quiet blocker is left alone while its grace runs on, and disconnected when it blocks" {
   var run = run_after_cancel()
   expect run.poll(5, lull) == []
@@ -342,8 +267,6 @@ test "each poll that shows a session blocking puts off forgetting it, even at th
   expect run.poll(9, [backup(1)]) == [] and run.poll(1, [backup(1), new_waiter(run)]) == []
   expect run.poll(20, [backup(1)]) == ["22 let_go 1"]
 }
-
-const next_query = Session { ..holder(1), query_started_at: moment(2.5s) }
 
 test "after a lull, only the same transaction and the canceled query carry the jam on" {
   later = each(
@@ -462,8 +385,6 @@ test "a cancel that wasn't confirmed isn't a first one" {
   expect run.poll(1, [next_query]) == ["5 let_go 1"]
 }
 
-const two_jams: List<Session> = jam + [holder(3), waiter(4, [3], 2m)]
-
 test "separate jams are worked on together, with the worst first" {
   var run = Run.new()
   expect run.poll(7, two_jams) == [
@@ -520,319 +441,6 @@ test "a jam's end is reported with all its harm, even if most waiters have given
     == [(:let_go, Harm { waiters: 10, delay: 632s, held_up: 10 })]
 }
 
-type Number = Int where 1 <= it <= 4
-
-// What can happen on the site. A signal frees nothing here, until a later step says so.
-type Step =
-  | waits(Number, Number)
-  | releases(Number)
-  | begins_transaction(Number)
-  | is_replaced(Number)
-  | becomes_importer(Number)
-  | polls(Number, is_lost: Bool)
-
-type Site {
-  run: Run,
-  sessions: List<Session>,
-  reported: Map<SessionId, Event> = Map(),  // the last thing that was reported of each open jam
-  delays: Map<SessionId, List<Duration>> = Map(),  // its delay at each poll since it was reported
-}
-
-fn Site.take_step(edit self, step: Step) {
-  now = moment(1s * @run.second - 500ms)
-  match step {
-    :waits(waiting, blocker) => {
-      @sessions[waiting - 1].blocked_by = [blocker]
-      @sessions[waiting - 1].waiting_since = now
-    }
-    :releases(number) => {
-      for edit session in @sessions { session.blocked_by.retain(blocker => blocker != number) }
-    }
-    :begins_transaction(number) => @sessions[number - 1].transaction = transaction_at(now)
-    :is_replaced(number) => {
-      @sessions[number - 1] = Session {
-        ..holder(number),
-        id: SessionId { number, started_at: now },
-      }
-    }
-    :becomes_importer(number) => @sessions[number - 1].application = "importer"
-    :polls(times, is_lost) => for _ in 0..times * 2 { @poll(is_lost) }
-  }
-}
-
-fn Site.poll(edit self, is_lost: Bool) {
-  found = blockers.find(snapshot(@sessions, 1s * @run.second), policy.protected)
-  for notice in @run.poll_once(@sessions, _ => is_lost) {
-    id = notice.blocker.session.id
-    expected_before: List<Event?> = match notice.event {
-      :jam => [none]
-      :canceled => [Event.jam]
-      :disconnected => [Event.canceled]
-      :lingering => [Event.disconnected]
-      :let_go => [Event.jam, Event.canceled, Event.disconnected, Event.lingering]
-    }
-
-    expect expected_before.has(@reported.swap_remove(id))
-    if notice.event is not :let_go { @reported[id] = notice.event }
-    if notice.event is :let_go {
-      expect @delays.swap_remove(id)?.max() is some(peak) and notice.harm.delay >= peak
-    }
-
-    if notice.event is :canceled | :disconnected {
-      expect @sessions[id.number - 1].id == id and @sessions[id.number - 1].application == "web"
-      expect @sessions.any(other => other.id != id and other.blocked_by.has(id.number))
-    }
-  }
-
-  for blocker in found {
-    id = blocker.session.id
-    if @reported.has(id) { @delays.get_or_insert(id, []).push(blocker.harm.delay) }
-  }
-}
-
-test "any jam is reported once, escalates in order and ends with at least its peak" (
-  steps: List<Step>,
-) {
-  var site = Site { run: Run.new(), sessions: two_jams }
-  for step in steps { site.take_step(step) }
-
-  // However it got here, a blocker that stays put is disconnected in the end.
-  site.sessions = [site.sessions[0]] + [waiter(2, [1])]
-  site.sessions[0].blocked_by = []
-  for _ in 0..8 { site.poll(is_lost: false) }
-  if site.sessions[0].application == "web" {
-    expect site.reported.get(site.sessions[0].id) is some(:disconnected | :lingering)
-  }
-
-  site.sessions = []
-  site.poll(is_lost: false)
-  expect site.reported.is_empty()
-}
-
-// The rules in NOTES.md, written slowly and plainly. Times are in seconds.
-data ModelJam {
-  blocker: Blocker,
-  blocked_at: Int,
-  was_quiet: Bool = false,
-  has_been_root: Bool = false,
-  behind: List<(Session, Int)> = [],  // each session that a poll showed behind it, and when
-  due_at: Int,
-  events: List<Event> = [],
-  canceled_as: Session? = none,
-  was_second_cancel: Bool = false,
-}
-
-fn ModelJam.harm(self) -> Harm {
-  var seconds = Set<(SessionId, Int)>(), queries = Set<(SessionId, Moment?)>()
-  for (session, seen_at) in @behind {
-    since = session.waiting_since else panic("every wait here has a start")
-    for second in (since - moment(0s)).seconds()..seen_at { seconds.add((session.id, second)) }
-    queries.add((session.id, session.query_started_at else session.waiting_since))
-  }
-
-  waiters = Set.of(@behind.map(((session, _)) => session.id)).size
-  Harm { waiters, delay: 1s * seconds.size, held_up: queries.size }
-}
-
-fn ModelJam.lets_go(self, sessions: [Session], found: [Blocker], now: Int) -> Bool {
-  was = @blocker.session
-  session = sessions.first_where(other => other.id == was.id) else return true
-  if not @blocker.is_at_front and @events.is_empty() and not @has_been_root { return true }
-
-  if not @was_quiet and found.any(blocker => blocker.session.id == was.id) {
-    has_lasting_wait = sessions.any(other => {
-      other.blocked_by.has(was.id.number)
-        and other.waiting_since is some(since)
-        and since < moment(1s * @blocked_at)
-    })
-
-    is_unknown = session.work_started_at() is none and @events.last() == Event.canceled
-    is_another = Set.of([was, session].filter_map(one => one.transaction)).size == 2
-    return not has_lasting_wait
-      and (is_unknown or is_another or session.work_started_at() != was.work_started_at())
-  }
-
-  blocks_nobody = found.all(blocker => blocker.session.id != was.id)
-  with_reader = snapshot(sessions + [waiter(99, [was.id.number])])
-  keeps_place = not was.is_root()
-    and @blocker.is_at_front
-    and blockers.find(with_reader, policy.protected)
-      .any(blocker => blocker.session == session and blocker.is_at_front)
-  waits_its_turn = @has_been_root and not session.is_root() and not keeps_place
-  session.transaction is none
-    or session.transaction != was.transaction
-    or (blocks_nobody and now - @blocked_at >= 10)
-    or (blocks_nobody and @events.is_empty() and waits_its_turn)
-    or (@canceled_as is some(canceled)
-      and canceled.query_started_at != session.query_started_at
-      and not (@was_second_cancel and canceled.transaction == session.transaction))
-}
-
-fn sessions_behind(blocker: Session, sessions: [Session]) -> List<Session> {
-  var ahead = Set.of([blocker.id.number])
-  for _ in sessions {
-    for other in sessions {
-      if other.blocked_by.any(number => ahead.has(number)) { ahead.add(other.id.number) }
-    }
-  }
-
-  sessions.filter(other => other.id != blocker.id and ahead.has(other.id.number))
-}
-
-data ModelCancel { session: Session, blocked_at: Int }
-data Model { jams: List<ModelJam> = [], cancels: List<ModelCancel> = [] }
-data Outcome { event: Event, id: SessionId, harm: Harm }
-
-fn ModelCancel.reached(self, session: Session) -> Bool {
-  session.id == @session.id
-    and session.transaction is not none
-    and session.transaction == @session.transaction
-}
-
-fn ModelJam.report(edit self, event: Event) -> Outcome {
-  @events.push(event)
-  Outcome { event, id: @blocker.session.id, harm: @harm() }
-}
-
-fn Model.observe(edit self, sessions: [Session], now: Int) -> List<Outcome> {
-  found = blockers.find(snapshot(sessions, 1s * now), policy.protected)
-  for edit cancel in @cancels {
-    if found.any(blocker => cancel.reached(blocker.session)) { cancel.blocked_at = now }
-  }
-
-  @cancels.retain(cancel => {
-    now - cancel.blocked_at < 10 and sessions.any(session => cancel.reached(session))
-  })
-
-  var outcomes = List<Outcome>()
-  for edit case in @jams {
-    if case.lets_go(sessions, found, now) and not case.events.is_empty() {
-      outcomes.push(Outcome { event: :let_go, id: case.blocker.session.id, harm: case.harm() })
-    }
-  }
-
-  @jams.retain(case => not case.lets_go(sessions, found, now))
-  for blocker in found {
-    if @jams.all(case => case.blocker.session.id != blocker.session.id) {
-      @jams.push(ModelJam { blocker, blocked_at: now, due_at: now + 2 })
-    }
-  }
-
-  for edit case in @jams {
-    sighting = found.first_where(blocker => blocker.session.id == case.blocker.session.id)
-    was_behind = not case.was_quiet and not case.blocker.is_at_front
-    if case.events.is_empty() and (was_behind or sighting?.is_at_front == false) {
-      case.due_at += 1
-    }
-
-    case.was_quiet = sighting is none
-    case.blocker = sighting else continue
-    if case.blocker.session.is_root() { case.has_been_root = true }
-    case.blocked_at = now
-    case.behind += sessions_behind(case.blocker.session, sessions).map(session => (session, now))
-    if now < case.due_at or case.harm().delay < 30s { continue }
-
-    if case.events.is_empty() and case.blocker.is_at_front { outcomes.push(case.report(:jam)) }
-    if case.events.last() == Event.disconnected { outcomes.push(case.report(:lingering)) }
-  }
-
-  outcomes
-}
-
-// A tie may go either way, so this is told who was signaled.
-fn Model.signal(edit self, chosen: SessionId?, now: Int) -> Outcome? {
-  due = @jams.filter(case => {
-    not case.was_quiet
-      and case.blocker.standing() is :eligible
-      and case.events.last() is some(:jam | :canceled)
-      and case.due_at <= now
-  })
-
-  worst = try due.map(case => (case.harm().delay, case.harm().waiters)).max()
-  expect due.any(case => {
-    case.blocker.session.id == chosen and (case.harm().delay, case.harm().waiters) == worst
-  })
-
-  edit case = try @jams.first_where(case => case.blocker.session.id == chosen)
-  case.due_at = now + 3
-  if case.canceled_as is not none { return case.report(:disconnected) }
-  case.canceled_as = case.blocker.session
-  case.was_second_cancel = @cancels.any(cancel => cancel.reached(case.blocker.session))
-  @cancels.push(ModelCancel { session: case.blocker.session, blocked_at: now })
-  case.report(:canceled)
-}
-
-// Changes one of five sessions. The low numbers are mostly waited for, and the high ones mostly
-// wait.
-fn stir(edit sessions: List<Session>, second: Int, edit rng: random.Rng) {
-  number = rng.below(5)
-  now = moment(1s * second)
-  edit session = sessions[number]
-  match rng.below(25) {
-    0 => session = Session { ..holder(number), id: SessionId { number, started_at: now } }
-    1 => session.transaction = if rng.below(3) == 0 { none } else { transaction_at(now) }
-    2 => session = if rng.below(2) == 0 { untracked(session) } else { importer(session) }
-    3..=5 => session.query_started_at = now
-    6..=14 => if number > 0 or rng.below(8) == 0 {
-      session.blocked_by = [rng.below(if rng.below(8) == 0 { 6 } else { max(number, 1) })]
-      session.waiting_since = now - 1s * rng.below(20)
-    }
-    15 => if session.transaction is some(earlier) {
-      session.transaction = transaction_at(earlier.started_at, second)
-    }
-    else => (session.blocked_by, session.waiting_since) = ([], none)
-  }
-}
-
-test "every notice and its harm are as a simple model has them" (seed: u64) {
-  var rng = random.new(seed), run = Run.new(), model = Model {}
-  var sessions = List.filled_by(5, number => holder(number))
-  for now in 0..150 {
-    for _ in 0..rng.below(4) { stir(edit sessions, now, edit rng) }
-
-    notices = run.poll_once(sessions)
-    actual = notices.map(notice => {
-      Outcome { event: notice.event, id: notice.blocker.session.id, harm: notice.harm }
-    })
-
-    chosen = actual.first_where(outcome => outcome.event is :canceled | :disconnected)?.id
-
-    var expected = model.observe(sessions, now)
-    if model.signal(chosen, now) is some(signal) { expected.push(signal) }
-    expect actual.size == expected.size and Set.of(actual) == Set.of(expected)
-  }
-}
-
-// This goes only by what the polls show and the notices say, and knows nothing of being quiet.
-test "whatever came before, a root that has waited its turn is spared for the whole patience" (
-  seed: u64,
-) {
-  var rng = random.new(seed), run = Run.new()
-  var sessions = List.filled_by(5, number => holder(number))
-  var roots = Set<SessionId>(), reported = Set<SessionId>(), has_waited = Set<SessionId>()
-  var spared_until = Map<SessionId, Int>()
-  for now in 0..150 {
-    for _ in 0..rng.below(4) { stir(edit sessions, now, edit rng) }
-
-    for session in sessions {
-      id = session.id
-      if sessions_behind(session, sessions).is_empty() {
-        if roots.has(id) and not reported.has(id) and not session.is_root() { has_waited.add(id) }
-        continue
-      }
-
-      if session.is_root() { roots.add(id) } else { roots.swap_remove(id) }
-      if has_waited.swap_remove(id) { spared_until[id] = now + policy.patience.seconds() }
-    }
-
-    for notice in run.poll_once(sessions) {
-      id = notice.blocker.session.id
-      expect not has_waited.has(id) and now >= (spared_until.get(id) else 0)
-      if notice.event is :let_go { reported.swap_remove(id) } else { reported.add(id) }
-    }
-  }
-}
-
 test "however a root's waits fall, it's reported just when its time at the front has added up" (
   seed: u64,
 ) {
@@ -868,55 +476,6 @@ test "a transaction that keeps blocking is disconnected, whatever queries it run
   }
 
   expect signals is [:canceled, :disconnected] | [:canceled, :canceled, :disconnected]
-}
-
-test "every entry of a jam has the work_start and the query that it was reported with" (seed: u64)
-    with Fs, Disk, FileInfo, FileControl = FakeDisk.new() {
-  var rng = random.new(seed), run = Run.new()
-  var sessions = List.filled_by(5, number => holder(number))
-  var as_reported = Map<Int, Session>(), expected = List<(Moment?, Text, Text?)>()
-  is_saved = journal.keep(
-    "journal",
-    record => for now in 0..150 {
-      for _ in 0..rng.below(4) { stir(edit sessions, now, edit rng) }
-      for edit session in sessions {
-        session.query = Query("lock t{now}" + if now % 3 == 0 { "" } else { " /*job:j{now}*/" })
-      }
-
-      for notice in run.poll_once(sessions) {
-        number = notice.blocker.session.id.number
-        if notice.event is :jam { as_reported[number] = sessions[number] }
-        was = as_reported.get(number) else panic("a jam is reported first")
-        work_start = was.transaction?.started_at else was.query_started_at
-        expected.push((work_start, was.query.shape(), was.query.source()))
-        record(notice)
-      }
-
-      _ = tasks.sleep(1s)
-    },
-  )
-
-  var saved = List<(Moment?, Text, Text?)>()
-  damaged = journal.each_entry("journal", entry => {
-    saved.push((entry.work_start, entry.shape, entry.source))
-  })
-
-  expect is_saved and damaged == 0 and saved == expected
-}
-
-test "tags never change who is reported or signaled" (seed: u64) {
-  var rng = random.new(seed), plain = Run.new(), with_tags = Run.new()
-  var sessions = List.filled_by(5, number => holder(number))
-  for _ in 0..150 {
-    for _ in 0..rng.below(4) { stir(edit sessions, plain.second, edit rng) }
-
-    tagged = sessions.map(session => {
-      tag = ["application:importer", "job:pg_dump", "controller:a,action:b"][rng.below(3)]
-      Session { ..session, query: Query("UPDATE works SET hits = {session.id.number} /*{tag}*/") }
-    })
-
-    expect with_tags.poll(1, tagged) == plain.poll(1, sessions)
-  }
 }
 
 // If each poll went through the ended waits, this would take billions of steps, and time out.
