@@ -1,7 +1,8 @@
 // Follows each blocker from one poll to the next, and decides whom to cancel or disconnect.
 //
 // This file takes in each poll. In breaker/, cases.stet has the life of one blocker, and
-// orders.stet chooses the signals. The other parts only serve the claims.
+// orders.stet chooses the signals. The other parts only serve the claims. The tests are in
+// breaker/tests/.
 part breaker/cases, breaker/orders, breaker/rules, breaker/poll_rules, proofs/breaker
 
 import ./blockers { Blocker }
