@@ -3,19 +3,19 @@
 // Where standard_conforming_strings is off, \' doesn't end a string. We can't see another session's
 // setting, so the query is read both ways.
 import sql
-import ./query_limits { QueryLimit }
+import ./cut_offs { Extent }
 
 data Span { start: Size, end: Size }
 
 // Returns what each closed comment has between its /* and its */.
-pub fn texts(query: Str, limit: QueryLimit) -> List<Str> {
-  find(query, limit).map(span => query[span.start + 2..span.end - 2])
+pub fn texts(query: Str, extent: Extent) -> List<Str> {
+  find(query, extent).map(span => query[span.start + 2..span.end - 2])
 }
 
 // Returns the query with spaces in place of its closed comments, so its size is the same.
-pub fn blank_out(query: Str, limit: QueryLimit) -> Text {
+pub fn blank_out(query: Str, extent: Extent) -> Text {
   var text = ""
-  for span in find(query, limit) {
+  for span in find(query, extent) {
     text.add(query[text.size..span.start])
     text.add(" ".repeat(span.end - span.start))
   }
@@ -23,8 +23,8 @@ pub fn blank_out(query: Str, limit: QueryLimit) -> Text {
   text + query[text.size..]
 }
 
-fn find(query: Str, limit: QueryLimit) -> List<Span> {
-  may_be_value = quoted_with_escapes(query, limit)
+fn find(query: Str, extent: Extent) -> List<Span> {
+  may_be_value = quoted_with_escapes(query, extent)
   var spans = List<Span>(), start = 0
   for token in sql.tokens(query) {
     end = start + token.text.size
@@ -39,13 +39,13 @@ fn find(query: Str, limit: QueryLimit) -> List<Span> {
 }
 
 // Returns whether each byte might be in quotes, if a backslash escapes a quote in any string.
-fn quoted_with_escapes(query: Str, limit: QueryLimit) -> List<Bool> {
+fn quoted_with_escapes(query: Str, extent: Extent) -> List<Bool> {
   var is_quoted = List<Bool>()
   for token in sql.tokens(query.replace(`\\`, "  ").replace(`\'`, "  ")) {
     is_in_quotes = token.kind is :string | :quoted_name
 
     // Postgres would have refused the query, so that isn't how it was read.
-    if is_in_quotes and not token.is_closed and not limit.may_cut_off(query) {
+    if is_in_quotes and not token.is_closed and not extent.may_lack_end() {
       return List.filled(query.size, false)
     }
 

@@ -8,7 +8,6 @@ import server/db
 import ./breaker { Order }
 import ./database { Database }
 import ./queries { Query }
-import ./query_limits { QueryLimit }
 import ./sessions { Kind, Session, SessionId, Snapshot, TransactionId }
 
 pub type Postgres { pool: db.Database }
@@ -145,17 +144,16 @@ fn read_snapshot(followed: [Int]) -> Snapshot {
     order by pid
     """))
 
-  limit = QueryLimit { size: server.query_size }
-  Snapshot { taken_at: server.now, sessions: rows.map(row => row.session(limit)) }
+  Snapshot { taken_at: server.now, sessions: rows.map(row => row.session(server.query_size)) }
 }
 
-fn SessionRow.session(self, limit: QueryLimit) -> Session {
+fn SessionRow.session(self, query_size: Size) -> Session {
   Session {
     id: SessionId { number: @number, started_at: @started_at },
     kind: @kind,
     user: @user_name,
     application: @application,
-    query: Query(@query, limit),
+    query: Query(@query, query_size),
     query_started_at: @query_started_at,
     transaction: @transaction_started_at.map(started_at => {
       TransactionId { started_at, virtual_id: @virtual_transaction }

@@ -2,7 +2,7 @@
 // comments, spacing, case or the length of a list have the same shape.
 import sql
 import ./comments
-import ./query_limits { QueryLimit }
+import ./cut_offs { Extent }
 
 type Part = value | name(Text) | operator(Text) | punctuation(Text)
 
@@ -22,9 +22,12 @@ const keywords = Set.of([
   "when", "where",
 ])
 
-pub fn of(query: Str, limit: QueryLimit = QueryLimit {}) -> Text {
+// Returns the shape as it's shown and saved.
+pub fn of(query: Str, extent: Extent) -> Text { extent.shorten(without_values(query, extent)) }
+
+fn without_values(query: Str, extent: Extent) -> Text {
   // The quotes in a comment mustn't pass for the end of a string.
-  uncommented = comments.blank_out(query, limit)
+  uncommented = comments.blank_out(query, extent)
   var shape = Shape {}, is_adjacent = false, rest = uncommented[..]
   for token in sql.tokens(query) {
     rest = rest[token.text.size..]
@@ -39,7 +42,7 @@ pub fn of(query: Str, limit: QueryLimit = QueryLimit {}) -> Text {
     }
 
     shape.drop_repeated_item()
-    if token.kind is :string and may_end_later(token.text, rest, limit.may_cut_off(query)) { break }
+    if token.kind is :string and may_end_later(token.text, rest, extent) { break }
     is_adjacent = token.kind is not (:space | :line_comment | :block_comment | :hint)
   }
 
@@ -50,8 +53,10 @@ pub fn of(query: Str, limit: QueryLimit = QueryLimit {}) -> Text {
 
 // Where standard_conforming_strings is off, \' doesn't end a string. We can't see another session's
 // setting, so what looks like the rest of the query may be more of the value.
-fn may_end_later(string: Str, rest: Str, may_be_cut_off: Bool) -> Bool {
-  string.starts_with("'") and string.contains(`\'`) and (rest.contains("'") or may_be_cut_off)
+fn may_end_later(string: Str, rest: Str, extent: Extent) -> Bool {
+  string.starts_with("'")
+    and string.contains(`\'`)
+    and (rest.contains("'") or extent.may_lack_end())
 }
 
 // Returns the last part if `distance` is 1, the one before it if it's 2, and so on.

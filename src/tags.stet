@@ -1,6 +1,6 @@
 // A tag is a comment that says which page or job sent a query, as in /*job:Import*/.
 import ./comments
-import ./query_limits { QueryLimit }
+import ./cut_offs { Extent }
 
 const max_name_size = 100
 
@@ -8,8 +8,8 @@ const name_characters =
   ascii_set_where(byte => byte.is_letter() or byte.is_digit() or "_/:.%-".has(byte))
 
 // Returns the source from the query's last tag that gives one.
-pub fn source_of(query: Str, limit: QueryLimit = QueryLimit {}) -> Text? {
-  comments.texts(query, limit).filter_map(tag => source_in(tag)).last()
+pub fn source_of(query: Str, extent: Extent) -> Text? {
+  comments.texts(query, extent).filter_map(tag => source_in(tag)).last()
 }
 
 fn source_in(tag: Str) -> Text? {

@@ -1,3 +1,5 @@
+import ./queries { Query }
+
 // As Postgres shows it by default.
 fn cut_off(start: Str) -> Query { Query((start + " b".repeat(600)).first_bytes(1023)) }
 
@@ -26,4 +28,12 @@ test "no tag changes the shape of a long list of columns" (
   tagged = cut_off("/*controller:{page},action:{verb}*/ {query}")
   expect tagged.shape() == cut_off(query).shape()
   expect tagged.source() == "{page}#{verb}"
+}
+
+test "a query that would fill the default size is hidden alike on a server with more room" {
+  query = `select '\' as a /*job:Import*/`
+  (size, shape, source): (Size, Text, Text?) =
+    each((1019, "select ? as a", "Import"), (1020, "select ?", none))
+  padded = Query(query.pad_end(size), each(1024, 4096))
+  expect padded.shape() == shape and padded.source() == source
 }
