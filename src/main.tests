@@ -163,6 +163,7 @@ test "each signal comes at the first poll after its waiting period" with scenari
     ("", 5s, 5s),
     ("--patience 2s --grace 9s", 2s, 9s),
     ("--patience 9s --grace 2s", 9s, 2s),
+    ("--patience 9s --grace 2s --grace 7s", 9s, 7s),
     ("--patience 4s --grace 7s --interval 3s", 6s, 9s),
   )
   with_jams(() => {

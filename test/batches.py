@@ -1,8 +1,6 @@
 #!/usr/bin/env python3
 """Has `watch` judge real transactions that are sent in one message, and so share a start time."""
-import pathlib
-
-from harness import Session, Watcher, create_works
+from harness import JOURNAL, Session, Watcher, create_table
 
 
 def batch(*seconds):
@@ -11,8 +9,8 @@ def batch(*seconds):
     return "; select pg_sleep(5); ".join(locks).replace(";", r"\;") + ";"
 
 
-create_works("works")
-watcher = Watcher(times=[])
+create_table("works")
+watcher = Watcher(hasty=False)
 for visitor in [Session() for _ in range(10)]:
     visitor.send("select count(*) from works; select pg_sleep(0.1);\n" * 600)
 
@@ -20,7 +18,7 @@ for visitor in [Session() for _ in range(10)]:
 job = Session()
 assert job.run(batch(3, 3)) == "", watcher.logged()
 assert "session" not in watcher.logged(), watcher.logged()
-assert pathlib.Path("journal").read_text() == ""
+assert JOURNAL.read_text() == ""
 
 # One that does is still canceled.
 assert "canceling statement due to user request" in job.run(batch(1, 30)), watcher.logged()

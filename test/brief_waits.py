@@ -2,11 +2,7 @@
 """Has `watch` judge real roots that wait for a row while others stay stuck behind them."""
 import time
 
-from harness import Session, Watcher, create_works, saved_events, sql
-
-
-def update(row):
-    return f"update works set title = '' where id = {row};"
+from harness import Session, Watcher, create_table, saved_events, sql, update
 
 
 def wait_for_row(session, row, seconds):
@@ -18,9 +14,9 @@ def wait_for_row(session, row, seconds):
     return session.result()
 
 
-create_works("tags")
+create_table("tags")
 sql("create table works as select id, '' as title from generate_series(0, 15) id")
-watcher = Watcher(times=[])
+watcher = Watcher(hasty=False)
 other = Session()
 crowd = [Session() for _ in range(10)]
 

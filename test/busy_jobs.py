@@ -2,7 +2,7 @@
 """Has `watch` deal with real transactions that go on to other queries after a cancel."""
 import time
 
-from harness import Session, Watcher, create_works, saved_events, wait_until
+from harness import Session, Watcher, create_table, saved_events, wait_until
 
 CANCELED = ["jam", "canceled", "let_go"]
 DISCONNECTED = ["jam", "canceled", "disconnected", "let_go"]
@@ -16,9 +16,9 @@ def work(job, until=lambda: False):
         time.sleep(0.2)
 
 
-create_works("works")
-create_works("drafts")
-watcher = Watcher("--min-delay", "2s", "--grace", "1500ms")
+create_table("works")
+create_table("drafts")
+watcher = Watcher(min_delay="2s", grace="1500ms")
 
 # These give up and rest together, so some polls show no waiter.
 for visitor in [Session().hold("set lock_timeout = '500ms';") for _ in range(5)]:

@@ -1,10 +1,11 @@
 #!/usr/bin/env python3
 """Has real visitors get stuck on one of Postgres's own tables while they connect."""
-import json
 import os
 import subprocess
 
-from harness import PSQL, URL, Session, Watcher, cells, create_works, pileup, start, wait_until
+from harness import (
+    PSQL, Session, URL, Watcher, cells, create_table, pileup, saved_entries, start, wait_until,
+)
 
 # This connects early, since nobody can while pg_class is locked.
 observer = Session()
@@ -24,11 +25,11 @@ def expect_served(visitors):
     assert [visitor.communicate(timeout=30)[0] for visitor in visitors] == ["3\n"] * len(visitors)
 
 
-create_works("works")
+create_table("works")
 wait_for_waiters(0)
 
 # A vacuum waits for the backup, and keeps everyone out.
-watcher = Watcher(times=[])
+watcher = Watcher(hasty=False)
 backup = Session("pg_dump")
 backup.run("begin; select count(*) from pg_class;")
 vacuum = Session().send("vacuum full pg_class;")
@@ -60,5 +61,5 @@ backup.hold("select pg_sleep(1); commit;")
 expect_served(visitors)
 watcher.wait_for(f"session {backup.number}: let go")
 watcher.stop()
-end = [json.loads(line) for line in open("journal")][-1]
+end = saved_entries()[-1]
 assert (str(end["session"]), end["waiters"], end["held_up"]) == (backup.number, 4, 7), end

@@ -3,10 +3,10 @@
 import contextlib
 import subprocess
 
-from harness import PSQL, URL, Session, Watcher, create_works
+from harness import PSQL, Session, URL, Watcher, create_table
 
-create_works("works")
-watcher = Watcher("--min-delay", "3m")
+create_table("works")
+watcher = Watcher(min_delay="3m")
 blocker = Session().hold("begin; lock works;")
 
 waiters = []

@@ -1,8 +1,8 @@
 #!/usr/bin/env python3
 """Checks that nothing which the site creates in its database gets to run with the watcher's rights."""
-from harness import Session, Watcher, cells, create_works, pileup, sql
+from harness import Session, Watcher, cells, create_table, pileup, sql
 
-create_works("works")
+create_table("works")
 blocker = Session().hold("begin; lock works;")
 reader = Session().get_stuck("select count(*) from works;")
 

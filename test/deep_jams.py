@@ -1,9 +1,9 @@
 #!/usr/bin/env python3
 """Has `watch` break two real jams that are deep behind a protected import."""
-from harness import Session, Watcher, cells, create_works, pileup
+from harness import Session, Watcher, cells, create_table, pileup
 
-create_works("works")
-create_works("drafts")
+create_table("works")
+create_table("drafts")
 importer = Session("importer").hold(
     "begin; update works set title = 'a' where id = 1; update drafts set title = 'a' where id = 1;"
 )

@@ -3,10 +3,10 @@
 import json
 import time
 
-from harness import Session, Watcher, cells, create_works, pileup
+from harness import Session, Watcher, cells, create_table, pileup, saved_entries
 
 # One query jams the database twice, with different values.
-create_works("works")
+create_table("works")
 watcher = Watcher()
 for ids in ["1", "2, 3"]:
     blocker = Session().hold(f"begin; update works set title = 'to {ids}' where id in ({ids});")
@@ -29,8 +29,7 @@ for options, last_event in [(["--dry-run"], "jam"), ([], "let go")]:
 assert row[:3] == ["1", "1", "1"] and row[6] == "lock works", row
 
 # This is a jam every minute for a year.
-with open("journal") as journal:
-    entry = json.loads(journal.readline())
+entry = saved_entries()[0]
 with open("year", "w") as year:
     for minute in range(525_600):
         jam = {"session": minute, "shape": f"lock t{minute % 100}", "source": f"Job{minute % 300}"}

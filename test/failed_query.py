@@ -1,16 +1,13 @@
 #!/usr/bin/env python3
 """Checks what's shown of real sessions that keep their locks in an aborted transaction."""
-import pathlib
-
-from harness import Session, Watcher, cells, create_works, pileup, wait_until
+from harness import JOURNAL, Session, Watcher, cells, create_table, pileup, update, wait_until
 
 ABORTED = "idle in transaction (aborted)"
 
 
 def jam_row(row):
-    update = f"update works set title = '' where id = {row};"
-    blocker = Session().hold(f"begin; {update} savepoint here;")
-    Session().get_stuck(update)
+    blocker = Session().hold(f"begin; {update(row)} savepoint here;")
+    Session().get_stuck(update(row))
     return blocker
 
 
@@ -20,7 +17,7 @@ def status_queries():
 
 # One query fails by itself, and has a value that looks like a name. The other fails by our cancel.
 # `stet test` allows no invalid statement, so the one with an unknown column is in postgres.tests.
-create_works("works")
+create_table("works")
 failed = jam_row(1)
 assert "division by zero" in failed.run('select 1 / 0 as "ann@example.org";')
 slow = jam_row(2).send("select pg_sleep(600);")
@@ -36,7 +33,7 @@ watcher.stop()
 assert "canceling statement due to user request" in slow.result()
 
 digest = pileup("digest", "--journal", "journal", "--min-jams", "1")
-for shown in [watcher.logged(), pathlib.Path("journal").read_text(), digest]:
+for shown in [watcher.logged(), JOURNAL.read_text(), digest]:
     assert "(failed query)" in shown and "ann@" not in shown, shown
 
 # Each has its jam, its cancel and its disconnect under the query that it was reported with.

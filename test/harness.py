@@ -11,6 +11,7 @@ import time
 PROGRAM = os.environ["PROGRAM"]
 URL = os.environ["DATABASE_URL"]
 PSQL = ["psql", "--no-psqlrc", "--quiet", "--no-align", "--tuples-only"]
+JOURNAL = pathlib.Path("journal")
 
 
 def start(command, **options):
@@ -84,23 +85,42 @@ class Session:
         return self.state() != ""
 
 
-def create_works(table):
-    sql(f"create table {table} as select id, '' as title from generate_series(1, 3) id")
+def create_table(name):
+    """Creates a table with rows 1 to 3, each of which has an id and a title."""
+    sql(f"create table {name} as select id, '' as title from generate_series(1, 3) id")
 
 
-def saved_events(session):
-    """Returns the events that the journal has for this session so far."""
-    entries = map(json.loads, pathlib.Path("journal").read_text().split("\n")[:-1])
-    return [entry["event"] for entry in entries if str(entry["session"]) == session.number]
+def update(row):
+    """Returns a statement that locks this row of `works`."""
+    return f"update works set title = '' where id = {row};"
+
+
+def saved_entries(session=None):
+    """Returns the journal's entries so far, or just one session's."""
+    *lines, _unfinished = JOURNAL.read_text().split("\n")
+    entries = map(json.loads, lines)
+    return [entry for entry in entries if session is None or entry["session"] == int(session.number)]
+
+
+def saved_events(session=None):
+    return [entry["event"] for entry in saved_entries(session)]
+
+
+# Short times for `watch`, so that the scripts are quick.
+HASTY = {"min_delay": "200ms", "patience": "1s", "grace": "2s", "interval": "50ms"}
 
 
 class Watcher:
-    """A running `pileup watch`, which has little patience unless it's given other times."""
+    """A running `pileup watch`.
 
-    HASTY = ("--min-delay", "200ms", "--patience", "1s", "--grace", "2s", "--interval", "50ms")
+    It has the HASTY times, or with `hasty=False` the program's defaults. A keyword such as
+    `grace="1s"` sets that one option in their place.
+    """
 
-    def __init__(self, *options, times=HASTY):
-        command = [PROGRAM, "watch", "--journal", "journal", *times, *options]
+    def __init__(self, *options, hasty=True, **times):
+        command = [PROGRAM, "watch", "--journal", JOURNAL, *options]
+        for name, value in ({**HASTY, **times} if hasty else times).items():
+            command += ["--" + name.replace("_", "-"), value]
         self.log = tempfile.NamedTemporaryFile("r", dir=".")
         with open(self.log.name, "a") as stderr:
             self.process = start(command, stderr=stderr)
@@ -115,3 +135,4 @@ class Watcher:
     def stop(self):
         self.process.terminate()
         assert self.process.wait(30) == 0
+        assert JOURNAL.read_text()[-1:] in ["", "\n"], "the journal's last line is unfinished"

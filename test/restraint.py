@@ -2,9 +2,9 @@
 """Checks that a dry run, and a run that protects the user, leave a real jam as it is."""
 import time
 
-from harness import Session, Watcher, cells, create_works, pileup
+from harness import Session, Watcher, cells, create_table, pileup
 
-create_works("works")
+create_table("works")
 blocker = Session().hold("begin; lock works;")
 blocker.send("select pg_sleep(600);")
 reader = Session().get_stuck("select count(*) from works;")

@@ -1,8 +1,6 @@
 #!/usr/bin/env python3
 """Has `watch` break real jams whose queries are tagged, and checks the source that's shown."""
-import json
-
-from harness import Session, Watcher, cells, create_works, pileup
+from harness import Session, Watcher, cells, create_table, pileup, saved_entries, saved_events
 
 # Each has a table of its own, with the query that locks it and that query's source.
 CASES = {
@@ -21,35 +19,34 @@ CASES = {
 
 expected = {}
 for table, (query, source) in CASES.items():
-    create_works(table)
+    create_table(table)
     blocker = Session().hold(f"begin; {query};")
     Session().get_stuck(f"select count(*) from {table};")
-    expected[blocker.number] = (f"lock {table}", source)
+    expected[blocker] = (f"lock {table}", source)
 
 # In this session, what looks like a tag is part of a value.
-create_works("notes")
+create_table("notes")
 blocker = Session().hold("set standard_conforming_strings = off; set escape_string_warning = off;")
 blocker.hold(r"begin; update notes set title = 'it\'s /*job:secret*/';")
 Session().get_stuck("delete from notes;")
-expected[blocker.number] = ("update notes set title = ?", None)
+expected[blocker] = ("update notes set title = ?", None)
 
 shown = {row[0]: row[6] for row in cells(pileup("status"))}
-for number, (shape, source) in expected.items():
-    assert shown[number] == (f"{shape} -- {source}" if source else shape), shown
+for blocker, (shape, source) in expected.items():
+    assert shown[blocker.number] == (f"{shape} -- {source}" if source else shape), shown
 
 watcher = Watcher()
-for number in expected:
-    watcher.wait_for(f"session {number}: let go")
+for blocker in expected:
+    watcher.wait_for(f"session {blocker.number}: let go")
 watcher.stop()
 
 log = watcher.logged().splitlines()
-entries = [json.loads(line) for line in open("journal")]
-for number, (shape, source) in expected.items():
-    [line] = [line for line in log if line.startswith(f"session {number}: jam ")]
+for blocker, (shape, source) in expected.items():
+    [line] = [line for line in log if line.startswith(f"session {blocker.number}: jam ")]
     assert line.endswith(f'query="{shape}"' + (f' source="{source}"' if source else "")), line
 
-    saved = [entry for entry in entries if entry["session"] == int(number)]
-    assert [entry["event"] for entry in saved] == ["jam", "canceled", "disconnected", "let_go"], saved
+    saved = saved_entries(blocker)
+    assert saved_events(blocker) == ["jam", "canceled", "disconnected", "let_go"], saved
     for entry in saved:
         assert entry["shape"] == shape and entry.get("source") == source, entry
         assert ("source" in entry) == (source is not None), entry

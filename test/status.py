@@ -1,6 +1,6 @@
 #!/usr/bin/env python3
 """Checks what `status` makes of real locks."""
-from harness import Session, cells, create_works, pileup
+from harness import Session, cells, create_table, pileup
 
 
 def standings(*options):
@@ -10,13 +10,13 @@ def standings(*options):
 assert pileup("status") == "Nobody is waiting.\n"
 
 # A migration waits for the backup, and two readers queue behind the migration.
-create_works("works")
+create_table("works")
 backup = Session("pg_dump").hold("begin; lock works in access share mode;")
 migration = Session().get_stuck("alter table works add hits int default 0;")
 readers = [Session().get_stuck("select count(*) from works;") for _ in range(2)]
 
 # Three sessions line up for the row that an import holds.
-create_works("drafts")
+create_table("drafts")
 importer = Session("importer").hold("begin; update drafts set title = 'secret' where id = 1;")
 editors = [Session().get_stuck("delete from drafts where id = 1;") for _ in range(3)]
 

@@ -1,19 +1,13 @@
 #!/usr/bin/env python3
 """Has `watch` look on while real blockers wait for locks themselves."""
-import pathlib
 import time
 
-from harness import Session, Watcher, create_works
+from harness import JOURNAL, Session, Watcher, create_table, update
 
-create_works("works")
-
-
-def update(row):
-    return f"update works set title = '' where id = {row};"
-
+create_table("works")
 
 # A request blocks somebody briefly, and later waits its turn for longer than the default patience.
-watcher = Watcher(times=[])
+watcher = Watcher(hasty=False)
 crowd = [Session() for _ in range(20)]
 ahead = Session().hold(f"begin; {update(1)}")
 request = Session().hold(f"begin; {update(2)}")
@@ -29,10 +23,10 @@ for session in crowd:
 assert request.result() == "", watcher.logged()
 assert [session.result() for session in crowd] == [""] * 20
 watcher.stop()
-assert pathlib.Path("journal").read_text() == "", watcher.logged()
+assert JOURNAL.read_text() == "", watcher.logged()
 
 # A migration behind a backup is remembered while its one reader rests, though it's waiting too.
-watcher = Watcher("--grace", "1s", "--interval", "100ms")
+watcher = Watcher(grace="1s", interval="100ms")
 backup = Session("pg_dump").hold("begin; lock works in access share mode;")
 reader = Session().hold("set lock_timeout = '600ms';")
 migration = Session().get_stuck("alter table works add x int;")

@@ -2,10 +2,10 @@
 """Has `watch` break real jams, several at once."""
 import fcntl
 
-from harness import Session, Watcher, create_works
+from harness import JOURNAL, Session, Watcher, create_table
 
 for table in ["works", "drafts", "kudos", "tags"]:
-    create_works(table)
+    create_table(table)
 
 # A slow query, which a cancel stops.
 slow = Session().hold("begin; update works set title = 'secret' where id = 1;")
@@ -29,7 +29,7 @@ behind_importer = [Session().get_stuck("delete from tags where id = 1;") for _ i
 bystander = Session().send("select pg_sleep(600);")
 
 # The journal is locked throughout, which must not hold up the work.
-journal = open("journal", "a+")
+journal = JOURNAL.open("a+")
 fcntl.flock(journal, fcntl.LOCK_EX)
 
 watcher = Watcher("--protect-app", "importer")
@@ -53,6 +53,6 @@ log = watcher.logged()
 assert f"session {importer.number}: jam (protected application) waiters=2" in log, log
 assert log.count(": canceled") == 4 and log.count(": disconnected") == 2, log
 
-saved = open("journal").read()
+saved = JOURNAL.read_text()
 assert len(saved.splitlines()) == log.count("session "), saved
 assert "secret" not in log + saved
