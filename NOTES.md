@@ -9,7 +9,7 @@
 5. Nobody is disconnected unless a cancel reached them, they had time to let go, and they didn't.
 6. Of the blockers that can be acted on, the most harmful goes first.
 7. The values in a query never reach the log, the journal or the digest, within the limits that
-   README.md gives.
+   README.md gives under [Values that can still be shown](README.md#values-that-can-still-be-shown).
 8. A waiting session is never signaled while somebody ahead of it is eligible. "Ahead of it" means
    those that it waits for, directly or through others.
 9. What a session shows while idle in an aborted transaction is never printed or saved as its query.
@@ -42,16 +42,14 @@
 - A deadlock has no root, and is left for Postgres to break.
 
 ### Harm
-- Harm is ranked by total delay, and then by the number of waiters. Only waits in the watched
-  database count.
+- Only waits in the watched database count.
 - In `watch`, a blocker's harm takes in all that the polls have shown behind it, directly or through
   others, since it last started afresh. That goes for a protected blocker too.
-  - `waiters` counts different sessions.
   - The delay adds up their waits, ended or not, each at the longest that a poll showed it behind
     this blocker. A wait is known by its session and when it began. Where two waits of one session
     overlap, that time counts once.
-  - `held_up` counts different queries. A query is known by its session and when it began, or when
-    its wait began if Postgres doesn't say. A waiter that has never shown either time counts as one.
+  - For `held_up`, a query is known by its session and when it began, or when its wait began if
+    Postgres doesn't say. A waiter that has never shown either time counts as one.
 - A session that waits for a lock of the watched database while it connects is a waiter like any
   other, and the same waiter once it's in. It's protected until then, and if it blocks somebody, its
   standing is `still connecting`.
@@ -74,9 +72,9 @@
     That's any but the one which the last poll before the cancel showed. This doesn't apply after a
     second confirmed cancel in that transaction.
   - It blocks nobody, and no poll has shown it blocking for `--forget-after`.
-- A blocker that was at the front, or was reported, is quiet while it blocks nobody but hasn't let
-  go. It keeps its harm, stage, deadline and reported query, and its patience or grace runs on.
-  Nothing is logged, saved or signaled for it.
+- A blocker is quiet while it blocks nobody but hasn't let go. It keeps its harm, stage, deadline
+  and reported query, and its patience or grace runs on. Nothing is logged, saved or signaled for
+  it. One that was only in line, and has neither been a root nor been reported, is never quiet.
 - What becomes of a blocker that waits for a lock itself, and hasn't let go, depends on its past.
   - One that's been reported keeps its harm, stage and deadline, so it may be signaled as soon as
     it's back at the front.
@@ -91,7 +89,7 @@
     the last poll that showed it blocking. Then it keeps its harm and deadline.
 
 ### Signals
-- Separate jams go through their waiting periods side by side, but a poll sends at most one signal.
+- Separate jams go through their waiting periods side by side.
 - A first cancel is remembered until its transaction ends, or no poll has shown the session
   blocking, at the front or not, for `--forget-after`. It carries over no harm or patience. One
   that's sent while Postgres shows no open transaction isn't remembered.
@@ -110,28 +108,23 @@
 - The journal only grows. It may be moved away at any time, to start a new digest.
 - Each entry has `session_start`, when the session began, and `work_start`, when its transaction
   began, or else its last query. They're written like `at`, and left out if Postgres doesn't say.
-  So an aborted transaction with no savepoint is known by its last query. Every entry of a jam has
-  the `work_start` that the jam was reported with, or none if its `jam` entry has none, even if the
-  session goes on to other transactions. A later jam of the same session takes its own.
-- Within one row of the digest, `jam` entries with the same session number and the same two times
-  count as one jam, wherever they are in the journal, even with a `let_go` between them. An entry
-  that lacks either time, or has null for it, counts by itself. `--min-jams` and the order use that
-  count, and the other columns take in every entry.
-- Each entry has `held_up`. In a row's HELD UP, each transaction, known as it is for JAMS, adds
-  the greatest `held_up` among its entries of any event. An entry that lacks either time adds its
-  own, but only if it's a `let_go`. Where `held_up` is missing or null, `waiters` is used. If it's
-  anything else but a whole number from 0 up, the line is damaged. So it is if the number needs over
-  64 bits, or is written with an exponent.
+  So an aborted transaction with no savepoint is known by its last query. A later jam of the same
+  session takes its own `work_start`.
+- In the digest, a null time is a missing one. Two `jam` entries can be of the same jam wherever
+  they are in the journal, even with a `let_go` between them. `--min-jams` and the order go by JAMS,
+  and the other columns take in every entry.
+- Each entry has `held_up`. Where it's missing or null, the digest uses `waiters`. If it's anything
+  else but a whole number from 0 up, the line is damaged. So it is if the number needs over 64 bits,
+  or is written with an exponent.
 - The digest counts a line that's repeated exactly just once. It leaves out damaged lines, says how
   many there were, and exits with 1.
-- The digest lists the most jams first, and then the worst delay. Its dates are in UTC. A jam's peak
-  is saved when the jam ends.
+- Of two rows with as many jams, the one with the worse delay comes first.
 
 ### Queries
 - A jam and its signals are put down to the query that the session was running, or had last run,
   when the jam was reported. It keeps that query even if a cancel then aborts the transaction.
-- A session that's idle in an aborted transaction is listed under `(failed query)`. Any other idle
-  transaction is listed under its last query, though an earlier one may have taken the lock.
+- An idle transaction that isn't aborted is listed under its last query, though an earlier one may
+  have taken the lock.
 - Queries are grouped regardless of their values, comments, spacing, case and the length of their
   lists, where a list is items of one form between commas. So a chain of `or` or `when` gets a row
   of the digest for each length.
@@ -146,8 +139,8 @@
   - A pair is `key:name` or `key='name'`. Spaces, tabs and line breaks around it are ignored. Every
     comma ends a pair, even in quotes, and a comment inside another isn't a tag of its own.
   - Only the keys `controller`, `action` and `job` count, in lower case. A name is 1 to 100 ASCII
-    letters, digits or any of `_/:.%-`, and is shown as written. Any other pair is ignored. Of the
-    pairs that are left, the last with each key counts.
+    letters, digits or any of `_/:.%-`. Any other pair is ignored. Of the pairs that are left, the
+    last with each key counts.
   - A controller and an action give the source `works#update`. Otherwise a job gives its name. A
     query's source comes from its last tag that gives one. `(failed query)` has none.
   - What might be part of a value isn't a tag, by rule 7. That takes in a comment that would be in
