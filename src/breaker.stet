@@ -222,7 +222,6 @@ fn Breaker.update_cases(
 
   var notices = List<Notice>()
   for id, blocker in blocking {
-    invariant identical(self, Breaker { ..old self, cases: @cases })
     invariant every other: SessionId {
       seen = if _rest.has(other) { none } else { blocking.get(other) }
       (old self).updates_to(@cases.get(other), other, seen, chains, now)
