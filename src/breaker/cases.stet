@@ -10,6 +10,8 @@ type Stage =
   | lingering(Report, Cancel)
 
 fn Stage.report(self) -> Report? {
+  claim (result is none) == (self is :watched)
+
   match self {
     :watched => none
     :reported(report) | :canceled(report, _) | :disconnected(report, _) | :lingering(report, _) =>
@@ -18,6 +20,8 @@ fn Stage.report(self) -> Report? {
 }
 
 fn Stage.cancel(self) -> read Cancel? {
+  claim (result is none) == (self is :watched | :reported(_))
+
   match self {
     :watched | :reported(_) => none
     :canceled(_, cancel) | :disconnected(_, cancel) | :lingering(_, cancel) => cancel

@@ -43,7 +43,7 @@ test "a first cancel carries over no harm or patience, and the next signal is a 
   expect run.poll(due - 5, [next_query, stuck]) == ["{due} jam 1", "{due} canceled 1"]
 }
 
-test "a first cancel is forgotten once no poll has shown its session blocking, at the front or not" {
+test "a first cancel is forgotten unless its session goes on blocking, at the front or not" {
   var run = run_after_cancel()
   expect run.poll(9, [next_query]) == ["5 let_go 1"]
 
